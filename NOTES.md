@@ -1,0 +1,19 @@
+# Notes
+
+## Open questions about the spec
+- **Who decides that a trial has failed?** The spec doesn't say. Here it fails when something calls
+  `reject`, when it has used its starts without a `confirm`, or when its image is damaged. A start
+  after a power cut counts too, since the boot loader can't tell one from a crash.
+- **May a trial use a field that it added?** Only with the field's initial value. The old layout has
+  nowhere to keep another, so such a write is refused until the trial is confirmed.
+- **May a migration lose data?** Here it may not. An update is refused if a stored value wouldn't
+  fit, and a field can only be dropped once every record holds the same declared value in it.
+
+## Rules that must always hold
+1. Firmware never starts against records in another release's layout.
+2. A change that was acknowledged is never lost, wherever the power fails, even during a fallback.
+   One that wasn't acknowledged is either made in full or not at all.
+3. Until a trial is confirmed, a write that the old release couldn't hold is refused.
+4. A record that's converted for a trial, and then converted back, is exactly what it was.
+5. Falling back costs only the changes made since the switch, however many records there are.
+6. No power cut leaves the kiosk without a release to start.
