@@ -1,0 +1,41 @@
+// What the package needs of a flash chip.
+
+pub module
+
+// What every byte of a sector reads as after an erase.
+pub const erased: u8 = 0xff
+
+// The widest unit that NOR flash is programmed in is a page of 256 bytes.
+pub const max_write_size = 256
+
+// Addresses and sizes are stored in 32 bits.
+const max_chip_size = 1 << 32
+
+pub data Geometry {
+  sector_size: Int,
+  sector_count: Int,
+  // Each write starts at a multiple of this many bytes, and is a multiple of it long.
+  write_size: Int = 1,
+}
+  where 1 <= write_size <= max_write_size <= sector_size <= max_chip_size,
+    sector_size % write_size == 0,
+    1 <= sector_count <= max_chip_size / sector_size
+
+// The chip didn't finish an operation, and may have done any part of it.
+pub type FlashFault = power_lost | device_error
+
+// An operation returns only once its effect would survive a power cut.
+pub port Flash {
+  geometry() readonly -> Geometry
+  read(address: Int, edit into: [u8]) fails FlashFault
+
+  // The package only programs bytes that read as erased, and never crosses a sector in one call.
+  program(address: Int, bytes: [u8]) keeps fails FlashFault
+  erase(sector: Int) keeps fails FlashFault
+}
+
+internal fn is_erased(bytes: [u8]) -> Bool {
+  var common = erased
+  for byte in bytes { common &= byte }
+  common == erased
+}
