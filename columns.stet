@@ -51,9 +51,16 @@ pub fn NumberColumn.store(self, edit record: [u8], number: Int) -> Bool {
   true
 }
 
+// Where some text is in a record.
+pub data Span { start: Size, size: Size }
+
+pub fn TextColumn.span(self, record: [u8]) -> Span {
+  Span { start: @offset + length_size, size: record.load_le16(@offset) }
+}
+
 pub fn TextColumn.load(self, record: [u8]) -> [u8] {
-  start = @offset + length_size
-  record[start..start + record.load_le16(@offset)]
+  span = @span(record)
+  record[span.start..span.start + span.size]
 }
 
 // Returns false if the column can't hold the text.
@@ -61,12 +68,32 @@ pub fn TextColumn.store(self, edit record: [u8], text: [u8]) -> Bool {
   claim result == (text.size <= @max_bytes)
   claim if result { @load(record) == text }
 
-  if text.size > @max_bytes { return false }
-  start = @offset + length_size
-  record.store_le16(@offset, u16(text.size))
+  start = @resize(edit record, text.size) else return false
   record[start..start + text.size].copy_from(text)
-  record[start + text.size..start + @max_bytes].fill(0)
   true
+}
+
+// Like `store`, for text that's in another column of the same record.
+pub fn TextColumn.store_span(self, edit record: [u8], text: Span) -> Bool {
+  start = @resize(edit record, text.size) else return false
+  record.copy_items(text.start, start, text.size)
+  true
+}
+
+// Makes room for text of that size, and returns where it goes, or none if it's too long.
+fn TextColumn.resize(self, edit record: [u8], size: Size) -> Size? {
+  if size > @max_bytes { return none }
+  start = @offset + length_size
+  record.store_le16(@offset, u16(size))
+  record[start + size..start + @max_bytes].fill(0)
+  start
+}
+
+pub fn Column.has(self, record: [u8], value: Value) -> Bool {
+  match self {
+    :number(column) => value is :number(number) and column.load(record) == number
+    :text(column) => value is :text(text) and column.load(record) == text.bytes
+  }
 }
 
 pub fn Column.load(self, record: [u8]) -> Value {

@@ -1,0 +1,172 @@
+// Converts the bytes of records between two layouts, in either direction.
+//
+// The steps are compiled once. A workspace starts with the old record, and has a column after that
+// for each field that a step makes. A step then only touches its own columns, a rename costs
+// nothing, and converting a record doesn't allocate.
+import ./columns { Codec, Column, NumberColumn, TextColumn }
+import ./layout { Field, Value }
+import ./migration { BadSteps, Step }
+
+// The other layout can't represent what a record has in this field.
+pub data Misfit { field: Text }
+
+type Action =
+  | widen_number(NumberColumn, NumberColumn)
+  | widen_text(TextColumn, TextColumn)
+  | add(Column, Value)
+  | drop(Column, Value)
+
+type Operation { field: Text, action: Action }
+
+// Bytes that are side by side in both the workspace and the new record.
+type Run { in_workspace: Size, in_record: Size, size: Size }
+
+pub type Conversion {
+  operations: List<Operation>,
+  runs: List<Run>,
+  workspace: List<u8>,
+  pub readonly old_size: Size,
+  pub readonly new_size: Size,
+}
+
+pub fn Conversion.new(old_fields: [Field], steps: [Step], new_fields: [Field]) -> Conversion
+    fails BadSteps {
+  var plan = Plan {}
+  for field in old_fields { _ = plan.make(field) }
+  old_size = plan.workspace_size
+  for step in steps { plan.add_step(step) }
+
+  Conversion {
+    runs: plan.runs_for(new_fields),
+    operations: plan.operations,
+    workspace: List.filled(plan.workspace_size, u8(0)),
+    old_size,
+    new_size: Codec.new(new_fields).record_size,
+  }
+}
+
+pub fn Conversion.forward(edit self, old_record: [u8], edit new_record: [u8]) fails Misfit {
+  @workspace[..@old_size].copy_from(old_record)
+  for operation in @operations {
+    if not operation.action.apply(edit @workspace) { fail Misfit { field: operation.field } }
+  }
+
+  for run in @runs {
+    new_record[run.in_record..][..run.size].copy_from(@workspace[run.in_workspace..][..run.size])
+  }
+}
+
+pub fn Conversion.back(edit self, new_record: [u8], edit old_record: [u8]) fails Misfit {
+  for run in @runs {
+    @workspace[run.in_workspace..][..run.size].copy_from(new_record[run.in_record..][..run.size])
+  }
+
+  for operation in reverse @operations {
+    if not operation.action.undo(edit @workspace) { fail Misfit { field: operation.field } }
+  }
+
+  old_record.copy_from(@workspace[..@old_size])
+}
+
+// Returns false if that would lose something.
+fn Action.apply(self, edit workspace: [u8]) -> Bool {
+  match self {
+    :widen_number(narrow, wide) => wide.store(edit workspace, narrow.load(workspace))
+    :widen_text(narrow, wide) => wide.store_span(edit workspace, narrow.span(workspace))
+    :add(column, value) => column.store(edit workspace, value)
+    :drop(column, value) => column.has(workspace, value)
+  }
+}
+
+// Returns false if `apply` couldn't have left what's in the workspace.
+fn Action.undo(self, edit workspace: [u8]) -> Bool {
+  match self {
+    :widen_number(narrow, wide) => narrow.store(edit workspace, wide.load(workspace))
+    :widen_text(narrow, wide) => narrow.store_span(edit workspace, wide.span(workspace))
+    :add(column, value) => column.has(workspace, value)
+    :drop(column, value) => column.store(edit workspace, value)
+  }
+}
+
+// A field that exists after the steps so far, and where it is in the workspace.
+type Placed { field: Field, offset: Size }
+
+fn Placed.column(self) -> Column { Column.new(@field.kind, @offset) }
+
+type Plan { fields: List<Placed> = [], operations: List<Operation> = [], workspace_size: Size = 0 }
+
+fn Plan.add_step(edit self, step: Step) fails BadSteps {
+  match step {
+    :rename(old_name, new_name) => {
+      var placed = @remove(old_name)
+      placed.field.name = new_name
+      @insert(placed)
+    }
+    :widen(field) => {
+      before = @remove(field.name).column()
+      action: Action = match (before, @make(field)) {
+        (:number(narrow), :number(wide)) if wide.low <= narrow.low and narrow.high <= wide.high => {
+          :widen_number(narrow, wide)
+        }
+        (:text(narrow), :text(wide)) if narrow.max_bytes <= wide.max_bytes => {
+          :widen_text(narrow, wide)
+        }
+        else => fail :not_wider(field.name)
+      }
+
+      @operations.push(Operation { field: field.name, action })
+    }
+    :add(field, value) => {
+      if not field.kind.holds(value) { fail :wrong_value(field.name) }
+      column = @make(field)
+      @operations.push(Operation { field: field.name, action: :add(column, value) })
+    }
+    :drop(name, value) => {
+      placed = @remove(name)
+      if not placed.field.kind.holds(value) { fail :wrong_value(name) }
+      @operations.push(Operation { field: name, action: :drop(placed.column(), value) })
+    }
+  }
+}
+
+fn Plan.make(edit self, field: Field) -> Column fails BadSteps {
+  placed = Placed { field, offset: @workspace_size }
+  column = placed.column()
+  @insert(placed)
+  @workspace_size += column.size()
+  column
+}
+
+fn Plan.insert(edit self, take placed: Placed) fails BadSteps {
+  name = placed.field.name
+  if @fields.any(other => other.field.name == name) { fail :name_taken(name) }
+  @fields.push(placed)
+}
+
+fn Plan.remove(edit self, name: Str) -> Placed fails BadSteps {
+  at = @fields.find_where(placed => placed.field.name == name) else fail :unknown_field(name)
+  @fields.remove(at)
+}
+
+// Finds each field of the new layout in the workspace.
+fn Plan.runs_for(self, new_fields: [Field]) -> List<Run> fails BadSteps {
+  if @fields.first_where(placed => not new_fields.has(placed.field)) is some(extra) {
+    fail :result_differs(extra.field.name)
+  }
+
+  var runs = List<Run>(), in_record: Size = 0
+  for field in new_fields {
+    placed =
+      @fields.first_where(other => other.field == field) else fail :result_differs(field.name)
+    size = placed.column().size()
+    if edit runs.last() is some(run) and run.in_workspace + run.size == placed.offset {
+      run.size += size
+    } else {
+      runs.push(Run { in_workspace: placed.offset, in_record, size })
+    }
+
+    in_record += size
+  }
+
+  runs
+}
