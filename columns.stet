@@ -81,7 +81,7 @@ pub fn TextColumn.store_span(self, edit record: [u8], text: Span) -> Bool {
 }
 
 // Makes room for text of that size, and returns where it goes, or none if it's too long.
-fn TextColumn.resize(self, edit record: [u8], size: Size) -> Size? {
+pub fn TextColumn.resize(self, edit record: [u8], size: Size) -> Size? {
   if size > @max_bytes { return none }
   start = @offset + length_size
   record.store_le16(@offset, u16(size))

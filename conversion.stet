@@ -3,7 +3,7 @@
 // The steps are compiled once. A workspace starts with the old record, and has a column after that
 // for each field that a step makes. A step then only touches its own columns, a rename costs
 // nothing, and converting a record doesn't allocate.
-import ./columns { Codec, Column, NumberColumn, TextColumn }
+import ./columns { Codec, Column, NumberColumn, Span, TextColumn }
 import ./layout { Field, Value }
 import ./migration { BadSteps, Step }
 
@@ -13,6 +13,7 @@ pub data Misfit { field: Text }
 type Action =
   | widen_number(NumberColumn, NumberColumn)
   | widen_text(TextColumn, TextColumn)
+  | split(Split)
   | add(Column, Value)
   | drop(Column, Value)
 
@@ -73,6 +74,7 @@ fn Action.apply(self, edit workspace: [u8]) -> Bool {
   match self {
     :widen_number(narrow, wide) => wide.store(edit workspace, narrow.load(workspace))
     :widen_text(narrow, wide) => wide.store_span(edit workspace, narrow.span(workspace))
+    :split(split) => split.cut(edit workspace)
     :add(column, value) => column.store(edit workspace, value)
     :drop(column, value) => column.has(workspace, value)
   }
@@ -83,9 +85,41 @@ fn Action.undo(self, edit workspace: [u8]) -> Bool {
   match self {
     :widen_number(narrow, wide) => narrow.store(edit workspace, wide.load(workspace))
     :widen_text(narrow, wide) => narrow.store_span(edit workspace, wide.span(workspace))
+    :split(split) => split.join(edit workspace)
     :add(column, value) => column.has(workspace, value)
     :drop(column, value) => column.store(edit workspace, value)
   }
+}
+
+type Split { whole: TextColumn, separator: u8, first: TextColumn, second: TextColumn }
+
+fn Split.cut(self, edit workspace: [u8]) -> Bool {
+  whole = @whole.span(workspace)
+  first = Span { start: whole.start, size: first_part_size(@whole.load(workspace), @separator) }
+  skipped = if first.size == whole.size { first.size } else { first.size + 1 }
+  second = Span { start: whole.start + skipped, size: whole.size - skipped }
+  @first.store_span(edit workspace, first) and @second.store_span(edit workspace, second)
+}
+
+fn Split.join(self, edit workspace: [u8]) -> Bool {
+  first = @first.span(workspace)
+  second = @second.span(workspace)
+  size = if second.size == 0 { first.size } else { first.size + 1 + second.size }
+  start = @whole.resize(edit workspace, size) else return false
+  workspace.copy_items(first.start, start, first.size)
+  if second.size > 0 {
+    workspace[start + first.size] = @separator
+    workspace.copy_items(second.start, start + first.size + 1, second.size)
+  }
+
+  // A separator inside the first part would make the joined text mean other parts.
+  first_part_size(@whole.load(workspace), @separator) == first.size
+}
+
+// A separator at the very end stays in the first part, or "A" and "A/" would split alike.
+fn first_part_size(text: [u8], separator: u8) -> Size {
+  at = text.find_or_end(separator)
+  if at + 1 < text.size { at } else { text.size }
 }
 
 // A field that exists after the steps so far, and where it is in the workspace.
@@ -115,6 +149,13 @@ fn Plan.add_step(edit self, step: Step) fails BadSteps {
       }
 
       @operations.push(Operation { field: field.name, action })
+    }
+    :split(name, separator, first_field, second_field) => {
+      :text(whole) = @remove(name).column() else fail :not_text(name)
+      :text(first) = @make(first_field) else fail :not_text(first_field.name)
+      :text(second) = @make(second_field) else fail :not_text(second_field.name)
+      split = Split { whole, separator, first, second }
+      @operations.push(Operation { field: name, action: :split(split) })
     }
     :add(field, value) => {
       if not field.kind.holds(value) { fail :wrong_value(field.name) }

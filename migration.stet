@@ -11,6 +11,9 @@ pub type Step =
   | rename(Text, Text)
   // Gives the field of that name a range or a length that includes its old one.
   | widen(Field)
+  // Replaces a text field with two, which get what's before and after its first separator. If
+  // nothing comes after one, the first field gets all of the text, and the second is empty.
+  | split(Text, Ascii, Field, Field)
   // Adds a field, which has this value in every record that's migrated.
   | add(Field, Value)
   // Drops a field. Every record has to have this value in it, so that nothing is lost.
@@ -21,6 +24,7 @@ pub type BadSteps =
   | unknown_field(Text)
   | name_taken(Text)
   | not_wider(Text)
+  | not_text(Text)
   | wrong_value(Text)
   | result_differs(Text)
 
@@ -30,6 +34,7 @@ pub BadSteps is Shown {
       :unknown_field(name) => "a step uses the field {name}, which doesn't exist by then"
       :name_taken(name) => "a step makes the field {name}, which exists already"
       :not_wider(name) => "the widened field {name} doesn't hold all that it did"
+      :not_text(name) => "a split uses the field {name}, which isn't text"
       :wrong_value(name) => "a step gives the field {name} a value that it can't hold"
       :result_differs(name) => "the steps and the new layout disagree about the field {name}"
     }
