@@ -1,0 +1,158 @@
+// An append-only log of changes to records, in one bank of flash.
+//
+// Each change is a cell, and each sector holds a whole number of cells. The sector after the one
+// that's being filled is always erased first, so the log ends at the first sector that starts with
+// a blank cell. What's beyond that is left from earlier logs, and a bank never has to be erased all
+// at once.
+import crc
+import ./failures { Damaged, Refused }
+import ./flash { Flash, Geometry, is_erased }
+
+// A cell has a CRC-32C of the rest of it, these parts, and then zeros up to the chip's write size.
+const id_offset = 4
+const flags_offset = 12
+const record_offset = 13
+
+// The other bits are zero, so no cell looks blank.
+const removal_flag: u8 = 1
+
+pub data Bank { geometry: Geometry, first_sector: Size, sector_count: Size }
+
+// A cell's position in its log.
+pub type Cell = u32
+
+pub data Entry { cell: Cell, id: u64, is_removal: Bool }
+
+pub type RecordLog {
+  bank: Bank,
+  pub readonly record_size: Size,
+  cell_size: Size,
+  cells_per_sector: Size,
+  pub readonly end: Cell = 0,
+  // The bytes of the cells that were added since the last flush, which are all in one sector.
+  unsaved: List<u8> = [],
+  // The cell that was read last.
+  loaded: List<u8>,
+} where cells_per_sector >= 1
+
+// This doesn't touch the flash, so follow it with `scan` or `restart_at`.
+pub fn RecordLog.new(bank: Bank, record_size: Size) -> RecordLog {
+  cell_size = (record_offset + record_size).round_up(bank.geometry.write_size)
+  cells_per_sector = bank.geometry.sector_size / cell_size
+  if cells_per_sector == 0 { fail Refused.record_too_large }
+  RecordLog {
+    bank,
+    record_size,
+    cell_size,
+    cells_per_sector,
+    loaded: List.filled(cell_size, u8(0)),
+  }
+}
+
+pub fn RecordLog.is_full(self) -> Bool { @end == @room_after(0) }
+
+pub fn RecordLog.used_sectors(self) -> Size { Int(@end).ceil_div(@cells_per_sector) }
+
+// How many cells there are after that many sectors.
+pub fn RecordLog.room_after(self, sectors: Size) -> Int {
+  (@bank.sector_count - sectors) * @cells_per_sector
+}
+
+fn RecordLog.address(self, cell: Int) -> Int {
+  sector = @bank.first_sector + cell / @cells_per_sector
+  sector * @bank.geometry.sector_size + cell % @cells_per_sector * @cell_size
+}
+
+// Visits the changes from a cell on, oldest first, and finds the end of the log. It passes over a
+// cell that a power cut has torn.
+pub fn RecordLog.scan(edit self, from: Cell, visit: fn(Entry)) {
+  var cell = Int(from)
+  @end = from
+  while cell < @room_after(0) {
+    Flash.read(@address(cell), edit @loaded)
+    if is_erased(@loaded) {
+      if cell % @cells_per_sector == 0 { return }
+      cell = cell.round_up(@cells_per_sector)  // `restart_at` leaves such a gap.
+      continue
+    }
+
+    if is_sealed(@loaded) {
+      is_removal = (@loaded[flags_offset] & removal_flag) != 0
+      visit(Entry { cell: Cell(cell), id: @loaded.load_le64(id_offset), is_removal })
+    }
+
+    cell += 1
+    @end = Cell(cell)
+  }
+}
+
+// Scans the whole log, and returns where each record's latest version is.
+pub fn RecordLog.index(edit self) -> Map<u64, Cell> {
+  var cells = Map<u64, Cell>()
+  @scan(0, entry => {
+    if entry.is_removal { cells.swap_remove(entry.id) } else { cells[entry.id] = entry.cell }
+  })
+
+  cells
+}
+
+// Reads the record in a cell that was saved in full.
+pub fn RecordLog.load(edit self, cell: Cell) -> edit [u8] fails flash.FlashFault | Damaged {
+  Flash.read(@address(cell), edit @loaded)
+  if not is_sealed(@loaded) { fail Damaged.records }
+  @loaded[record_offset..record_offset + @record_size]
+}
+
+fn checksum(cell: [u8]) -> u32 { crc.crc32c(0, cell[id_offset..]) }
+
+fn is_sealed(cell: [u8]) -> Bool { cell.load_le32(0) == checksum(cell) }
+
+// Keeps that many sectors of the log, and discards whatever follows them.
+pub fn RecordLog.restart_at(edit self, sector: Size) {
+  require sector < @bank.sector_count
+
+  Flash.erase(@bank.first_sector + sector)
+  @end = Cell(sector * @cells_per_sector)
+}
+
+// Adds a record, or with none its removal. It may not be on the flash until `flush` returns.
+pub fn RecordLog.add(edit self, id: u64, record: [u8]?) -> ignorable Cell {
+  if @is_full() { fail Refused.full }
+  start = @unsaved.size
+  @unsaved.grow_by(@cell_size, 0)
+
+  edit bytes = @unsaved[start..]
+  bytes.store_le64(id_offset, id)
+  if record is some(contents) {
+    bytes[record_offset..record_offset + @record_size].copy_from(contents)
+  } else {
+    bytes[flags_offset] = removal_flag
+  }
+
+  bytes.store_le32(0, checksum(bytes))
+  cell = @end
+  @end += 1
+  if Int(@end) % @cells_per_sector == 0 { @flush() }
+  cell
+}
+
+pub fn RecordLog.flush(edit self) {
+  if @unsaved.is_empty() { return }
+  first = Cell(Int(@end) - @unsaved.size / @cell_size)
+  @program_unsaved(first) catch fault {
+    @end = first
+    @unsaved.clear()
+    fail fault
+  }
+
+  @unsaved.clear()
+}
+
+fn RecordLog.program_unsaved(self, first: Int) {
+  next_sector = first / @cells_per_sector + 1
+  if first % @cells_per_sector == 0 and next_sector < @bank.sector_count {
+    Flash.erase(@bank.first_sector + next_sector)
+  }
+
+  Flash.program(@address(first), @unsaved)
+}

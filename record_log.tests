@@ -1,0 +1,78 @@
+import ./simulated { SimulatedFlash, Tear }
+
+const geometry = Geometry { sector_size: 256, sector_count: 5, write_size: 64 }
+
+with Flash = SimulatedFlash.new(geometry)
+
+// It has three sectors of four cells.
+fn small_log(record_size: Size = 1) -> RecordLog {
+  RecordLog.new(Bank { geometry, first_sector: 1, sector_count: 3 }, record_size)
+}
+
+fn log_of(ids: [u8]) -> RecordLog {
+  var log = small_log()
+  log.restart_at(0)
+  for id in ids { log.add(id, [id]) }
+  log.flush()
+  log
+}
+
+fn saved_ids() -> List<u64> {
+  var log = small_log()
+  log.index().keys().sorted()
+}
+
+test "a scan finds the latest version of each record that wasn't removed" {
+  var log = log_of([1, 2, 3, 4, 5])
+  log.add(2, none)
+  log.add(1, [9])
+  log.flush()
+
+  var reopened = small_log()
+  cells = reopened.index()
+  expect cells.keys().sorted() == [1, 3, 4, 5] and reopened.end == 7
+  expect reopened.load(cells[1]) == [9]
+}
+
+test "nothing of a bank's earlier log shows through" {
+  _ = log_of(List.filled(12, u8(99)))
+  count = each(0..=12)
+  _ = log_of(List.filled_by(count, id => u8(id)))
+  expect saved_ids() == List.filled_by(count, id => u64(id))
+}
+
+test "a log carries on past a torn cell" {
+  var log = log_of([1, 2, 3, 4])
+  Flash.cut_power(each(0, 1), each(Tear.nothing, :first_half, :last_half, :random_bits(1)))
+  log.add(5, [5])
+  expect log.flush() fails :power_lost
+  Flash.restore_power()
+
+  expect log.index().size == 4
+  log.add(6, [6])
+  log.flush()
+  expect saved_ids() == [1, 2, 3, 4, 6]
+}
+
+test "a log that's restarted at a later sector keeps what's before it" {
+  var log = log_of([1, 2])
+  for id in [u8(3), 4] {
+    log.restart_at(1)
+    log.add(id, [id])
+    log.flush()
+  }
+
+  expect saved_ids() == [1, 2, 4]
+}
+
+test "a log stays inside its bank" {
+  Flash.program(1024, [0; 64])
+  var log = log_of(List.filled(12, u8(1)))
+  expect log.add(2, [2]) fails :full
+  expect is_erased(Flash.bytes[..256]) and Flash.bytes[1024] == 0
+}
+
+test "a record may fill a sector, apart from its header" {
+  expect small_log(243) succeeds
+  expect small_log(244) fails :record_too_large
+}
