@@ -39,3 +39,20 @@ internal fn is_erased(bytes: [u8]) -> Bool {
   for byte in bytes { common &= byte }
   common == erased
 }
+
+// Erases as many sectors as the bytes need, and writes them there.
+internal fn write_sectors(first_sector: Int, bytes: [u8]) {
+  geometry = Flash.geometry()
+  for index in 0..bytes.size.ceil_div(geometry.sector_size) {
+    part = bytes.chunk_up_to(index, geometry.sector_size)
+    address = (first_sector + index) * geometry.sector_size
+    aligned = part.size - part.size % geometry.write_size
+    Flash.erase(first_sector + index)
+    if aligned > 0 { Flash.program(address, part[..aligned]) }
+    if aligned < part.size {
+      var padded = [erased; max_write_size]
+      padded[..part.size - aligned].copy_from(part[aligned..])
+      Flash.program(address + aligned, padded[..geometry.write_size])
+    }
+  }
+}

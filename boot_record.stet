@@ -1,0 +1,82 @@
+// The boot record, which selects both the firmware and the records that go with it. Anything that
+// takes more than one write is prepared where the boot record doesn't point, and takes effect when
+// a new one is committed.
+//
+// Sectors 0 and 1 each have a copy. They're written in that order, so one is always whole, and the
+// first is the newer if both are. A commit writes both, since otherwise one damaged bit would bring
+// back an earlier record.
+import bytes { Bytes }
+import crc
+import ./flash { Flash, max_write_size }
+
+pub type Side = a | b
+
+pub fn Side.other(self) -> Side {
+  if self is :a { :b } else { :a }
+}
+
+// Identifies some bytes on the flash.
+pub data Fingerprint { size: u32, checksum: u32 }
+
+// A release: the slot that it's in, what that should hold, and which of its banks has the records.
+pub data Selection { slot: Side, image: Fingerprint, manifest: Fingerprint, bank: Side }
+
+pub data BootRecord is Bytes { firmware_sectors: u32, active: Selection }
+
+// A boot record that's on the flash. The sequence number counts commits.
+pub type Committed { pub readonly record: BootRecord, sequence: u64 }
+
+// A copy has a CRC-32C of the rest of it, these parts, and then zeros. It fits the smallest sector.
+const sequence_offset = 4
+const record_offset = 12
+const copy_size = max_write_size
+
+type Page = [u8; copy_size]
+
+// Returns none if there's no whole copy.
+pub fn load() -> Committed? {
+  page = try mend_copies()
+  var at = record_offset
+  record = try bytes.try_decode_at<BootRecord>(page, edit at)
+  Committed { record, sequence: page.load_le64(sequence_offset) }
+}
+
+// If this fails, the flash has either the new record or the old one.
+pub fn commit(record: BootRecord) -> ignorable Committed {
+  claim if succeeds { result.record == record }
+
+  sequence: u64 = if mend_copies() is some(last) { last.load_le64(sequence_offset) + 1 } else { 0 }
+  encoded = bytes.encode(record)
+  var page: Page = [0; copy_size]
+  page.store_le64(sequence_offset, sequence)
+  page[record_offset..record_offset + encoded.size].copy_from(encoded)
+  page.store_le32(0, checksum(page))
+
+  flash.write_sectors(0, page)
+  flash.write_sectors(1, page)
+  Committed { record, sequence }
+}
+
+// A later commit that's torn can't pass for this one. It leaves extra bits set, so its number only
+// looks larger.
+pub fn Committed.is_current(self) -> Bool {
+  var sequence = [u8(0); 8]
+  Flash.read(sequence_offset, edit sequence)
+  sequence.load_le64(0) == @sequence
+}
+
+// Returns the newest whole copy, after making the other the same.
+fn mend_copies() -> Page? {
+  pages = [read_copy(0), read_copy(1)]
+  newest = try pages.find_where(page => page.load_le32(0) == checksum(page))
+  if pages[0] != pages[1] { flash.write_sectors(1 - newest, pages[newest]) }
+  pages[newest]
+}
+
+fn checksum(page: Page) -> u32 { crc.crc32c(0, page[sequence_offset..]) }
+
+fn read_copy(sector: Int) -> Page {
+  var page: Page = [0; copy_size]
+  Flash.read(sector * Flash.geometry().sector_size, edit page)
+  page
+}
