@@ -8,6 +8,8 @@ pub type Refused =
   | chip_too_small
   | firmware_too_large
   | record_too_large
+  | wrong_release
+  | stale
   | full
 
 pub Refused is Shown {
@@ -18,6 +20,8 @@ pub Refused is Shown {
       :chip_too_small => "the chip has too little room for two slots and their records"
       :firmware_too_large => "the image and its manifest don't fit in a slot"
       :record_too_large => "a record doesn't fit in one sector"
+      :wrong_release => "the records belong to another release"
+      :stale => "the flash has changed since the store was opened"
       :full => "the record area has no room for that many records"
     }
   }

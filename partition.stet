@@ -1,7 +1,8 @@
 // How a chip is divided. After the two copies of the boot record come the two slots, and each slot
 // has its firmware and then two banks for its records.
 import ./boot_record { Side }
-import ./flash { Geometry }
+import ./failures { Refused }
+import ./flash { Flash, Geometry }
 import ./record_log { Bank }
 
 const boot_sectors = 2
@@ -18,6 +19,10 @@ pub fn Partition.new(geometry: Geometry, firmware_sectors: Size) -> Partition? {
   bank_sectors = (geometry.sector_count - boot_sectors - 2 * firmware_sectors) / 4
   if bank_sectors < min_bank_sectors { return none }
   Partition { geometry, firmware_sectors, bank_sectors }
+}
+
+pub fn Partition.of_chip(firmware_sectors: Size) -> Partition {
+  Partition.new(Flash.geometry(), firmware_sectors) else fail Refused.chip_too_small
 }
 
 pub fn Partition.first_sector(self, slot: Side) -> Size {

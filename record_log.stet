@@ -51,6 +51,17 @@ pub fn RecordLog.new(bank: Bank, record_size: Size) -> RecordLog {
 
 pub fn RecordLog.is_full(self) -> Bool { @end == @room_after(0) }
 
+// The most records that a bank should hold. With half of it spare, a compaction never copies more
+// records than there have been writes since the last.
+pub fn RecordLog.capacity(self) -> Int { @bank.sector_count / 2 * @cells_per_sector }
+
+// Says whether the log on the flash still ends where this one does.
+pub fn RecordLog.is_current(edit self) -> Bool {
+  if @is_full() { return true }
+  Flash.read(@address(@end), edit @loaded)
+  is_erased(@loaded)
+}
+
 pub fn RecordLog.used_sectors(self) -> Size { Int(@end).ceil_div(@cells_per_sector) }
 
 // How many cells there are after that many sectors.

@@ -3,7 +3,7 @@
 
 pub module
 
-import ./boot_record { BootRecord, Committed }
+import ./boot_record { BootRecord }
 import ./columns { Codec }
 import ./failures
 import ./firmware
@@ -22,9 +22,8 @@ pub fn provision(release: Release, firmware_size: Size)
     fails Damaged | Refused | FlashFault | BadLayout uses Flash {
   layout.check_layout(release.fields)
   if boot_record.load() is not none { fail Refused.already_provisioned }
-  geometry = Flash.geometry()
-  firmware_sectors = firmware_size.ceil_div(geometry.sector_size)
-  partition = Partition.new(geometry, firmware_sectors) else fail Refused.chip_too_small
+  firmware_sectors = firmware_size.ceil_div(Flash.geometry().sector_size)
+  partition = Partition.of_chip(firmware_sectors)
 
   active = firmware.write(partition, :a, release)
   var log =
@@ -38,8 +37,9 @@ pub data Start { version: u32, image_address: Int, image_size: Int }
 
 // The boot loader calls this once each time that the kiosk starts.
 pub fn boot() -> Start fails Damaged | Refused | FlashFault uses Flash {
-  (committed, partition) = load()
-  active = committed.record.active
+  record = boot_record.load()?.record else fail Refused.no_boot_record
+  partition = Partition.of_chip(record.firmware_sectors)
+  active = record.active
   if not firmware.is_intact(partition, active) { fail Damaged.firmware }
 
   Start {
@@ -47,11 +47,4 @@ pub fn boot() -> Start fails Damaged | Refused | FlashFault uses Flash {
     image_address: partition.firmware_address(active.slot),
     image_size: active.image.size,
   }
-}
-
-fn load() -> (Committed, Partition) {
-  committed = boot_record.load() else fail Refused.no_boot_record
-  partition = Partition.new(Flash.geometry(), committed.record.firmware_sectors)
-    else fail Refused.chip_too_small
-  (committed, partition)
 }

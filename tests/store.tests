@@ -1,0 +1,69 @@
+import rollback/flash { Flash }
+import rollback/layout { number, text }
+import rollback/store { Store }
+import ./kiosk { first_bag, first_fields, open_first }
+
+with Flash = kiosk.provisioned_chip()
+
+test "changes are there when the store is opened again" {
+  var store = open_first()
+  store.put(u64.max_value(), first_bag("KHAN/SARA", 20))
+  store.put(0, first_bag("NOOR", 7))
+  store.put(5, first_bag("LEE/MIN", 9))
+  store.put(0, first_bag("NOOR", 8))
+  expect store.remove(5) and not store.remove(5)
+
+  store = open_first()
+  expect store.ids() == [0, u64.max_value()]
+  expect store.get(0) == first_bag("NOOR", 8)
+  expect store.get(5) is none
+}
+
+test "firmware with another version or layout can't open the records" {
+  expect Store.open(2, first_fields) fails :wrong_release
+  expect Store.open(1, first_fields.reversed()) fails :wrong_release
+  expect Store.open(1, [text("name", 12), number("kg", 1, 256)]) fails :wrong_release
+}
+
+test "a record that doesn't fit the layout changes nothing" {
+  var store = open_first()
+  store.put(1, first_bag("NOOR", 7))
+  expect store.put(1, first_bag("OMAR", 256)) fails :wrong_value("kg")
+  expect store.get(1) == first_bag("NOOR", 7)
+}
+
+test "a full store takes no new record, but can be changed without end" {
+  var store = open_first()
+  expect store.capacity() == 8
+  for kg in 0..40 {
+    for id in 0..8 { store.put(u64(id), first_bag("BAG {id}", kg)) }
+    expect store.put(8, first_bag("", 0)) fails :full
+  }
+
+  store.remove(0)
+  store.put(8, first_bag("BAG 8", 39))
+  store = open_first()
+  for id in 1..=8 { expect store.get(u64(id)) == first_bag("BAG {id}", 39) }
+}
+
+test "of two open stores, the one that falls behind is refused" {
+  var one = open_first(), other = open_first()
+  for kg in 0..each(1, 17, 40) { one.put(1, first_bag("NOOR", kg)) }
+  expect other.put(2, first_bag("OMAR", 1)) fails :stale
+  expect other.get(1) fails :stale
+  expect other.remove(1) fails :stale
+}
+
+test "after a fault, a store goes on only if the write left no trace" {
+  var store = open_first()
+  Flash.cut_power(1, :nothing)
+  expect store.put(1, first_bag("NOOR", 1)) fails :power_lost
+  Flash.restore_power()
+  store.put(2, first_bag("OMAR", 2))
+
+  Flash.cut_power(0, :first_half)
+  expect store.put(3, first_bag("LEE", 3)) fails :power_lost
+  Flash.restore_power()
+  expect store.put(4, first_bag("ALI", 4)) fails :stale
+  expect open_first().ids() == [2]
+}
