@@ -1,5 +1,6 @@
-// The ways in which the updater fails. The package's users know these as `rollback.Refused` and so
-// on.
+// The ways in which the updater fails.
+
+pub module
 
 // The call was turned down, and has changed neither the records nor the release that will start.
 pub type Refused =

@@ -5,15 +5,13 @@ pub module
 
 import ./boot_record { BootRecord }
 import ./columns { Codec }
-import ./failures
+import ./failures { Damaged, Refused }
 import ./firmware
 import ./flash { Flash, FlashFault }
 import ./layout { BadLayout }
 import ./partition { Partition }
 import ./record_log { RecordLog }
 
-pub type Damaged = failures.Damaged
-pub type Refused = failures.Refused
 pub type Release = firmware.Release
 
 // Sets up a chip with its first release, and no records. Each slot gets `firmware_size` bytes for

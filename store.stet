@@ -4,16 +4,12 @@ pub module
 
 import ./boot_record { BootRecord, Committed }
 import ./columns { Codec }
-import ./failures
+import ./failures { Damaged, Refused }
 import ./firmware { Manifest }
 import ./flash { Flash, FlashFault }
 import ./layout { BadRecord, Field, Value }
 import ./partition { Partition }
 import ./record_log { Cell, RecordLog }
-
-pub type Refused = failures.Refused
-
-pub type Damaged = failures.Damaged
 
 // A call fails with `Refused.stale` if the flash has changed other than by this store's successful
 // calls, as it may have after a `FlashFault`. Open the store again to go on.
