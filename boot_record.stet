@@ -21,7 +21,14 @@ pub data Fingerprint { size: u32, checksum: u32 }
 // A release: the slot that it's in, what that should hold, and which of its banks has the records.
 pub data Selection { slot: Side, image: Fingerprint, manifest: Fingerprint, bank: Side }
 
-pub data BootRecord is Bytes { firmware_sectors: u32, active: Selection }
+pub data Trial {
+  // The release to fall back to. Nothing writes to its slot while the trial runs.
+  previous: Selection,
+}
+
+pub type Phase = confirmed | on_trial(Trial)
+
+pub data BootRecord is Bytes { firmware_sectors: u32, active: Selection, phase: Phase = :confirmed }
 
 // A boot record that's on the flash. The sequence number counts commits.
 pub type Committed { pub readonly record: BootRecord, sequence: u64 }

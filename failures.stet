@@ -12,6 +12,13 @@ pub type Refused =
   | wrong_release
   | stale
   | full
+  | same_version
+  | trial_in_progress
+  | no_trial
+  // The new layout can't represent what the record with this id has in this field.
+  | cannot_migrate(u64, Text)
+  // The old layout can't represent what's in this field, and the trial isn't confirmed yet.
+  | cannot_carry_back(Text)
 
 pub Refused is Shown {
   fn text(self) -> Text {
@@ -24,6 +31,11 @@ pub Refused is Shown {
       :wrong_release => "the records belong to another release"
       :stale => "the flash has changed since the store was opened"
       :full => "the record area has no room for that many records"
+      :same_version => "that version is running already"
+      :trial_in_progress => "the running release has to be confirmed first"
+      :no_trial => "no release is on trial"
+      :cannot_migrate(id, field) => "the new layout can't represent {field} of record {id}"
+      :cannot_carry_back(field) => "the previous release's layout can't represent that {field}"
     }
   }
 }

@@ -2,14 +2,19 @@
 
 pub module
 
-import ./boot_record { BootRecord, Committed }
+import ./boot_record { BootRecord, Committed, Trial }
 import ./columns { Codec }
+import ./conversion { Conversion, Misfit }
 import ./failures { Damaged, Refused }
+import ./fallback { Fallback }
 import ./firmware { Manifest }
 import ./flash { Flash, FlashFault }
-import ./layout { BadRecord, Field, Value }
+import ./layout { BadLayout, BadRecord, Field, Value }
+import ./migration { BadSteps }
 import ./partition { Partition }
 import ./record_log { Cell, RecordLog }
+
+pub type Release = firmware.Release
 
 // A call fails with `Refused.stale` if the flash has changed other than by this store's successful
 // calls, as it may have after a `FlashFault`. Open the store again to go on.
@@ -23,6 +28,8 @@ pub unique type Store {
   cells: Map<u64, Cell>,
   // Room for the bytes of one record.
   scratch: List<u8>,
+  // This is here until a trial is confirmed.
+  way_back: Fallback?,
 }
 
 // The firmware passes the version and the layout that it was built with.
@@ -34,17 +41,30 @@ pub fn Store.open(version: u32, fields: [Field]) -> Store fails Damaged | FlashF
   manifest = firmware.read_manifest(partition, active)
   if manifest.version != version or manifest.fields != fields { fail Refused.wrong_release }
 
+  way_back: Fallback? = match committed.record.phase {
+    :confirmed => none
+    :on_trial(trial) => Fallback.new(partition, manifest, trial)
+  }
+
   codec = Codec.new(fields)
   var log = RecordLog.new(partition.bank(active.slot, active.bank), codec.record_size)
   cells = log.index()
   scratch = List.filled(codec.record_size, u8(0))
-  Store { committed, partition, manifest, codec, log, cells, scratch }
+  Store { committed, partition, manifest, codec, log, cells, scratch, way_back }
 }
 
 pub fn Store.size(self) -> Int { @cells.size }
 
-// The most records that it can hold.
-pub fn Store.capacity(self) -> Int { @log.capacity() }
+// The most records that it can hold. During a trial, they have to fit the old release's area too.
+pub fn Store.capacity(self) -> Int {
+  if @way_back is some(way_back) {
+    min(@log.capacity(), way_back.capacity())
+  } else {
+    @log.capacity()
+  }
+}
+
+pub fn Store.is_on_trial(self) -> Bool { @way_back is not none }
 
 pub fn Store.has(self, id: u64) -> Bool { @cells.has(id) }
 
@@ -63,6 +83,10 @@ pub fn Store.put(edit self, id: u64, values: [Value])
     fails BadRecord | Damaged | FlashFault | Refused uses Flash {
   @check_current()
   @codec.encode(values, edit @scratch)
+  if edit @way_back is some(way_back) {
+    way_back.convert(@scratch) catch misfit { fail Refused.cannot_carry_back(misfit.field) }
+  }
+
   if @size() >= @capacity() and not @has(id) { fail Refused.full }
 
   if @log.is_full() { @compact() }
@@ -82,6 +106,50 @@ pub fn Store.remove(edit self, id: u64) -> ignorable Bool fails Damaged | FlashF
   @log.flush()
   @cells.swap_remove(id)
   true
+}
+
+// Puts a release in the other slot with a converted copy of the records, and selects it for a
+// trial. This store is stale from then on, so restart the kiosk.
+pub fn Store.install(edit self, release: Release)
+    fails BadLayout | BadSteps | Damaged | FlashFault | Refused uses Flash {
+  @check_current()
+  if @is_on_trial() { fail Refused.trial_in_progress }
+
+  // Otherwise the running firmware could open the trial's records, and confirm it unseen.
+  if release.version == @manifest.version { fail Refused.same_version }
+  layout.check_layout(release.fields)
+  var conversion = Conversion.new(@manifest.fields, release.steps, release.fields)
+
+  next = firmware.write(@partition, @committed.record.active.slot.other(), release)
+  var next_log = RecordLog.new(@partition.bank(next.slot, next.bank), conversion.new_size)
+  @migrate(edit conversion, edit next_log)
+
+  record = @committed.record
+  trial = Trial { previous: record.active }
+  boot_record.commit(BootRecord { ..record, active: next, phase: :on_trial(trial) })
+}
+
+fn Store.migrate(edit self, edit conversion: Conversion, edit next_log: RecordLog) {
+  if @size() > next_log.capacity() { fail Refused.full }
+  next_log.restart_at(0)
+  var converted = List.filled(conversion.new_size, u8(0))
+  for id, cell in @cells {
+    conversion.forward(@log.load(cell), edit converted) catch Misfit(misfit) {
+      fail Refused.cannot_migrate(id, misfit.field)
+    }
+
+    next_log.add(id, converted)
+  }
+
+  next_log.flush()
+}
+
+// Keeps the running release for good. It does nothing if there's no trial.
+pub fn Store.confirm(edit self) fails FlashFault | Refused uses Flash {
+  @check_current()
+  if not @is_on_trial() { return }
+  @committed = boot_record.commit(BootRecord { ..@committed.record, phase: :confirmed })
+  @way_back = none
 }
 
 fn Store.check_current(edit self) {

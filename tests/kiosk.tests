@@ -2,6 +2,7 @@
 import rollback { Release }
 import rollback/flash { Flash, Geometry }
 import rollback/layout { Field, Value, number, text }
+import rollback/migration { Step }
 import rollback/simulated { SimulatedFlash, Tear }
 import rollback/store { Store }
 
@@ -18,6 +19,37 @@ pub fn first_release() -> Release {
 pub fn open_first() -> Store { Store.open(1, first_fields) }
 
 pub fn first_bag(name: Str, kg: Int) -> List<Value> { [:text(name), :number(kg)] }
+
+pub const second_fields: List<Field> = [
+  text("family", 12),
+  text("given", 10),
+  number("weight", 0, 9999),
+]
+
+const second_steps: List<Step> = [
+  :split("name", '/', text("family", 12), text("given", 10)),
+  :rename("kg", "weight"),
+  :widen(number("weight", 0, 9999)),
+]
+
+pub fn second_release() -> Release {
+  Release { version: 2, image: "second image", fields: second_fields, steps: second_steps }
+}
+
+pub fn open_second() -> Store { Store.open(2, second_fields) }
+
+pub fn second_bag(family: Str, given: Str, weight: Int) -> List<Value> {
+  [:text(family), :text(given), :number(weight)]
+}
+
+// Saves that many bags under the first release, and starts the second on trial.
+pub fn start_trial(bags: Int) -> Store {
+  var store = open_first()
+  for id in 0..bags { store.put(u64(id), first_bag("KHAN/SARA", id % 256)) }
+  store.install(second_release())
+  _ = rollback.boot()
+  open_second()
+}
 
 pub fn provisioned_chip() -> SimulatedFlash {
   var chip = SimulatedFlash.new(geometry)
