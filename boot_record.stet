@@ -24,9 +24,23 @@ pub data Selection { slot: Side, image: Fingerprint, manifest: Fingerprint, bank
 pub data Trial {
   // The release to fall back to. Nothing writes to its slot while the trial runs.
   previous: Selection,
+  // The trial's log has the migrated records up to this cell. The rest of it is the journal.
+  journal_start: u32,
+  // A fallback keeps this many sectors of the old log, and adds the journal's changes after them.
+  kept_sectors: u32,
+  starts_left: u32,
 }
 
-pub type Phase = confirmed | on_trial(Trial)
+// The same trial, with all of its records counted as changes to an empty old log.
+pub fn Trial.from_scratch(self) -> Trial { Trial { ..self, journal_start: 0, kept_sectors: 0 } }
+
+pub type Phase =
+  | confirmed
+  | on_trial(Trial)
+  // The trial has failed, and its changes aren't all carried back yet. Neither release may run.
+  | falling_back(Trial)
+  // The trial of this version failed, and the release before it is active again.
+  | fell_back(u32)
 
 pub data BootRecord is Bytes { firmware_sectors: u32, active: Selection, phase: Phase = :confirmed }
 

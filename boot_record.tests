@@ -20,6 +20,17 @@ test "a boot record reads back" (record: BootRecord) {
   expect load()?.record == record
 }
 
+test "the largest boot record fits its page" {
+  most = u32.max_value()
+  large = Fingerprint { size: most, checksum: most }
+  active = Selection { slot: :a, image: large, manifest: large, bank: :a }
+  previous = Selection { ..active, slot: :b }
+  trial = Trial { previous, journal_start: most, kept_sectors: most, starts_left: most }
+  record = BootRecord { firmware_sectors: most, active, phase: :on_trial(trial) }
+  commit(record)
+  expect load()?.record == record
+}
+
 test "after two power cuts in a row, the record is one that was committed or being committed" {
   commit(numbered(0))
   commit(numbered(1))

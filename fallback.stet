@@ -1,9 +1,9 @@
 // The way back from a trial to the release before it.
-import ./boot_record { Trial }
+import ./boot_record { BootRecord, Trial }
 import ./conversion { Conversion, Misfit }
 import ./firmware { Manifest }
 import ./partition { Partition }
-import ./record_log { RecordLog }
+import ./record_log { Cell, RecordLog }
 
 pub type Fallback {
   conversion: Conversion,
@@ -21,7 +21,7 @@ pub fn Fallback.new(partition: Partition, manifest: Manifest, trial: Trial) -> F
   }
 
   Fallback {
-    old_log: RecordLog.new(partition.bank(previous.slot, previous.bank), conversion.old_size),
+    old_log: RecordLog.new(partition.records_of(previous), conversion.old_size),
     old_record: List.filled(conversion.old_size, u8(0)),
     conversion,
   }
@@ -33,4 +33,62 @@ pub fn Fallback.capacity(self) -> Int { @old_log.capacity() }
 // Converts one of the trial's records, and fails if the old layout can't represent it.
 pub fn Fallback.convert(edit self, record: [u8]) fails Misfit {
   @conversion.back(record, edit @old_record)
+}
+
+// The ids of the records that the old release had at the switch.
+pub fn Fallback.old_ids(edit self) -> List<u64> { @old_log.index().keys() }
+
+// Carries a failed trial's changes back, and then selects the previous release. Until that last
+// commit, the journal and the old log's kept sectors stay as they are, so after a power cut this
+// just runs again.
+pub fn finish(partition: Partition, record: BootRecord, trial: Trial) -> BootRecord {
+  manifest = firmware.read_manifest(partition, record.active)
+  var fallback = Fallback.new(partition, manifest, trial)
+  var journal = RecordLog.new(partition.records_of(record.active), fallback.conversion.new_size)
+  var changes = net_changes(edit journal, trial), kept_sectors = trial.kept_sectors
+
+  // The old bank had room for a full store at the switch. So if the changes don't fit, they
+  // outnumber the records, and it's cheaper to write those.
+  if changes.size > fallback.old_log.room_after(kept_sectors) {
+    boot_record.commit(BootRecord { ..record, phase: :falling_back(trial.from_scratch()) })
+    changes = net_changes(edit journal, trial.from_scratch())
+    kept_sectors = 0
+  }
+
+  fallback.carry_back(edit journal, changes, kept_sectors)
+  restored = BootRecord { ..record, active: trial.previous, phase: :fell_back(manifest.version) }
+  boot_record.commit(restored).record
+}
+
+// Finds the latest version of each record that the trial changed, or none if it was removed.
+fn net_changes(edit journal: RecordLog, trial: Trial) -> Map<u64, Cell?> {
+  var changes = Map<u64, Cell?>()
+  journal.scan(trial.journal_start, entry => {
+    changes[entry.id] = if entry.is_removal { none } else { entry.cell }
+  })
+
+  if trial.kept_sectors == 0 { changes.retain((_, cell) => cell is not none) }
+  changes
+}
+
+fn Fallback.carry_back(
+  edit self,
+  edit journal: RecordLog,
+  changes: Map<u64, Cell?>,
+  kept_sectors: Size,
+) {
+  @old_log.restart_at(kept_sectors)
+  for id, latest in changes {
+    if latest is some(cell) {
+      @convert(journal.load(cell)) catch Misfit(_) {
+        panic("a trial only saves records that convert back")
+      }
+
+      @old_log.add(id, @old_record)
+    } else {
+      @old_log.add(id, none)
+    }
+  }
+
+  @old_log.flush()
 }

@@ -1,6 +1,6 @@
 // How a chip is divided. After the two copies of the boot record come the two slots, and each slot
 // has its firmware and then two banks for its records.
-import ./boot_record { Side }
+import ./boot_record { Selection, Side }
 import ./failures { Refused }
 import ./flash { Flash, Geometry }
 import ./record_log { Bank }
@@ -40,6 +40,8 @@ pub fn Partition.bank(self, slot: Side, bank: Side) -> Bank {
   first_sector = if bank is :a { records_start } else { records_start + @bank_sectors }
   Bank { geometry: @geometry, first_sector, sector_count: @bank_sectors }
 }
+
+pub fn Partition.records_of(self, release: Selection) -> Bank { @bank(release.slot, release.bank) }
 
 pub type Region = firmware(Side) | bank(Side, Side)
 

@@ -3,9 +3,10 @@
 
 pub module
 
-import ./boot_record { BootRecord }
+import ./boot_record { BootRecord, Trial }
 import ./columns { Codec }
 import ./failures { Damaged, Refused }
+import ./fallback
 import ./firmware
 import ./flash { Flash, FlashFault }
 import ./layout { BadLayout }
@@ -24,25 +25,72 @@ pub fn provision(release: Release, firmware_size: Size)
   partition = Partition.of_chip(firmware_sectors)
 
   active = firmware.write(partition, :a, release)
-  var log =
-    RecordLog.new(partition.bank(active.slot, active.bank), Codec.new(release.fields).record_size)
+  var log = RecordLog.new(partition.records_of(active), Codec.new(release.fields).record_size)
   log.restart_at(0)
   boot_record.commit(BootRecord { firmware_sectors: u32(firmware_sectors), active })
 }
 
-// The firmware that the boot loader is to run.
-pub data Start { version: u32, image_address: Int, image_size: Int }
+pub type Status =
+  | confirmed
+  | on_trial
+  // The trial of this version failed. Every start says so until the next install.
+  | fell_back_from(u32)
 
-// The boot loader calls this once each time that the kiosk starts.
+// The firmware that the boot loader is to run.
+pub data Start { version: u32, status: Status, image_address: Int, image_size: Int }
+
+// The boot loader calls this once each time that the kiosk starts. If a trial has failed, this
+// carries its changes back and returns the release before it.
 pub fn boot() -> Start fails Damaged | Refused | FlashFault uses Flash {
-  record = boot_record.load()?.record else fail Refused.no_boot_record
+  var record = boot_record.load()?.record else fail Refused.no_boot_record
   partition = Partition.of_chip(record.firmware_sectors)
+  if record.phase is :on_trial(trial) {
+    record.phase = judge(partition, record, trial)
+    boot_record.commit(record)
+  }
+
+  if record.phase is :falling_back(trial) { record = fallback.finish(partition, record, trial) }
+
   active = record.active
   if not firmware.is_intact(partition, active) { fail Damaged.firmware }
-
   Start {
     version: firmware.read_manifest(partition, active).version,
+    status: match record.phase {
+      :confirmed => :confirmed
+      :on_trial(_) => :on_trial
+      :fell_back(version) => :fell_back_from(version)
+      :falling_back(_) => panic("the fallback has finished")
+    },
     image_address: partition.firmware_address(active.slot),
     image_size: active.image.size,
+  }
+}
+
+// Gives a trial one more start, or fails it.
+fn judge(partition: Partition, record: BootRecord, trial: Trial) -> boot_record.Phase {
+  if not firmware.is_intact(partition, record.active) { return :falling_back(trial) }
+  if trial.starts_left > 0 {
+    return :on_trial(Trial { ..trial, starts_left: trial.starts_left - 1 })
+  }
+
+  // A doubtful release is better than one that can't start at all.
+  if firmware.is_intact(partition, trial.previous) {
+    :falling_back(trial)
+  } else {
+    :on_trial(trial)
+  }
+}
+
+// Fails the trial, so that the next `boot` falls back. An open store is stale from then on.
+pub fn reject() fails Damaged | Refused | FlashFault uses Flash {
+  record = boot_record.load()?.record else fail Refused.no_boot_record
+  match record.phase {
+    :confirmed | :fell_back(_) => fail Refused.no_trial
+    :falling_back(_) => {}
+    :on_trial(trial) => {
+      partition = Partition.of_chip(record.firmware_sectors)
+      if not firmware.is_intact(partition, trial.previous) { fail Damaged.firmware }
+      boot_record.commit(BootRecord { ..record, phase: :falling_back(trial) })
+    }
   }
 }

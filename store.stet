@@ -16,6 +16,8 @@ import ./record_log { Cell, RecordLog }
 
 pub type Release = firmware.Release
 
+pub type Starts = u32 where it >= 1
+
 // A call fails with `Refused.stale` if the flash has changed other than by this store's successful
 // calls, as it may have after a `FlashFault`. Open the store again to go on.
 pub unique type Store {
@@ -42,12 +44,13 @@ pub fn Store.open(version: u32, fields: [Field]) -> Store fails Damaged | FlashF
   if manifest.version != version or manifest.fields != fields { fail Refused.wrong_release }
 
   way_back: Fallback? = match committed.record.phase {
-    :confirmed => none
+    :confirmed | :fell_back(_) => none
     :on_trial(trial) => Fallback.new(partition, manifest, trial)
+    :falling_back(_) => fail Refused.wrong_release
   }
 
   codec = Codec.new(fields)
-  var log = RecordLog.new(partition.bank(active.slot, active.bank), codec.record_size)
+  var log = RecordLog.new(partition.records_of(active), codec.record_size)
   cells = log.index()
   scratch = List.filled(codec.record_size, u8(0))
   Store { committed, partition, manifest, codec, log, cells, scratch, way_back }
@@ -110,7 +113,9 @@ pub fn Store.remove(edit self, id: u64) -> ignorable Bool fails Damaged | FlashF
 
 // Puts a release in the other slot with a converted copy of the records, and selects it for a
 // trial. This store is stale from then on, so restart the kiosk.
-pub fn Store.install(edit self, release: Release)
+//
+// The trial fails unless it's confirmed within that many starts.
+pub fn Store.install(edit self, release: Release, starts: Starts = 3)
     fails BadLayout | BadSteps | Damaged | FlashFault | Refused uses Flash {
   @check_current()
   if @is_on_trial() { fail Refused.trial_in_progress }
@@ -121,11 +126,20 @@ pub fn Store.install(edit self, release: Release)
   var conversion = Conversion.new(@manifest.fields, release.steps, release.fields)
 
   next = firmware.write(@partition, @committed.record.active.slot.other(), release)
-  var next_log = RecordLog.new(@partition.bank(next.slot, next.bank), conversion.new_size)
+  var next_log = RecordLog.new(@partition.records_of(next), conversion.new_size)
   @migrate(edit conversion, edit next_log)
 
+  // Leave room to carry a whole store's worth of changes back.
+  if @log.room_after(@log.used_sectors()) < @log.capacity() { @compact() }
+
   record = @committed.record
-  trial = Trial { previous: record.active }
+  trial = Trial {
+    previous: record.active,
+    journal_start: next_log.end,
+    kept_sectors: u32(@log.used_sectors()),
+    starts_left: starts,
+  }
+
   boot_record.commit(BootRecord { ..record, active: next, phase: :on_trial(trial) })
 }
 
@@ -160,14 +174,59 @@ fn Store.check_current(edit self) {
 fn Store.compact(edit self) {
   var record = copy @committed.record
   record.active.bank = record.active.bank.other()
-  var log = RecordLog.new(@partition.bank(record.active.slot, record.active.bank), @log.record_size)
+  var log = RecordLog.new(@partition.records_of(record.active), @log.record_size)
   log.restart_at(0)
 
   var cells = copy @cells
-  for id, edit cell in cells { cell = log.add(id, @log.load(cell)) }
-  log.flush()
+  if record.phase is :on_trial(trial) {
+    record.phase = :on_trial(@copy_with_journal(trial, edit log, edit cells))
+  } else {
+    @copy_records(edit log, edit cells, _ => true)
+  }
 
+  log.flush()
   @committed = boot_record.commit(record)
   @log = log
   @cells = cells
+}
+
+// Copies the records that the trial hasn't changed, and then a journal with one cell for each that
+// it has. Returns the trial as it stands in the new log.
+fn Store.copy_with_journal(
+  edit self,
+  trial: Trial,
+  edit log: RecordLog,
+  edit cells: Map<u64, Cell>,
+) -> Trial {
+  edit way_back = @way_back else panic("a trial has a way back")
+  var removed: List<u64> = if trial.kept_sectors == 0 { [] } else { way_back.old_ids() }
+  removed.retain(id => not @cells.has(id))
+
+  // Once the removals outnumber the unchanged records, those are the cheaper ones to carry back.
+  // This also keeps removals from taking more than a quarter of the bank.
+  if removed.size > @cells.count((_, cell) => cell < trial.journal_start) {
+    @copy_records(edit log, edit cells, _ => true)
+    return trial.from_scratch()
+  }
+
+  @copy_records(edit log, edit cells, cell => cell < trial.journal_start)
+  journal_start = log.end
+  @copy_records(edit log, edit cells, cell => cell >= trial.journal_start)
+  for id in removed { log.add(id, none) }
+  Trial { ..trial, journal_start }
+}
+
+// Copies some records to another log. `cells` is a copy of the index, and gets their new places.
+fn Store.copy_records(
+  edit self,
+  edit log: RecordLog,
+  edit cells: Map<u64, Cell>,
+  is_chosen: fn(Cell) -> Bool,
+) {
+  for at in 0..@cells.size {
+    cell = @cells.value_at(at)
+    if is_chosen(cell) {
+      cells.value_at(at) = log.add(@cells.key_at(at), @log.load(cell))
+    }
+  }
 }

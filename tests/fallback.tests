@@ -1,0 +1,83 @@
+import rollback
+import rollback/flash { Flash, Geometry }
+import rollback/simulated { SimulatedFlash, Usage }
+import ./kiosk { first_bag, open_first, open_second, second_bag, start_trial }
+
+with Flash = kiosk.provisioned_chip()
+
+test "a rejected trial's additions, changes and removals are carried back" {
+  var store = start_trial(3)
+  store.put(1, second_bag("LEE", "MIN", 30))
+  store.remove(2)
+  store.put(3, second_bag("NOOR", "", 255))
+  rollback.reject()
+  expect store.confirm() fails :stale
+  expect open_first() fails :wrong_release
+  expect open_second() fails :wrong_release
+
+  start = rollback.boot()
+  expect start.version == 1 and start.status == :fell_back_from(2)
+  store = open_first()
+  expect store.ids() == [0, 1, 3]
+  expect store.get(0) == first_bag("KHAN/SARA", 0)
+  expect store.get(1) == first_bag("LEE/MIN", 30)
+  expect store.get(3) == first_bag("NOOR", 255)
+}
+
+test "a trial gets three starts, and can be confirmed on the last" {
+  _ = start_trial(1)
+  for _ in 0..2 { expect rollback.boot().status == :on_trial }
+  var store = open_second()
+  is_confirmed = each(false, true)
+  if is_confirmed { store.confirm() }
+
+  expected: rollback.Status = if is_confirmed { :confirmed } else { :fell_back_from(2) }
+  for _ in 0..2 { expect rollback.boot().status == expected }
+  expect rollback.reject() fails :no_trial
+}
+
+test "a trial whose image is damaged falls back with its changes" {
+  var store = start_trial(0)
+  store.put(1, second_bag("LEE", "MIN", 30))
+  Flash.flip_bit(rollback.boot().image_address)
+  expect rollback.boot().status == :fell_back_from(2)
+  expect open_first().ids() == [1]
+}
+
+test "a trial goes on if the old image is damaged" {
+  old_image = rollback.boot().image_address
+  _ = start_trial(1)
+  Flash.flip_bit(old_image)
+  expect rollback.reject() fails :firmware
+  for _ in 0..5 { expect rollback.boot().status == :on_trial }
+}
+
+// The trial writes to the same three records in turn. The chip has room for 200.
+fn cost_of_fallback(bags: Int, writes: Int) -> Usage {
+  var chip = SimulatedFlash.new(Geometry { ..kiosk.geometry, sector_count: 406 })
+  with Flash = edit chip {
+    rollback.provision(kiosk.first_release(), kiosk.firmware_size)
+    var store = start_trial(bags)
+    for turn in 0..writes { store.put(u64(turn % 3), second_bag("LEE", "MIN", 1)) }
+    rollback.reject()
+  }
+
+  chip.usage = Usage {}
+  with Flash = edit chip { expect rollback.boot().version == 1 }
+  chip.usage
+}
+
+test "a fallback reads, writes and erases as much for 200 records as for 4" {
+  expect cost_of_fallback(200, 3) == cost_of_fallback(4, 3)
+}
+
+test "a trial that has been compacted still only carries its changes back" {
+  long = cost_of_fallback(200, 1012)
+  short = cost_of_fallback(200, 3)
+  expect long.bytes_programmed == short.bytes_programmed
+  expect long.sectors_erased == short.sectors_erased
+
+  // Five compactions have left three cells of the journal, and twelve writes have followed. That
+  // log ends with its sector, so one less blank cell is read to find the end.
+  expect long.bytes_read == cost_of_fallback(200, 15).bytes_read - 64
+}
