@@ -1,4 +1,5 @@
 // Records as bytes. Each field has a fixed place, so all of a layout's records are the same size.
+import ./failures { Damaged }
 import ./layout { BadRecord, Field, Kind, Value }
 
 const length_size = 2
@@ -96,10 +97,10 @@ pub fn Column.has(self, record: [u8], value: Value) -> Bool {
   }
 }
 
-pub fn Column.load(self, record: [u8]) -> Value {
+fn Column.load(self, record: [u8]) -> Value {
   match self {
     :number(column) => :number(column.load(record))
-    :text(column) => :text(column.load(record).utf8() else panic("only UTF-8 is ever stored"))
+    :text(column) => :text(column.load(record).utf8() else fail Damaged.records)
   }
 }
 
@@ -136,5 +137,14 @@ pub fn Codec.encode(self, values: [Value], edit record: [u8]) fails BadRecord {
 }
 
 pub fn Codec.decode(self, record: [u8]) -> List<Value> {
+  @check_bytes(record)
   @columns.map(column => column.load(record))
+}
+
+// Bytes come from the flash, so check that each column keeps to its own before reading them.
+pub fn Codec.check_bytes(self, record: [u8]) fails Damaged {
+  if record.size != @record_size { fail :records }
+  for column in @columns {
+    if column is :text(text) and text.span(record).size > text.max_bytes { fail :records }
+  }
 }

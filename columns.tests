@@ -34,3 +34,10 @@ test "a record reads back as it was written" (numbers: [Int; 3], text: Text, spa
   values: List<Value> = [:text(text), :number(middle)]
   expect Codec.new(fitting).decode(encoded(fitting, values)) == values
 }
+
+test "bytes that no record is written as are reported as damage" {
+  codec = Codec.new(bag)
+  expect codec.decode([]) fails :records
+  expect codec.decode([0, 1, 4, 0, 'B', '7', 0]) fails :records
+  expect codec.decode([0, 1, 1, 0, 0xff, 0, 0]) fails :records
+}

@@ -4,6 +4,7 @@
 // for each field that a step makes. A step then only touches its own columns, a rename costs
 // nothing, and converting a record doesn't allocate.
 import ./columns { Codec, Column, NumberColumn, Span, TextColumn }
+import ./failures { Damaged }
 import ./layout { Field, Value }
 import ./migration { BadSteps, Step }
 
@@ -26,28 +27,33 @@ pub type Conversion {
   operations: List<Operation>,
   runs: List<Run>,
   workspace: List<u8>,
-  pub readonly old_size: Size,
-  pub readonly new_size: Size,
+  old_codec: Codec,
+  new_codec: Codec,
 }
 
 pub fn Conversion.new(old_fields: [Field], steps: [Step], new_fields: [Field]) -> Conversion
     fails BadSteps {
   var plan = Plan {}
   for field in old_fields { _ = plan.make(field) }
-  old_size = plan.workspace_size
   for step in steps { plan.add_step(step) }
 
   Conversion {
     runs: plan.runs_for(new_fields),
     operations: plan.operations,
     workspace: List.filled(plan.workspace_size, u8(0)),
-    old_size,
-    new_size: Codec.new(new_fields).record_size,
+    old_codec: Codec.new(old_fields),
+    new_codec: Codec.new(new_fields),
   }
 }
 
-pub fn Conversion.forward(edit self, old_record: [u8], edit new_record: [u8]) fails Misfit {
-  @workspace[..@old_size].copy_from(old_record)
+pub fn Conversion.old_size(self) -> Size { @old_codec.record_size }
+
+pub fn Conversion.new_size(self) -> Size { @new_codec.record_size }
+
+pub fn Conversion.forward(edit self, old_record: [u8], edit new_record: [u8])
+    fails Damaged | Misfit {
+  @old_codec.check_bytes(old_record)
+  @workspace[..@old_size()].copy_from(old_record)
   for operation in @operations {
     if not operation.action.apply(edit @workspace) { fail Misfit { field: operation.field } }
   }
@@ -57,7 +63,8 @@ pub fn Conversion.forward(edit self, old_record: [u8], edit new_record: [u8]) fa
   }
 }
 
-pub fn Conversion.back(edit self, new_record: [u8], edit old_record: [u8]) fails Misfit {
+pub fn Conversion.back(edit self, new_record: [u8], edit old_record: [u8]) fails Damaged | Misfit {
+  @new_codec.check_bytes(new_record)
   for run in @runs {
     @workspace[run.in_workspace..][..run.size].copy_from(new_record[run.in_record..][..run.size])
   }
@@ -66,7 +73,7 @@ pub fn Conversion.back(edit self, new_record: [u8], edit old_record: [u8]) fails
     if not operation.action.undo(edit @workspace) { fail Misfit { field: operation.field } }
   }
 
-  old_record.copy_from(@workspace[..@old_size])
+  old_record.copy_from(@workspace[..@old_size()])
 }
 
 // Returns false if that would lose something.

@@ -5,8 +5,8 @@ type Example { old_fields: List<Field>, steps: List<Step>, new_fields: List<Fiel
 
 fn Example.forward(self, values: [Value]) -> List<Value> {
   var conversion = Conversion.new(@old_fields, @steps, @new_fields)
-  var old_record = List.filled(conversion.old_size, u8(0))
-  var new_record = List.filled(conversion.new_size, u8(0xaa))
+  var old_record = List.filled(conversion.old_size(), u8(0))
+  var new_record = List.filled(conversion.new_size(), u8(0xaa))
   Codec.new(@old_fields).encode(values, edit old_record)
   conversion.forward(old_record, edit new_record)
   Codec.new(@new_fields).decode(new_record)
@@ -14,8 +14,8 @@ fn Example.forward(self, values: [Value]) -> List<Value> {
 
 fn Example.back(self, values: [Value]) -> List<Value> {
   var conversion = Conversion.new(@old_fields, @steps, @new_fields)
-  var old_record = List.filled(conversion.old_size, u8(0xaa))
-  var new_record = List.filled(conversion.new_size, u8(0))
+  var old_record = List.filled(conversion.old_size(), u8(0xaa))
+  var new_record = List.filled(conversion.new_size(), u8(0))
   Codec.new(@new_fields).encode(values, edit new_record)
   conversion.back(new_record, edit old_record)
   Codec.new(@old_fields).decode(old_record)
@@ -48,6 +48,13 @@ test "nothing is lost in either direction" {
 
   expect bags.back([:text("none"), :number(1), :text("B17")]) fails Misfit { field: "gate" }
   expect bags.back([:text("fragile"), :number(1), :text("")]) fails Misfit { field: "note" }
+}
+
+test "bytes of the wrong size aren't converted" {
+  var conversion = Conversion.new(bags.old_fields, bags.steps, bags.new_fields)
+  var converted = List.filled(conversion.new_size(), u8(0))
+  expect conversion.forward([], edit converted) fails :records
+  expect conversion.back([], edit converted) fails :records
 }
 
 test "steps that don't lead to the new layout are refused" {

@@ -21,8 +21,8 @@ pub fn Fallback.new(partition: Partition, manifest: Manifest, trial: Trial) -> F
   }
 
   Fallback {
-    old_log: RecordLog.new(partition.records_of(previous), conversion.old_size),
-    old_record: List.filled(conversion.old_size, u8(0)),
+    old_log: RecordLog.new(partition.records_of(previous), conversion.old_size()),
+    old_record: List.filled(conversion.old_size(), u8(0)),
     conversion,
   }
 }
@@ -31,9 +31,7 @@ pub fn Fallback.new(partition: Partition, manifest: Manifest, trial: Trial) -> F
 pub fn Fallback.capacity(self) -> Int { @old_log.capacity() }
 
 // Converts one of the trial's records, and fails if the old layout can't represent it.
-pub fn Fallback.convert(edit self, record: [u8]) fails Misfit {
-  @conversion.back(record, edit @old_record)
-}
+pub fn Fallback.convert(edit self, record: [u8]) { @conversion.back(record, edit @old_record) }
 
 // The ids of the records that the old release had at the switch.
 pub fn Fallback.old_ids(edit self) -> List<u64> { @old_log.index().keys() }
@@ -44,7 +42,7 @@ pub fn Fallback.old_ids(edit self) -> List<u64> { @old_log.index().keys() }
 pub fn finish(partition: Partition, record: BootRecord, trial: Trial) -> BootRecord {
   manifest = firmware.read_manifest(partition, record.active)
   var fallback = Fallback.new(partition, manifest, trial)
-  var journal = RecordLog.new(partition.records_of(record.active), fallback.conversion.new_size)
+  var journal = RecordLog.new(partition.records_of(record.active), fallback.conversion.new_size())
   var changes = net_changes(edit journal, trial), kept_sectors = trial.kept_sectors
 
   // The old bank had room for a full store at the switch. So if the changes don't fit, they

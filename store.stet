@@ -87,7 +87,7 @@ pub fn Store.put(edit self, id: u64, values: [Value])
   @check_current()
   @codec.encode(values, edit @scratch)
   if edit @way_back is some(way_back) {
-    way_back.convert(@scratch) catch misfit { fail Refused.cannot_carry_back(misfit.field) }
+    way_back.convert(@scratch) catch Misfit(misfit) { fail Refused.cannot_carry_back(misfit.field) }
   }
 
   if @size() >= @capacity() and not @has(id) { fail Refused.full }
@@ -126,7 +126,7 @@ pub fn Store.install(edit self, release: Release, starts: Starts = 3)
   var conversion = Conversion.new(@manifest.fields, release.steps, release.fields)
 
   next = firmware.write(@partition, @committed.record.active.slot.other(), release)
-  var next_log = RecordLog.new(@partition.records_of(next), conversion.new_size)
+  var next_log = RecordLog.new(@partition.records_of(next), conversion.new_size())
   @migrate(edit conversion, edit next_log)
 
   // Leave room to carry a whole store's worth of changes back.
@@ -146,7 +146,7 @@ pub fn Store.install(edit self, release: Release, starts: Starts = 3)
 fn Store.migrate(edit self, edit conversion: Conversion, edit next_log: RecordLog) {
   if @size() > next_log.capacity() { fail Refused.full }
   next_log.restart_at(0)
-  var converted = List.filled(conversion.new_size, u8(0))
+  var converted = List.filled(conversion.new_size(), u8(0))
   for id, cell in @cells {
     conversion.forward(@log.load(cell), edit converted) catch Misfit(misfit) {
       fail Refused.cannot_migrate(id, misfit.field)
