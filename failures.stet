@@ -46,3 +46,7 @@ pub type Damaged = firmware | records
 pub Damaged is Shown {
   fn text(self) -> Text { "the flash is damaged where it holds a release's {@name}" }
 }
+
+// What to do about a change that was saved in full, and has been damaged since. Skipping it loses
+// that change, so its record may be missing or out of date, or come back after its removal.
+pub type OnDamage = stop | skip

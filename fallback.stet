@@ -1,6 +1,7 @@
 // The way back from a trial to the release before it.
 import ./boot_record { BootRecord, Trial }
 import ./conversion { Conversion, Misfit }
+import ./failures { OnDamage }
 import ./firmware { Manifest }
 import ./partition { Partition }
 import ./record_log { Cell, RecordLog }
@@ -33,23 +34,29 @@ pub fn Fallback.capacity(self) -> Int { @old_log.capacity() }
 // Converts one of the trial's records, and fails if the old layout can't represent it.
 pub fn Fallback.convert(edit self, record: [u8]) { @conversion.back(record, edit @old_record) }
 
-// The ids of the records that the old release had at the switch.
-pub fn Fallback.old_ids(edit self) -> List<u64> { @old_log.index().keys() }
+// The ids of the records that the old release had at the switch. Damage there is for that
+// release to report, and shouldn't stop the trial.
+pub fn Fallback.old_ids(edit self) -> List<u64> { @old_log.index(:skip).keys() }
 
 // Carries a failed trial's changes back, and then selects the previous release. Until that last
 // commit, the journal and the old log's kept sectors stay as they are, so after a power cut this
 // just runs again.
-pub fn finish(partition: Partition, record: BootRecord, trial: Trial) -> BootRecord {
+pub fn finish(
+  partition: Partition,
+  record: BootRecord,
+  trial: Trial,
+  on_damage: OnDamage,
+) -> BootRecord {
   manifest = firmware.read_manifest(partition, record.active)
   var fallback = Fallback.new(partition, manifest, trial)
   var journal = RecordLog.new(partition.records_of(record.active), fallback.conversion.new_size())
-  var changes = net_changes(edit journal, trial), kept_sectors = trial.kept_sectors
+  var changes = net_changes(edit journal, trial, on_damage), kept_sectors = trial.kept_sectors
 
   // The old bank had room for a full store at the switch. So if the changes don't fit, they
   // outnumber the records, and it's cheaper to write those.
   if changes.size > fallback.old_log.room_after(kept_sectors) {
     boot_record.commit(BootRecord { ..record, phase: :falling_back(trial.from_scratch()) })
-    changes = net_changes(edit journal, trial.from_scratch())
+    changes = net_changes(edit journal, trial.from_scratch(), on_damage)
     kept_sectors = 0
   }
 
@@ -59,9 +66,9 @@ pub fn finish(partition: Partition, record: BootRecord, trial: Trial) -> BootRec
 }
 
 // Finds the latest version of each record that the trial changed, or none if it was removed.
-fn net_changes(edit journal: RecordLog, trial: Trial) -> Map<u64, Cell?> {
+fn net_changes(edit journal: RecordLog, trial: Trial, on_damage: OnDamage) -> Map<u64, Cell?> {
   var changes = Map<u64, Cell?>()
-  journal.scan(trial.journal_start, entry => {
+  journal.scan(trial.journal_start, on_damage, entry => {
     changes[entry.id] = if entry.is_removal { none } else { entry.cell }
   })
 

@@ -5,7 +5,7 @@
 // a blank cell. What's beyond that is left from earlier logs, and a bank never has to be erased all
 // at once.
 import crc
-import ./failures { Damaged, Refused }
+import ./failures { Damaged, OnDamage, Refused }
 import ./flash { Flash, Geometry, is_erased }
 
 // A cell has a CRC-32C of the rest of it, these parts, and then zeros up to the chip's write size.
@@ -13,8 +13,12 @@ const id_offset = 4
 const flags_offset = 12
 const record_offset = 13
 
-// The other bits are zero, so no cell looks blank.
+// The bits that aren't these flags are zero, so no cell looks blank.
 const removal_flag: u8 = 1
+
+// The cell before this one may have been torn. A broken cell that has no such excuse was whole when
+// the next was written, so it has been damaged since.
+const after_tear_flag: u8 = 2
 
 pub data Bank { geometry: Geometry, first_sector: Size, sector_count: Size }
 
@@ -29,6 +33,7 @@ pub type RecordLog {
   cell_size: Size,
   cells_per_sector: Size,
   pub readonly end: Cell = 0,
+  may_end_torn: Bool = false,
   // The bytes of the cells that were added since the last flush, which are all in one sector.
   unsaved: List<u8> = [],
   // The cell that was read last.
@@ -76,9 +81,10 @@ fn RecordLog.address(self, cell: Int) -> Int {
 
 // Visits the changes from a cell on, oldest first, and finds the end of the log. It passes over a
 // cell that a power cut has torn.
-pub fn RecordLog.scan(edit self, from: Cell, visit: fn(Entry)) {
+pub fn RecordLog.scan(edit self, from: Cell, on_damage: OnDamage, visit: fn(Entry)) {
   var cell = Int(from)
   @end = from
+  @may_end_torn = false
   while cell < @room_after(0) {
     Flash.read(@address(cell), edit @loaded)
     if is_erased(@loaded) {
@@ -87,20 +93,25 @@ pub fn RecordLog.scan(edit self, from: Cell, visit: fn(Entry)) {
       continue
     }
 
-    if is_sealed(@loaded) {
-      is_removal = (@loaded[flags_offset] & removal_flag) != 0
+    is_whole = is_sealed(@loaded)
+    if is_whole {
+      flags = @loaded[flags_offset]
+      follows_damage = @may_end_torn and (flags & after_tear_flag) == 0
+      if follows_damage and on_damage is :stop { fail Damaged.records }
+      is_removal = (flags & removal_flag) != 0
       visit(Entry { cell: Cell(cell), id: @loaded.load_le64(id_offset), is_removal })
     }
 
     cell += 1
     @end = Cell(cell)
+    @may_end_torn = not is_whole
   }
 }
 
 // Scans the whole log, and returns where each record's latest version is.
-pub fn RecordLog.index(edit self) -> Map<u64, Cell> {
+pub fn RecordLog.index(edit self, on_damage: OnDamage = :stop) -> Map<u64, Cell> {
   var cells = Map<u64, Cell>()
-  @scan(0, entry => {
+  @scan(0, on_damage, entry => {
     if entry.is_removal { cells.swap_remove(entry.id) } else { cells[entry.id] = entry.cell }
   })
 
@@ -124,6 +135,7 @@ pub fn RecordLog.restart_at(edit self, sector: Size) {
 
   Flash.erase(@bank.first_sector + sector)
   @end = Cell(sector * @cells_per_sector)
+  @may_end_torn = sector > 0
 }
 
 // Adds a record, or with none its removal. It may not be on the flash until `flush` returns.
@@ -140,6 +152,7 @@ pub fn RecordLog.add(edit self, id: u64, record: [u8]?) -> ignorable Cell {
     bytes[flags_offset] = removal_flag
   }
 
+  if start == 0 and @may_end_torn { bytes[flags_offset] |= after_tear_flag }
   bytes.store_le32(0, checksum(bytes))
   cell = @end
   @end += 1
@@ -157,6 +170,7 @@ pub fn RecordLog.flush(edit self) {
   }
 
   @unsaved.clear()
+  @may_end_torn = false
 }
 
 fn RecordLog.program_unsaved(self, first: Int) {

@@ -5,7 +5,7 @@ pub module
 
 import ./boot_record { BootRecord, Trial }
 import ./columns { Codec }
-import ./failures { Damaged, Refused }
+import ./failures { Damaged, OnDamage, Refused }
 import ./fallback
 import ./firmware
 import ./flash { Flash, FlashFault }
@@ -41,7 +41,7 @@ pub data Start { version: u32, status: Status, image_address: Int, image_size: I
 
 // The boot loader calls this once each time that the kiosk starts. If a trial has failed, this
 // carries its changes back and returns the release before it.
-pub fn boot() -> Start fails Damaged | Refused | FlashFault uses Flash {
+pub fn boot(on_damage: OnDamage = :stop) -> Start fails Damaged | Refused | FlashFault uses Flash {
   var record = boot_record.load()?.record else fail Refused.no_boot_record
   partition = Partition.of_chip(record.firmware_sectors)
   if record.phase is :on_trial(trial) {
@@ -49,7 +49,9 @@ pub fn boot() -> Start fails Damaged | Refused | FlashFault uses Flash {
     boot_record.commit(record)
   }
 
-  if record.phase is :falling_back(trial) { record = fallback.finish(partition, record, trial) }
+  if record.phase is :falling_back(trial) {
+    record = fallback.finish(partition, record, trial, on_damage)
+  }
 
   active = record.active
   if not firmware.is_intact(partition, active) { fail Damaged.firmware }

@@ -5,7 +5,7 @@ pub module
 import ./boot_record { BootRecord, Committed, Trial }
 import ./columns { Codec }
 import ./conversion { Conversion, Misfit }
-import ./failures { Damaged, Refused }
+import ./failures { Damaged, OnDamage, Refused }
 import ./fallback { Fallback }
 import ./firmware { Manifest }
 import ./flash { Flash, FlashFault }
@@ -35,8 +35,8 @@ pub unique type Store {
 }
 
 // The firmware passes the version and the layout that it was built with.
-pub fn Store.open(version: u32, fields: [Field]) -> Store fails Damaged | FlashFault | Refused
-    uses Flash {
+pub fn Store.open(version: u32, fields: [Field], on_damage: OnDamage = :stop) -> Store
+    fails Damaged | FlashFault | Refused uses Flash {
   committed = boot_record.load() else fail Refused.no_boot_record
   active = committed.record.active
   partition = Partition.of_chip(committed.record.firmware_sectors)
@@ -51,7 +51,7 @@ pub fn Store.open(version: u32, fields: [Field]) -> Store fails Damaged | FlashF
 
   codec = Codec.new(fields)
   var log = RecordLog.new(partition.records_of(active), codec.record_size)
-  cells = log.index()
+  cells = log.index(on_damage)
   scratch = List.filled(codec.record_size, u8(0))
   Store { committed, partition, manifest, codec, log, cells, scratch, way_back }
 }
@@ -144,7 +144,8 @@ pub fn Store.install(edit self, release: Release, starts: Starts = 3)
 }
 
 fn Store.migrate(edit self, edit conversion: Conversion, edit next_log: RecordLog) {
-  if @size() > next_log.capacity() { fail Refused.full }
+  // Skipping a damaged removal can leave a store over its own capacity, with no room to fall back.
+  if @size() > min(@capacity(), next_log.capacity()) { fail Refused.full }
   next_log.restart_at(0)
   var converted = List.filled(conversion.new_size(), u8(0))
   for id, cell in @cells {

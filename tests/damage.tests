@@ -1,0 +1,66 @@
+// Bits that go bad long after they were written.
+import rollback
+import rollback/flash { Flash }
+import rollback/store { Store }
+import ./kiosk { first_bag, first_fields, open_first, second_bag, start_trial }
+
+with Flash = kiosk.provisioned_chip()
+
+fn address_of(text: Str) -> Int {
+  Flash.bytes.find_bytes(text) else panic("{text} isn't on the chip")
+}
+
+test "a damaged record isn't taken for a torn write, and is only skipped on request" {
+  var store = open_first()
+  store.put(1, first_bag("NOOR", 1))
+  store.put(2, first_bag("OMAR", 2))
+  Flash.flip_bit(address_of("NOOR"))
+  expect store.get(1) fails :records
+  expect store.install(kiosk.second_release()) fails :records
+  expect open_first() fails :records
+  expect Store.open(1, first_fields, :skip).ids() == [2]
+}
+
+test "a fallback only leaves out a damaged change on request" {
+  var store = start_trial(1)
+  store.put(1, second_bag("NOOR", "", 1))
+  store.put(2, second_bag("OMAR", "", 2))
+  Flash.flip_bit(address_of("NOOR"))
+  rollback.reject()
+  expect rollback.boot() fails :records
+  expect rollback.boot(:skip).version == 1
+  expect open_first().ids() == [0, 2]
+}
+
+test "a fallback recovers a record whose migrated copy is damaged" {
+  var store = open_first()
+  store.put(1, first_bag("A/B", 1))
+  store.put(2, first_bag("OMAR", 2))
+  store.install(kiosk.second_release())
+  Flash.flip_bit(address_of("\u{1}\0A\0\0"))
+  expect kiosk.open_second() fails :records
+
+  rollback.reject()
+  expect rollback.boot().version == 1
+  store = open_first()
+  expect store.get(1) == first_bag("A/B", 1)
+}
+
+test "a store that a lost removal has overfilled isn't updated until there's room" {
+  var store = open_first()
+  for id in 0..7 { store.put(u64(id), first_bag("OMAR", 1)) }
+  store.put(7, first_bag("NOOR", 1))
+  store.remove(0)
+  store.put(8, first_bag("OMAR", 1))
+  Flash.flip_bit(address_of("NOOR") + 64)  // The removal is in the next cell.
+
+  store = Store.open(1, first_fields, :skip)
+  expect store.install(kiosk.second_release()) fails :full
+  store.remove(0)
+  expect store.install(kiosk.second_release()) succeeds
+}
+
+test "records aren't opened by a damaged manifest" {
+  Flash.flip_bit(address_of("name"))
+  expect open_first() fails :firmware
+}
