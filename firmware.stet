@@ -1,5 +1,8 @@
 // A slot's firmware: the image, and after it a manifest that describes its records. So the boot
 // loader can convert a trial's records back without running any of the trial's code.
+//
+// The manifest is stored twice. A trial with a damaged image can fall back, but one without a
+// manifest couldn't.
 import bytes { Bytes }
 import crc
 import ./boot_record { Fingerprint, Selection, Side }
@@ -25,8 +28,14 @@ pub fn write(partition: Partition, slot: Side, release: Release) -> Selection {
 
   Release { version, image, fields, steps } = release
   manifest = bytes.encode(Manifest { version, fields, steps })
-  if image.size + manifest.size > partition.firmware_size() { fail Refused.firmware_too_large }
-  flash.write_sectors(partition.first_sector(slot), image + manifest)
+  if image.size + 2 * manifest.size > partition.firmware_size() { fail Refused.firmware_too_large }
+
+  // Only the image's last sector is joined to the manifests, to avoid a copy of all of it.
+  sector_size = Flash.geometry().sector_size
+  whole_sectors = image.size / sector_size
+  rest = concat([image[whole_sectors * sector_size..], manifest, manifest])
+  flash.write_sectors(partition.first_sector(slot), image[..whole_sectors * sector_size])
+  flash.write_sectors(partition.first_sector(slot) + whole_sectors, rest)
 
   selection = Selection {
     slot,
@@ -45,25 +54,32 @@ fn fingerprint(contents: [u8]) -> Fingerprint {
 
 // Says whether the slot holds the very image and manifest that were selected.
 pub fn is_intact(partition: Partition, selection: Selection) -> Bool {
-  address = partition.firmware_address(selection.slot)
-  is_at(address, selection.image) and is_at(address + selection.image.size, selection.manifest)
+  has_image(partition, selection) and find_manifest(partition, selection) is not none
 }
 
-fn is_at(address: Int, expected: Fingerprint) -> Bool {
+fn has_image(partition: Partition, selection: Selection) -> Bool {
   var buffer = [u8(0); 4096], checksum: u32 = 0
-  size = Int(expected.size)
+  size = Int(selection.image.size)
   for done in 0..size by buffer.size {
     edit part = buffer[..min(buffer.size, size - done)]
-    Flash.read(address + done, edit part)
+    Flash.read(partition.firmware_address(selection.slot) + done, edit part)
     checksum = crc.crc32c(checksum, part)
   }
 
-  checksum == expected.checksum
+  checksum == selection.image.checksum
 }
 
 pub fn read_manifest(partition: Partition, selection: Selection) -> Manifest {
+  find_manifest(partition, selection) else fail Damaged.firmware
+}
+
+fn find_manifest(partition: Partition, selection: Selection) -> Manifest? {
   var encoded = List.filled(selection.manifest.size, u8(0))
-  Flash.read(partition.firmware_address(selection.slot) + selection.image.size, edit encoded)
-  if fingerprint(encoded) != selection.manifest { fail Damaged.firmware }
-  bytes.try_decode<Manifest>(encoded) else fail Damaged.firmware
+  first = partition.firmware_address(selection.slot) + selection.image.size
+  for address in [first, first + encoded.size] {
+    Flash.read(address, edit encoded)
+    if fingerprint(encoded) == selection.manifest { return bytes.try_decode<Manifest>(encoded) }
+  }
+
+  none
 }

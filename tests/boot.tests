@@ -35,10 +35,10 @@ test "a release that doesn't fit is refused" {
   expect rollback.provision(release, 6 * 256) succeeds
 }
 
-test "damaged firmware isn't started" {
+test "a damaged image isn't started" {
   rollback.provision(first_release(), firmware_size)
   start = rollback.boot()
-  Flash.flip_bit(start.image_address + each(0, start.image_size - 1, start.image_size))
+  Flash.flip_bit(start.image_address + each(0, start.image_size - 1))
   expect rollback.boot() fails :firmware
 }
 

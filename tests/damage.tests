@@ -60,7 +60,18 @@ test "a store that a lost removal has overfilled isn't updated until there's roo
   expect store.install(kiosk.second_release()) succeeds
 }
 
-test "records aren't opened by a damaged manifest" {
-  Flash.flip_bit(address_of("name"))
+test "a trial runs and falls back with one copy of either manifest damaged" {
+  _ = start_trial(1)
+  Flash.flip_bit(address_of(each("name", "family")))
+  var store = kiosk.open_second()
+  store.put(1, second_bag("NOOR", "", 1))
+  rollback.reject()
+  expect rollback.boot().version == 1
+  expect open_first().ids() == [0, 1]
+}
+
+test "a release that has lost both copies of its manifest isn't started" {
+  for _ in 0..2 { Flash.flip_bit(address_of("name")) }
+  expect rollback.boot() fails :firmware
   expect open_first() fails :firmware
 }
