@@ -2,6 +2,8 @@
 
 pub module
 
+import bytes { Bytes }
+
 pub type Kind =
   | number(Int, Int)  // The lowest and highest values. It takes the fewest bytes that cover them.
   | text(u16)         // The most bytes of UTF-8.
@@ -11,6 +13,17 @@ pub data Field { name: Text, kind: Kind }
 
 // A record is a list of values, one for each field of its layout, in order.
 pub type Value = number(Int) | text(Text)
+
+pub Value is Bytes
+
+pub Value is Shown {
+  fn text(self) -> Text {
+    match self {
+      :number(n) => "{n}"
+      :text(words) => words
+    }
+  }
+}
 
 pub type BadLayout = repeated_name(Text) | empty_range(Text)
 
