@@ -1,7 +1,7 @@
 // A bag-drop kiosk tries a new release, serves travelers with it, and then has to fall back.
 import rollback { Release }
 import rollback/failures { Refused }
-import rollback/flash { Flash, Geometry }
+import rollback/flash { Flash, FlashFault, Geometry }
 import rollback/layout { Field, Value, number, text }
 import rollback/migration { Step }
 import rollback/simulated { SimulatedFlash }
@@ -72,7 +72,9 @@ fn main() {
 
   chip.cut_power(2)
   with Flash = edit chip {
-    _ = rollback.boot() catch :power_lost { Console.print("The power fails during the fallback.") }
+    _ = rollback.boot() catch FlashFault.power_lost {
+      Console.print("The power fails during the fallback.")
+    }
   }
 
   chip.restore_power()
