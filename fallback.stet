@@ -47,6 +47,16 @@ pub fn finish(
   trial: Trial,
   on_damage: OnDamage,
 ) -> BootRecord {
+  // The old release is only selected once the changes have been carried back.
+  claim before boot_record.commit(changed) {
+    (changed.active == record.active and changed.phase is :falling_back(_))
+      or (changed.active == trial.previous and Fallback.carry_back returned _)
+  }
+
+  claim if succeeds {
+    result.active == trial.previous and boot_record.commit(result) returned _
+  }
+
   manifest = firmware.read_manifest(partition, record.active)
   var fallback = Fallback.new(partition, manifest, trial)
   var journal = RecordLog.new(partition.records_of(record.active), fallback.conversion.new_size())
@@ -82,6 +92,11 @@ fn Fallback.carry_back(
   changes: Map<u64, Cell?>,
   kept_sectors: Size,
 ) {
+  claim if succeeds { RecordLog.add.calls.size == changes.size }
+  claim if succeeds {
+    after RecordLog.add returned _ { RecordLog.flush returned _ }
+  }
+
   @old_log.restart_at(kept_sectors)
   for id, latest in changes {
     if latest is some(cell) {

@@ -28,7 +28,7 @@ pub type Cell = u32
 pub data Entry { cell: Cell, id: u64, is_removal: Bool }
 
 pub type RecordLog {
-  bank: Bank,
+  pub readonly bank: Bank,
   pub readonly record_size: Size,
   cell_size: Size,
   cells_per_sector: Size,

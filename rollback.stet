@@ -42,6 +42,14 @@ pub data Start { version: u32, status: Status, image_address: Int, image_size: I
 // The boot loader calls this once each time that the kiosk starts. If a trial has failed, this
 // carries its changes back and returns the release before it.
 pub fn boot(on_damage: OnDamage = :stop) -> Start fails Damaged | Refused | FlashFault uses Flash {
+  // It only starts an image that it has checked.
+  claim if succeeds {
+    any firmware.is_intact(chip, checked) returned true {
+      result.image_address == chip.firmware_address(checked.slot)
+        and result.image_size == checked.image.size
+    }
+  }
+
   var record = boot_record.load()?.record else fail Refused.no_boot_record
   partition = Partition.of_chip(record.firmware_sectors)
   if record.phase is :on_trial(trial) {

@@ -33,10 +33,22 @@ pub unique type Store {
   // This is here until a trial is confirmed.
   way_back: Fallback?,
 }
+  claim (@way_back is not none) == (@committed.record.phase is :on_trial(_))
 
 // The firmware passes the version and the layout that it was built with.
 pub fn Store.open(version: u32, fields: [Field], on_damage: OnDamage = :stop) -> Store
     fails Damaged | FlashFault | Refused uses Flash {
+  // One boot record chose both the manifest that the firmware matches and the bank that's opened.
+  claim if succeeds {
+    record = result.committed.record
+    boot_record.load returned some(result.committed)
+      and record.phase is not :falling_back(_)
+      and result.log.bank == result.partition.records_of(record.active)
+      and any firmware.read_manifest(_, release) returned found {
+        release == record.active and found.version == version and found.fields == fields
+      }
+  }
+
   committed = boot_record.load() else fail Refused.no_boot_record
   active = committed.record.active
   partition = Partition.of_chip(committed.record.firmware_sectors)
@@ -84,6 +96,16 @@ pub fn Store.get(edit self, id: u64) -> List<Value>? fails Damaged | FlashFault 
 // Adds or replaces a record. Once this returns, no power cut undoes it.
 pub fn Store.put(edit self, id: u64, values: [Value])
     fails BadRecord | Damaged | FlashFault | Refused uses Flash {
+  // During a trial, the flash isn't touched unless the record has converted back.
+  claim before Flash.program { not (old self).is_on_trial() or Conversion.back returned _ }
+  claim before Flash.erase { not (old self).is_on_trial() or Conversion.back returned _ }
+
+  // A change is only acknowledged once it has been flushed.
+  claim if succeeds { @has(id) and RecordLog.add(id: id) returned _ }
+  claim if succeeds {
+    after RecordLog.add returned _ { RecordLog.flush returned _ }
+  }
+
   @check_current()
   @codec.encode(values, edit @scratch)
   if edit @way_back is some(way_back) {
@@ -101,6 +123,12 @@ pub fn Store.put(edit self, id: u64, values: [Value])
 // Returns whether there was such a record.
 pub fn Store.remove(edit self, id: u64) -> ignorable Bool fails Damaged | FlashFault | Refused
     uses Flash {
+  claim if succeeds { result == (old self).has(id) and not @has(id) }
+  claim if succeeds and result { RecordLog.add(id: id, record: none) returned _ }
+  claim if succeeds {
+    after RecordLog.add returned _ { RecordLog.flush returned _ }
+  }
+
   @check_current()
   if not @has(id) { return false }
 
@@ -117,6 +145,17 @@ pub fn Store.remove(edit self, id: u64) -> ignorable Bool fails Damaged | FlashF
 // The trial fails unless it's confirmed within that many starts.
 pub fn Store.install(edit self, release: Release, starts: Starts = 3)
     fails BadLayout | BadSteps | Damaged | FlashFault | Refused uses Flash {
+  // Neither the running firmware nor the one that it may fall back to is overwritten.
+  claim before firmware.write(_, slot) {
+    slot != old @committed.record.active.slot and not (old self).is_on_trial()
+  }
+
+  // The other slot is only selected once it has both its code and its records.
+  claim before boot_record.commit(changed) {
+    changed.active.slot == old @committed.record.active.slot
+      or (firmware.write returned changed.active and Store.migrate returned _)
+  }
+
   @check_current()
   if @is_on_trial() { fail Refused.trial_in_progress }
 
