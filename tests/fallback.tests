@@ -81,3 +81,17 @@ test "a trial that has been compacted still only carries its changes back" {
   // log ends with its sector, so one less blank cell is read to find the end.
   expect long.bytes_read == cost_of_fallback(200, 15).bytes_read - 64
 }
+
+test "an old log that was nearly full at the switch still only gets the changes" {
+  var store = open_first()
+  for kg in 0..4 { store.put(0, first_bag("NOOR", kg)) }
+  store = start_trial(8)
+  for id in 0..5 { store.put(u64(id), second_bag("LEE", "MIN", 1)) }
+  rollback.reject()
+
+  before = Flash.usage.bytes_programmed
+  _ = rollback.boot()
+
+  // That's five cells, and the two copies of the boot record.
+  expect Flash.usage.bytes_programmed - before == 5 * 64 + 2 * 256
+}
