@@ -17,3 +17,14 @@
 4. A record that's converted for a trial, and then converted back, is exactly what it was.
 5. Falling back costs only the changes made since the switch, however many records there are.
 6. No power cut leaves the kiosk without a release to start.
+
+## Other rules
+- A record is found by a 64-bit id that the firmware chooses. Each `put` or `remove` stands alone.
+- During a trial, the store holds only as many records as both releases have room for.
+- A full store refuses a new record, but still lets one be replaced or removed.
+- A record and its 13-byte header have to fit in one sector.
+- A slot's firmware area holds the image and two copies of its layout and steps.
+- A release may have any version but the running one's, including a lower one or one that failed.
+- A trial has to be confirmed before it can install another release.
+- If the old release's image is damaged, `reject` fails, and the trial goes on past its starts.
+- A chip that has a boot record can't be provisioned again.
