@@ -20,6 +20,11 @@ const removal_flag: u8 = 1
 // the next was written, so it has been damaged since.
 const after_tear_flag: u8 = 2
 
+// Every cell is written with this, so that none ends in only zeros from the middle of its id. The
+// CRC of four erased bytes and then zeros is four erased bytes, so such a cell would look whole if
+// a tear left out its first eight. Reading doesn't need the flag, since older cells don't have it.
+const nonzero_flag: u8 = 4
+
 pub data Bank { geometry: Geometry, first_sector: Size, sector_count: Size }
 
 // A cell's position in its log.
@@ -146,10 +151,11 @@ pub fn RecordLog.add(edit self, id: u64, record: [u8]?) -> ignorable Cell {
 
   edit bytes = @unsaved[start..]
   bytes.store_le64(id_offset, id)
+  bytes[flags_offset] = nonzero_flag
   if record is some(contents) {
     bytes[record_offset..record_offset + @record_size].copy_from(contents)
   } else {
-    bytes[flags_offset] = removal_flag
+    bytes[flags_offset] |= removal_flag
   }
 
   if start == 0 and @may_end_torn { bytes[flags_offset] |= after_tear_flag }

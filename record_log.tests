@@ -76,3 +76,43 @@ test "a record may fill a sector, apart from its header" {
   expect small_log(243) succeeds
   expect small_log(244) fails :record_too_large
 }
+
+// This chip can write single bytes, so its cells have no padding.
+const bytewise = Bank {
+  geometry: Geometry { sector_size: 256, sector_count: 1 },
+  first_sector: 0,
+  sector_count: 1,
+}
+
+fn cell_for(id: u64, record: [u8], is_removal: Bool) -> List<u8> {
+  var chip = SimulatedFlash.new(bytewise.geometry), log = RecordLog.new(bytewise, record.size)
+  with Flash = edit chip {
+    log.add(id, if is_removal { none } else { record })
+    log.flush()
+  }
+
+  chip.bytes[..log.cell_size]
+}
+
+fn entries_in(cells: [u8], record_size: Size) -> List<Entry> {
+  var entries = List<Entry>(), log = RecordLog.new(bytewise, record_size)
+  with Flash = SimulatedFlash.new(bytewise.geometry) {
+    Flash.program(0, cells)
+    log.scan(0, :stop, entry => entries.push(entry))
+  }
+
+  entries
+}
+
+test "a cell that's torn at any byte isn't taken for a change" {
+  record = List.filled(each(0, 1, 2, 3, 4, 5, 8, 19, 51), each(u8(0), 1, 0xff))
+  whole = cell_for(each(0, 7, 0xffff_ffff, u64.max_value()), record, each(false, true))
+  expect entries_in(whole, record.size).size == 1
+
+  blank = List.filled(whole.size, flash.erased)
+  for at in 0..whole.size {
+    for torn in [concat([whole[..at], blank[at..]]), concat([blank[..at], whole[at..]])] {
+      expect torn == whole or entries_in(torn, record.size).is_empty()
+    }
+  }
+}

@@ -1,5 +1,7 @@
-import rollback/flash { Flash }
+import rollback { Release }
+import rollback/flash { Flash, Geometry }
 import rollback/layout { number, text }
+import rollback/simulated { SimulatedFlash }
 import rollback/store { Store }
 import ./kiosk { first_bag, first_fields, open_first }
 
@@ -66,4 +68,20 @@ test "after a fault, a store goes on only if the write left no trace" {
   Flash.restore_power()
   expect store.put(4, first_bag("ALI", 4)) fails :stale
   expect open_first().ids() == [2]
+}
+
+// The torn cell used to pass its checksum, as a change to the record whose id is 32 erased bits.
+test "a torn write of a tiny record at its lowest leaves the other records alone"
+    with Flash = SimulatedFlash.new(Geometry { ..kiosk.geometry, write_size: 1 }) {
+  fields = [number("grams", 0, 99_999)]
+  rollback.provision(Release { version: 1, image: "", fields }, kiosk.firmware_size)
+  var store = Store.open(1, fields)
+  store.put(0xffff_ffff, [:number(23_000)])
+  Flash.cut_power(0, :last_half)
+  expect store.put(1, [:number(0)]) fails :power_lost
+  Flash.restore_power()
+
+  store = Store.open(1, fields)
+  expect store.ids() == [0xffff_ffff]
+  expect store.get(0xffff_ffff) == [:number(23_000)]
 }
