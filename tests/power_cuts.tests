@@ -1,42 +1,34 @@
 // Runs a kiosk beside a plain map of what its travelers were told, and cuts the power.
 import random
 import rollback
-import rollback/flash { Flash, Geometry }
-import rollback/layout { Value }
+import rollback/flash { Flash }
 import rollback/simulated { SimulatedFlash, Tear }
 import rollback/store { Store }
-import ./kiosk { first_bag, second_bag, tears }
+import ./kiosk { tears }
+import ./products { Product, Update }
 
-// The model gives each bag just a number, which stands for both its name and its weight.
+// The model gives each bag just a number, which stands for all of its values.
 type Bags = Map<u64, u8>
 
 type Action = put(u64, u8) | remove(u64) | install | confirm | reject | restart
 
-// Version 1 has the first layout, and all later ones have the second.
-fn bag(version: u32, number: u8) -> List<Value> {
-  if version == 1 {
-    first_bag("KHAN/{number}", number)
-  } else {
-    second_bag("KHAN", "{number}", number)
-  }
+type Model { product: Product, bags: Bags = Map(), version: u32 = 1, starts_left: Int? = none }
+
+fn Model.is_stored(self) -> Bool {
+  var store = @product.open(@version)
+  store.ids() == @bags.keys().sorted()
+    and @bags.all((id, number) => store.get(id) == @product.bag(@version, number))
 }
 
-fn open_store(version: u32) -> Store {
-  Store.open(version, if version == 1 { kiosk.first_fields } else { kiosk.second_fields })
+fn Model.capacity(self) -> Int {
+  own = @product.capacity(@version)
+  if @starts_left is none { own } else { min(own, @product.capacity(@version - 1)) }
 }
 
-fn holds(version: u32, bags: Bags) -> Bool {
-  var store = open_store(version)
-  store.ids() == bags.keys().sorted()
-    and bags.all((id, number) => store.get(id) == bag(version, number))
-}
-
-type Model { bags: Bags = Map(), version: u32 = 1, starts_left: Int? = none }
-
-fn Model.allows(self, action: Action, capacity: Int) -> Bool {
+fn Model.allows(self, action: Action) -> Bool {
   match action {
-    :put(id, _) => @bags.has(id) or @bags.size < capacity
-    :install => @starts_left is none
+    :put(id, _) => @bags.has(id) or @bags.size < @capacity()
+    :install => @starts_left is none and @bags.size <= @product.capacity(@version + 1)
     :reject => @starts_left is not none
     :remove(_) | :confirm | :restart => true
   }
@@ -60,26 +52,24 @@ fn Model.after(take self, action: Action) -> Model {
   self
 }
 
-fn perform(version: u32, action: Action) {
+fn perform(model: Model, action: Action) {
   match action {
     :reject => rollback.reject()
     :restart => _ = rollback.boot()
     else => {
-      var store = open_store(version)
-      perform_on(edit store, version, action)
+      var store = model.product.open(model.version)
+      perform_on(edit store, model, action)
     }
   }
 }
 
-fn perform_on(edit store: Store, version: u32, action: Action) {
-  second = kiosk.second_release()
+fn perform_on(edit store: Store, model: Model, action: Action) {
   match action {
-    :put(id, number) => store.put(id, bag(version, number))
+    :put(id, number) => store.put(id, model.product.bag(model.version, number))
     :remove(id) => store.remove(id)
-    :install if version == 1 => store.install(second)
-    :install => store.install(rollback.Release { ..second, version: version + 1, steps: [] })
+    :install => model.product.install(edit store, model.version + 1)
     :confirm => store.confirm()
-    :reject | :restart => perform(version, action)
+    :reject | :restart => perform(model, action)
   }
 }
 
@@ -91,14 +81,14 @@ fn restart(models: [Model]) -> List<Model> {
   for model in models.map(each_model => each_model.after(:restart)) {
     if model.version == start.version
         and (model.starts_left is not none) == (start.status is :on_trial)
-        and holds(model.version, model.bags) {
+        and model.is_stored() {
       agreeing.push_unique(model)
     }
   }
 
   expect not agreeing.is_empty()
   for other in [start.version - 1, start.version + 1] {
-    expect open_store(other) fails :wrong_release
+    expect models[0].product.open(other) fails :wrong_release
   }
 
   agreeing
@@ -107,13 +97,13 @@ fn restart(models: [Model]) -> List<Model> {
 // Returns the chip as a power cut leaves it, or none if the action ends before the cut.
 fn cut_short(
   take chip: SimulatedFlash,
-  version: u32,
+  model: Model,
   action: Action,
   after: Size,
   tear: Tear,
 ) -> SimulatedFlash? {
   chip.cut_power(after, tear)
-  with Flash = edit chip { perform(version, action) } catch :power_lost {
+  with Flash = edit chip { perform(model, action) } catch :power_lost {
     chip.restore_power()
     return chip
   }
@@ -122,11 +112,11 @@ fn cut_short(
 }
 
 // Every state that one power cut during the action can leave.
-fn every_cut(chip: SimulatedFlash, version: u32, action: Action) -> List<SimulatedFlash> {
+fn every_cut(chip: SimulatedFlash, model: Model, action: Action) -> List<SimulatedFlash> {
   var chips = List<SimulatedFlash>(), after = 0
   loop {
     for tear in tears {
-      chips.push(cut_short(chip, version, action, after, tear) else return chips)
+      chips.push(cut_short(chip, model, action, after, tear) else return chips)
     }
 
     after += 1
@@ -135,18 +125,19 @@ fn every_cut(chip: SimulatedFlash, version: u32, action: Action) -> List<Simulat
 
 // Cuts the power at each write of each action, and again at each write of the start that follows.
 fn try_every_cut(story: [Action]) {
-  var chip = kiosk.provisioned_chip(), model = Model {}
+  product = each(products.steady, products.growing, products.shrinking, products.tiny)
+  var chip = product.provisioned_chip(), model = Model { product }
   for action in story {
     either = [model, model.after(action)]
-    for once in take every_cut(chip, model.version, action) {
-      for twice in take every_cut(once, model.version, :restart) {
+    for once in take every_cut(chip, model, action) {
+      for twice in take every_cut(once, model, :restart) {
         with Flash = take twice { _ = restart(either + either.map(one => one.after(:restart))) }
       }
 
       with Flash = take once { _ = restart(either) }
     }
 
-    with Flash = edit chip { perform(model.version, action) }
+    with Flash = edit chip { perform(model, action) }
     model = model.after(action)
   }
 
@@ -190,6 +181,11 @@ test "every cut in a fallback whose changes don't fit the old bank" {
   )
 }
 
+test "every cut in writes of records whose values are all at their lowest" {
+  lowest: List<Action> = [:put(0xffff_ffff, 9), :put(1, 0), :put(0, 0), :remove(1)]
+  try_every_cut(lowest + update + lowest + [:put(0xffff_ffff, 0)] + fall_back)
+}
+
 fn random_action(edit rng: random.Rng, capacity: Int) -> Action {
   id = u64(rng.below(2 * capacity))
   match rng.below(100) {
@@ -198,55 +194,75 @@ fn random_action(edit rng: random.Rng, capacity: Int) -> Action {
     7..=8 => :reject
     9 => :restart
     10..=44 => :remove(id)
+    45..=54 => :put(id, 0)
     else => :put(id, u8(rng.below(256)))
   }
 }
 
 // Takes random actions with one open store, until the power fails or a restart is due.
-fn serve(edit rng: random.Rng, edit models: List<Model>, capacity: Int) {
-  version = models[0].version
-  var store = open_store(version)
+fn serve(edit rng: random.Rng, edit models: List<Model>) {
+  started = models[0]
+  var store = started.product.open(started.version)
   loop {
-    action = random_action(edit rng, capacity)
+    action = random_action(edit rng, models[0].capacity())
     if action is :restart { return }
-    if not models[0].allows(action, capacity) {
-      expect perform_on(edit store, version, action) fails :full | :trial_in_progress | :no_trial
+    if action is :install and models[0].starts_left is none and not models[0].allows(action) {
+      // The firmware is written before the records are found not to fit, so the power may fail
+      // first. Either way, the model stays as it is.
+      expect perform_on(edit store, started, action) fails :full | :power_lost
+      return
+    }
+
+    if not models[0].allows(action) {
+      expect perform_on(edit store, started, action) fails :full | :trial_in_progress | :no_trial
       continue
     }
 
     done = models.map(model => model.after(action))
-    perform_on(edit store, version, action) catch :power_lost {
+    perform_on(edit store, started, action) catch :power_lost {
       models.extend(done)
       return
     }
 
     models = done
     if action is :install | :reject { return }
-    for id, number in models[0].bags { expect store.get(id) == bag(version, number) }
+    for id, number in models[0].bags {
+      expect store.get(id) == started.product.bag(started.version, number)
+    }
   }
 }
 
+// The sizes of a sector and of a write.
+const chip_shapes: List<(Int, Int)> = [
+  (256, 64),
+  (256, 256),
+  (288, 24),
+  (264, 24),
+  (256, 32),
+  (256, 4),
+  (256, 1),
+  (300, 1),
+]
+
 test "a long life with random power cuts, on chips of many shapes" (seed: u32) {
   var rng = random.new(seed)
-  bank_sectors = 2 + rng.below(4)
-
-  // On each of these, a sector holds as many cells of one layout as of the other.
-  (sector_size, write_size, cells) =
-    [(256, 64, 4), (256, 256, 1), (288, 24, 6), (264, 24, 5)][rng.below(4)]
-  var chip =
-    SimulatedFlash.new(Geometry { sector_size, sector_count: 6 + 4 * bank_sectors, write_size })
-  with Flash = edit chip {
-    rollback.provision(kiosk.first_release(), kiosk.firmware_size)
+  for kind in Update.all {
+    (sector_size, write_size) = chip_shapes[rng.below(chip_shapes.size)]
+    bank_sectors = 2 + rng.below(4)
+    live_long(edit rng, Product { update: kind, sector_size, write_size, bank_sectors })
   }
+}
 
-  var models: List<Model> = [Model {}]
+fn live_long(edit rng: random.Rng, product: Product) {
+  var chip = product.provisioned_chip(), models: List<Model> = [Model { product }]
   for _ in 0..30 {
     chip.cut_power(rng.below(80), tears[rng.below(tears.size)])
-    with Flash = edit chip { serve(edit rng, edit models, bank_sectors / 2 * cells) }
+    with Flash = edit chip { serve(edit rng, edit models) }
     chip.restore_power()
 
     while rng.below(2) == 0 {
-      chip = cut_short(chip, 0, :restart, rng.below(12), :random_bits(seed)) else break
+      tear = Tear.random_bits(u32(rng.below(1 << 32)))
+      chip = cut_short(chip, models[0], :restart, rng.below(12), tear) else break
       models.extend(models.map(model => model.after(:restart)))
     }
 
