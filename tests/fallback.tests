@@ -2,6 +2,7 @@ import rollback
 import rollback/flash { Flash, Geometry }
 import rollback/simulated { SimulatedFlash, Usage }
 import ./kiosk { first_bag, open_first, open_second, second_bag, start_trial }
+import ./products
 
 with Flash = kiosk.provisioned_chip()
 
@@ -34,6 +35,14 @@ test "a trial gets three starts, and can be confirmed on the last" {
   expected: rollback.Status = if is_confirmed { :confirmed } else { :fell_back_from(2) }
   for _ in 0..2 { expect rollback.boot().status == expected }
   expect rollback.reject() fails :no_trial
+}
+
+test "a trial gets exactly as many starts as it was installed with" {
+  starts = each(u32(1), 2, 4, 300)
+  var store = open_first()
+  store.install(kiosk.second_release(), starts)
+  for _ in 0..starts { expect rollback.boot().status == :on_trial }
+  expect rollback.boot().status == :fell_back_from(2)
 }
 
 test "a trial whose image is damaged falls back with its changes" {
@@ -94,4 +103,39 @@ test "an old log that was nearly full at the switch still only gets the changes"
 
   // That's five cells, and the two copies of the boot record.
   expect Flash.usage.bytes_programmed - before == 5 * 64 + 2 * 256
+}
+
+test "an install leaves room for more changes than a trial with larger records holds" {
+  product = products.growing
+  var chip = product.provisioned_chip()
+  with Flash = edit chip {
+    var store = product.open(1)
+    for turn in 0..each(8..=32) { store.put(u64(turn % 8), product.bag(1, 1)) }
+    product.install(edit store, 2)
+
+    store = product.open(2)
+    expect store.capacity() == 8
+    for id in 0..4 { store.remove(u64(id)) }
+    for id in reverse 7..12 { store.put(u64(id), product.bag(2, 2)) }
+    rollback.reject()
+  }
+
+  chip.usage = Usage {}
+  with Flash = edit chip { expect rollback.boot().version == 1 }
+
+  // That's nine cells, and the two copies of the boot record.
+  expect chip.usage.bytes_programmed == 9 * product.cell_size(1) + 2 * 256
+}
+
+test "an install doesn't compact an old log that has room for a full store" {
+  product = products.shrinking
+  var chip = product.provisioned_chip()
+  var store = with Flash = edit chip { product.open(1) }
+  with Flash = edit chip {
+    for id in 0..8 { store.put(u64(id), product.bag(1, 1)) }
+  }
+
+  old_slot = copy chip.bytes[2 * 256..12 * 256]
+  with Flash = edit chip { product.install(edit store, 2) }
+  expect chip.bytes[2 * 256..12 * 256] == old_slot
 }

@@ -54,6 +54,41 @@ test "an install that's refused leaves the running release at work" {
   expect rollback.boot().version == 1 and open_first().ids() == [7, 8]
 }
 
+test "a release with a bad layout isn't installed" {
+  var store = open_first()
+  before = copy Flash.bytes
+  repeated = kiosk.second_fields + [text("given", 10)]
+  empty = kiosk.second_fields + [number("belt", 1, 0)]
+  release = second_release()
+  expect store.install(Release { ..release, fields: repeated }) fails :repeated_name("given")
+  expect store.install(Release { ..release, fields: empty }) fails :empty_range("belt")
+  expect Flash.bytes == before
+}
+
+type Stage = installed | confirmed | rejected | fallen_back
+
+test "a store from before the switch can't change the flash, whatever becomes of the trial" {
+  var stale = open_first(), store = start_trial(0)
+  store.put(1, second_bag("LEE", "MIN", 30))
+  stage = each(Stage.all)
+  if stage is :confirmed { store.confirm() }
+  if stage is :rejected | :fallen_back { rollback.reject() }
+  if stage is :fallen_back { _ = rollback.boot() }
+
+  before = copy Flash.bytes
+  expect stale.install(Release { ..second_release(), version: 3 }) fails :stale
+  expect stale.put(2, first_bag("NOOR", 7)) fails :stale
+  expect stale.remove(1) fails :stale
+  expect stale.confirm() fails :stale
+  expect Flash.bytes == before
+}
+
+test "a store that has missed a write can't install, which would leave that write behind" {
+  var stale = open_first(), store = open_first()
+  store.put(1, first_bag("NOOR", 7))
+  expect stale.install(second_release()) fails :stale
+}
+
 test "the old slot is only reused once the trial is confirmed" {
   third = Release { version: 3, image: "third image", fields: kiosk.second_fields }
   var store = start_trial(2)
