@@ -21,6 +21,12 @@ pub data Geometry {
     sector_size % write_size == 0,
     1 <= sector_count <= max_chip_size / sector_size
 
+// The sector that has all of those bytes, or -1 if none does.
+internal spec fn Geometry.sector_of(self, address: Int, size: Int) -> Int {
+  is_in_one = address >= 0 and address % @sector_size + size <= @sector_size
+  if is_in_one { address / @sector_size } else { -1 }
+}
+
 // The chip didn't finish an operation, and may have done any part of it.
 pub type FlashFault = power_lost | device_error
 

@@ -27,6 +27,8 @@ const nonzero_flag: u8 = 4
 
 pub data Bank { geometry: Geometry, first_sector: Size, sector_count: Size }
 
+pub spec fn Bank.has(self, sector: Int) -> Bool { 0 <= sector - @first_sector < @sector_count }
+
 // A cell's position in its log.
 pub type Cell = u32
 
@@ -44,6 +46,44 @@ pub type RecordLog {
   // The cell that was read last.
   loaded: List<u8>,
 } where cells_per_sector >= 1
+  claim @cell_size >= record_offset + @record_size
+  claim @cells_per_sector * @cell_size <= @bank.geometry.sector_size
+  // The unsaved cells are whole, and all belong in one of the bank's sectors.
+  claim @unsaved.size == @unsaved_cells() * @cell_size and @saved_end() >= 0
+  claim @unsaved.is_empty() or @end <= @bank.sector_count * @cells_per_sector
+  claim @saved_end() % @cells_per_sector + @unsaved_cells() <= @cells_per_sector
+  claim every method except [load] {
+    @bank == old @bank
+      and @record_size == old @record_size
+      and @cell_size == old @cell_size
+      and @cells_per_sector == old @cells_per_sector
+  }
+  // A log only writes and erases inside its bank, and no write crosses a sector.
+  claim every method except [load] {
+    before Flash.program(address, bytes) {
+      (old @bank).has((old @bank).geometry.sector_of(address, bytes.size))
+    }
+  }
+  claim every method except [load] {
+    before Flash.erase(sector) { (old @bank).has(sector) }
+  }
+  // Only `restart_at` writes over or erases a cell that has been saved.
+  claim every pub method except [load, restart_at] {
+    before Flash.program(address, _) { (old self).is_past_saved(address) }
+  }
+  claim every pub method except [load, restart_at] {
+    before Flash.erase(sector) {
+      (old self).is_past_saved(sector * (old @bank).geometry.sector_size)
+    }
+  }
+
+spec fn RecordLog.unsaved_cells(self) -> Int { @unsaved.size / max(@cell_size, 1) }
+
+spec fn RecordLog.saved_end(self) -> Int { @end - @unsaved_cells() }
+
+spec fn RecordLog.is_past_saved(self, address: Int) -> Bool {
+  every cell in 0..@saved_end() { @address(cell) + @cell_size <= address }
+}
 
 // This doesn't touch the flash, so follow it with `scan` or `restart_at`.
 pub fn RecordLog.new(bank: Bank, record_size: Size) -> RecordLog {
@@ -59,7 +99,7 @@ pub fn RecordLog.new(bank: Bank, record_size: Size) -> RecordLog {
   }
 }
 
-pub fn RecordLog.is_full(self) -> Bool { @end == @room_after(0) }
+pub fn RecordLog.is_full(self) -> Bool { @end >= @room_after(0) }
 
 // The most records that a bank should hold. With half of it spare, a compaction never copies more
 // records than there have been writes since the last.
@@ -89,6 +129,7 @@ fn RecordLog.address(self, cell: Int) -> Int {
 pub fn RecordLog.scan(edit self, from: Cell, on_damage: OnDamage, visit: fn(Entry)) {
   var cell = Int(from)
   @end = from
+  @unsaved.clear()
   @may_end_torn = false
   while cell < @room_after(0) {
     Flash.read(@address(cell), edit @loaded)
@@ -138,14 +179,18 @@ fn is_sealed(cell: [u8]) -> Bool { cell.load_le32(0) == checksum(cell) }
 pub fn RecordLog.restart_at(edit self, sector: Size) {
   require sector < @bank.sector_count
 
+  claim before Flash.erase(erased) { erased == (old @bank).first_sector + sector }
+
   Flash.erase(@bank.first_sector + sector)
   @end = Cell(sector * @cells_per_sector)
+  @unsaved.clear()
   @may_end_torn = sector > 0
 }
 
 // Adds a record, or with none its removal. It may not be on the flash until `flush` returns.
 pub fn RecordLog.add(edit self, id: u64, record: [u8]?) -> ignorable Cell {
   if @is_full() { fail Refused.full }
+  if Int(@end) % @cells_per_sector == 0 { @flush() }
   start = @unsaved.size
   @unsaved.grow_by(@cell_size, 0)
 
@@ -162,11 +207,12 @@ pub fn RecordLog.add(edit self, id: u64, record: [u8]?) -> ignorable Cell {
   bytes.store_le32(0, checksum(bytes))
   cell = @end
   @end += 1
-  if Int(@end) % @cells_per_sector == 0 { @flush() }
   cell
 }
 
 pub fn RecordLog.flush(edit self) {
+  claim @unsaved.is_empty() and @end == if succeeds { old @end } else { (old self).saved_end() }
+
   if @unsaved.is_empty() { return }
   first = Cell(Int(@end) - @unsaved.size / @cell_size)
   @program_unsaved(first) catch fault {
