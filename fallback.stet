@@ -3,8 +3,9 @@ import ./boot_record { BootRecord, Trial }
 import ./conversion { Conversion, Misfit }
 import ./failures { OnDamage }
 import ./firmware { Manifest }
+import ./flash { Flash, chip_has }
 import ./partition { Partition }
-import ./record_log { Cell, RecordLog }
+import ./record_log { Bank, Cell, RecordLog }
 
 pub type Fallback {
   conversion: Conversion,
@@ -15,6 +16,8 @@ pub type Fallback {
 
 // The manifest is the trial's.
 pub fn Fallback.new(partition: Partition, manifest: Manifest, trial: Trial) -> Fallback {
+  claim if succeeds { result.old_log.bank == partition.records_of(trial.previous) }
+
   previous = trial.previous
   old_fields = firmware.read_manifest(partition, previous).fields
   conversion = Conversion.new(old_fields, manifest.steps, manifest.fields) catch _ {
@@ -57,6 +60,12 @@ pub fn finish(
     result.active == trial.previous and boot_record.commit(result) returned _
   }
 
+  // It leaves alone all that it would need to run again.
+  claim before Flash.erase(sector) { may_change(partition, trial, sector) }
+  claim before Flash.program(address, bytes) {
+    may_change(partition, trial, partition.geometry.sector_of(address, bytes.size))
+  }
+
   manifest = firmware.read_manifest(partition, record.active)
   var fallback = Fallback.new(partition, manifest, trial)
   var journal = RecordLog.new(partition.records_of(record.active), fallback.conversion.new_size())
@@ -73,6 +82,24 @@ pub fn finish(
   fallback.carry_back(edit journal, changes, kept_sectors)
   restored = BootRecord { ..record, active: trial.previous, phase: :fell_back(manifest.version) }
   boot_record.commit(restored).record
+}
+
+// It's a sector of the boot record, or of the old bank past those that the boot record says to
+// keep.
+spec fn may_change(partition: Partition, trial: Trial, sector: Int) -> Bool {
+  old_bank = partition.records_of(trial.previous)
+  not chip_has(partition.geometry)
+    or 0 <= sector < 2
+    or is_past(old_bank, trial.kept_sectors, sector)
+    or (starts_over(trial) and old_bank.has(sector))
+}
+
+spec fn is_past(bank: Bank, kept_sectors: Int, sector: Int) -> Bool {
+  bank.has(sector) and sector >= bank.first_sector + kept_sectors
+}
+
+spec fn starts_over(trial: Trial) -> Bool {
+  any boot_record.commit(record) returned _ { record.phase == :falling_back(trial.from_scratch()) }
 }
 
 // Finds the latest version of each record that the trial changed, or none if it was removed.
@@ -97,8 +124,17 @@ fn Fallback.carry_back(
     after RecordLog.add returned _ { RecordLog.flush returned _ }
   }
 
+  spec bank = old @old_log.bank
+  claim before Flash.erase(sector) { is_past(bank, kept_sectors, sector) }
+  claim before Flash.program(address, bytes) {
+    is_past(bank, kept_sectors, bank.geometry.sector_of(address, bytes.size))
+  }
+
   @old_log.restart_at(kept_sectors)
   for id, latest in changes {
+    invariant @old_log.bank == old @old_log.bank
+    invariant @old_log.open_sector() >= @old_log.bank.first_sector + kept_sectors
+
     if latest is some(cell) {
       @convert(journal.load(cell)) catch Misfit(_) {
         panic("a trial only saves records that convert back")

@@ -7,7 +7,7 @@ import bytes { Bytes }
 import crc
 import ./boot_record { Fingerprint, Selection, Side }
 import ./failures { Damaged, Refused }
-import ./flash { Flash }
+import ./flash { Flash, chip_has }
 import ./layout { Field }
 import ./migration { Step }
 import ./partition { Partition }
@@ -26,6 +26,16 @@ pub data Manifest is Bytes { version: u32, fields: List<Field>, steps: List<Step
 pub fn write(partition: Partition, slot: Side, release: Release) -> Selection {
   claim if succeeds { result.slot == slot and result.bank == :a }
 
+  // It only touches that slot's firmware area.
+  spec chip = partition.geometry
+  claim before Flash.erase(sector) {
+    not chip_has(chip) or partition.covers(:firmware(slot), sector)
+  }
+
+  claim before Flash.program(address, written) {
+    not chip_has(chip) or partition.covers(:firmware(slot), chip.sector_of(address, written.size))
+  }
+
   Release { version, image, fields, steps } = release
   manifest = bytes.encode(Manifest { version, fields, steps })
   if image.size + 2 * manifest.size > partition.firmware_size() { fail Refused.firmware_too_large }
@@ -34,6 +44,11 @@ pub fn write(partition: Partition, slot: Side, release: Release) -> Selection {
   sector_size = Flash.geometry().sector_size
   whole_sectors = image.size / sector_size
   rest = concat([image[whole_sectors * sector_size..], manifest, manifest])
+  prove (whole_sectors * sector_size).ceil_div(sector_size) == whole_sectors
+  prove if sector_size == partition.geometry.sector_size {
+    whole_sectors + rest.size.ceil_div(sector_size) <= partition.firmware_sectors
+  }
+
   flash.write_sectors(partition.first_sector(slot), image[..whole_sectors * sector_size])
   flash.write_sectors(partition.first_sector(slot) + whole_sectors, rest)
 

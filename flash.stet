@@ -40,6 +40,11 @@ pub port Flash {
   erase(sector: Int) keeps fails FlashFault
 }
 
+// The chip has given this geometry each time that it was asked.
+internal spec fn chip_has(geometry: Geometry) -> Bool {
+  every Flash.geometry() returned given { given == geometry }
+}
+
 internal fn is_erased(bytes: [u8]) -> Bool {
   var common = erased
   for byte in bytes { common &= byte }
@@ -47,18 +52,43 @@ internal fn is_erased(bytes: [u8]) -> Bool {
 }
 
 // Erases as many sectors as the bytes need, and writes them there.
-internal fn write_sectors(first_sector: Int, bytes: [u8]) {
+internal fn write_sectors(first_sector: Size, bytes: [u8]) {
+  claim before Flash.erase(sector) {
+    any Flash.geometry() returned chip {
+      0 <= sector - first_sector < bytes.size.ceil_div(chip.sector_size)
+    }
+  }
+
+  claim before Flash.program(address, written) {
+    any Flash.geometry() returned chip {
+      0
+        <= chip.sector_of(address, written.size) - first_sector
+        < bytes.size.ceil_div(chip.sector_size)
+    }
+  }
+
   geometry = Flash.geometry()
   for index in 0..bytes.size.ceil_div(geometry.sector_size) {
     part = bytes.chunk_up_to(index, geometry.sector_size)
     address = (first_sector + index) * geometry.sector_size
     aligned = part.size - part.size % geometry.write_size
     Flash.erase(first_sector + index)
+    prove geometry.sector_of(address, aligned) == first_sector + index
     if aligned > 0 { Flash.program(address, part[..aligned]) }
     if aligned < part.size {
+      proof last_write_fits(geometry, part.size)
+      prove geometry.sector_of(address + aligned, geometry.write_size) == first_sector + index
       var padded = [erased; max_write_size]
       padded[..part.size - aligned].copy_from(part[aligned..])
       Flash.program(address + aligned, padded[..geometry.write_size])
     }
   }
+}
+
+proof fn last_write_fits(geometry: Geometry, size: Size) {
+  require size <= geometry.sector_size, size % geometry.write_size > 0
+
+  claim size - size % geometry.write_size + geometry.write_size <= geometry.sector_size
+
+  prove size / geometry.write_size < geometry.sector_size / geometry.write_size
 }

@@ -10,7 +10,11 @@ const boot_sectors = 2
 // Records may fill half of a bank's sectors, so with fewer it would hold none.
 const min_bank_sectors = 2
 
-pub type Partition { geometry: Geometry, firmware_sectors: Size, bank_sectors: Size }
+pub type Partition {
+  pub readonly geometry: Geometry,
+  pub readonly firmware_sectors: Size,
+  bank_sectors: Size,
+}
   claim @bank_sectors >= min_bank_sectors
   claim boot_sectors + 2 * @firmware_sectors + 4 * @bank_sectors <= @geometry.sector_count
 
@@ -45,7 +49,7 @@ pub fn Partition.records_of(self, release: Selection) -> Bank { @bank(release.sl
 
 pub type Region = firmware(Side) | bank(Side, Side)
 
-spec fn Partition.covers(self, region: Region, sector: Int) -> Bool {
+pub spec fn Partition.covers(self, region: Region, sector: Int) -> Bool {
   match region {
     :firmware(slot) => 0 <= sector - @first_sector(slot) < @firmware_sectors
     :bank(slot, bank) =>

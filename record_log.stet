@@ -68,6 +68,9 @@ pub type RecordLog {
     before Flash.erase(sector) { (old @bank).has(sector) }
   }
   // Only `restart_at` writes over or erases a cell that has been saved.
+  claim every pub method except [load, restart_at, scan, index] {
+    @open_sector() >= (old self).open_sector()
+  }
   claim every pub method except [load, restart_at] {
     before Flash.program(address, _) { (old self).is_past_saved(address) }
   }
@@ -81,8 +84,14 @@ spec fn RecordLog.unsaved_cells(self) -> Int { @unsaved.size / max(@cell_size, 1
 
 spec fn RecordLog.saved_end(self) -> Int { @end - @unsaved_cells() }
 
+// The sector that the next write goes to.
+pub spec fn RecordLog.open_sector(self) -> Int {
+  @bank.first_sector + @saved_end() / @cells_per_sector
+}
+
 spec fn RecordLog.is_past_saved(self, address: Int) -> Bool {
-  every cell in 0..@saved_end() { @address(cell) + @cell_size <= address }
+  address >= @open_sector() * @bank.geometry.sector_size
+    and every cell in 0..@saved_end() { @address(cell) + @cell_size <= address }
 }
 
 // This doesn't touch the flash, so follow it with `scan` or `restart_at`.
@@ -180,6 +189,7 @@ pub fn RecordLog.restart_at(edit self, sector: Size) {
   require sector < @bank.sector_count
 
   claim before Flash.erase(erased) { erased == (old @bank).first_sector + sector }
+  claim if succeeds { @open_sector() == @bank.first_sector + sector }
 
   Flash.erase(@bank.first_sector + sector)
   @end = Cell(sector * @cells_per_sector)

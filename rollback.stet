@@ -50,6 +50,10 @@ pub fn boot(on_damage: OnDamage = :stop) -> Start fails Damaged | Refused | Flas
     }
   }
 
+  // Only a fallback has it change anything but the boot record.
+  claim never uses Flash.program except [boot_record.load, boot_record.commit, fallback.finish]
+  claim never uses Flash.erase except [boot_record.load, boot_record.commit, fallback.finish]
+
   var record = boot_record.load()?.record else fail Refused.no_boot_record
   partition = Partition.of_chip(record.firmware_sectors)
   if record.phase is :on_trial(trial) {
@@ -93,6 +97,9 @@ fn judge(partition: Partition, record: BootRecord, trial: Trial) -> boot_record.
 
 // Fails the trial, so that the next `boot` falls back. An open store is stale from then on.
 pub fn reject() fails Damaged | Refused | FlashFault uses Flash {
+  claim never uses Flash.program except [boot_record.load, boot_record.commit]
+  claim never uses Flash.erase except [boot_record.load, boot_record.commit]
+
   record = boot_record.load()?.record else fail Refused.no_boot_record
   match record.phase {
     :confirmed | :fell_back(_) => fail Refused.no_trial

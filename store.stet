@@ -8,7 +8,7 @@ import ./conversion { Conversion, Misfit }
 import ./failures { Damaged, OnDamage, Refused }
 import ./fallback { Fallback }
 import ./firmware { Manifest }
-import ./flash { Flash, FlashFault }
+import ./flash { Flash, FlashFault, chip_has }
 import ./layout { BadLayout, BadRecord, Field, Value }
 import ./migration { BadSteps }
 import ./partition { Partition }
@@ -34,6 +34,35 @@ pub unique type Store {
   way_back: Fallback?,
 }
   claim (@way_back is not none) == (@committed.record.phase is :on_trial(_))
+  claim @log.bank == @partition.records_of(@committed.record.active)
+  // No call writes or erases the running firmware. Only `install` touches the other slot.
+  claim every pub method except [install] {
+    before Flash.erase(sector) { (old self).may_change(sector) }
+  }
+  claim every pub method except [install] {
+    before Flash.program(address, bytes) {
+      (old self).may_change((old @partition).geometry.sector_of(address, bytes.size))
+    }
+  }
+
+// It's a sector of the boot record or of the running release's banks, unless the chip changed
+// shape.
+spec fn Store.may_change(self, sector: Int) -> Bool {
+  slot = @committed.record.active.slot
+  not chip_has(@partition.geometry)
+    or 0 <= sector < 2
+    or @partition.covers(:bank(slot, :a), sector)
+    or @partition.covers(:bank(slot, :b), sector)
+}
+
+// It's on the chip, and has none of the running release's firmware or log.
+spec fn Store.is_spare(self, sector: Int) -> Bool {
+  active = @committed.record.active
+  not chip_has(@partition.geometry)
+    or (0 <= sector < @partition.geometry.sector_count
+      and not @partition.covers(:firmware(active.slot), sector)
+      and not @partition.covers(:bank(active.slot, active.bank), sector))
+}
 
 // The firmware passes the version and the layout that it was built with.
 pub fn Store.open(version: u32, fields: [Field], on_damage: OnDamage = :stop) -> Store
@@ -150,6 +179,12 @@ pub fn Store.install(edit self, release: Release, starts: Starts = 3)
     slot != old @committed.record.active.slot and not (old self).is_on_trial()
   }
 
+  // The running firmware and its bank stay as they are.
+  claim before Flash.erase(sector) { (old self).is_spare(sector) }
+  claim before Flash.program(address, bytes) {
+    (old self).is_spare((old @partition).geometry.sector_of(address, bytes.size))
+  }
+
   // The other slot is only selected once it has both its code and its records.
   claim before boot_record.commit(changed) {
     changed.active.slot == old @committed.record.active.slot
@@ -212,6 +247,15 @@ fn Store.check_current(edit self) {
 
 // Moves to the slot's other bank, with only the latest version of each record.
 fn Store.compact(edit self) {
+  claim before Flash.erase(sector) {
+    (old self).is_spare(sector) and (old self).may_change(sector)
+  }
+
+  claim before Flash.program(address, bytes) {
+    sector = (old @partition).geometry.sector_of(address, bytes.size)
+    (old self).is_spare(sector) and (old self).may_change(sector)
+  }
+
   var record = copy @committed.record
   record.active.bank = record.active.bank.other()
   var log = RecordLog.new(@partition.records_of(record.active), @log.record_size)
