@@ -3,7 +3,9 @@
 // The steps are compiled once. A workspace starts with the old record, and has a column after that
 // for each field that a step makes. A step then only touches its own columns, a rename costs
 // nothing, and converting a record doesn't allocate.
-import ./columns { Codec, Column, NumberColumn, Span, TextColumn }
+part proofs/conversion
+
+import ./columns { Codec, Column, Content, NumberColumn, Span, TextColumn, content }
 import ./failures { Damaged }
 import ./layout { Field, Value }
 import ./migration { BadSteps, Step }
@@ -17,6 +19,41 @@ type Action =
   | split(Split)
   | add(Column, Value)
   | drop(Column, Value)
+
+// What a step means. The workspace has values on both sides of it, which say the same thing.
+spec fn Action.holds(self, workspace: [u8]) -> Bool {
+  match self {
+    :widen_number(narrow, wide) => are_equal(:number(narrow), :number(wide), workspace)
+    :widen_text(narrow, wide) => are_equal(:text(narrow), :text(wide), workspace)
+    :split(split) => split.holds(workspace)
+    :add(column, value) | :drop(column, value) => column.read(workspace) == content(value)
+  }
+}
+
+spec fn are_equal(one: Column, other: Column, workspace: [u8]) -> Bool {
+  one.read(workspace) is not none and one.read(workspace) == other.read(workspace)
+}
+
+// The step consumes this column.
+spec fn Action.takes(self, column: Column) -> Bool {
+  match self {
+    :widen_number(narrow, _) => column == :number(narrow)
+    :widen_text(narrow, _) => column == :text(narrow)
+    :split(split) => column == :text(split.whole)
+    :add(_, _) => false
+    :drop(dropped, _) => column == dropped
+  }
+}
+
+spec fn Action.makes(self, column: Column) -> Bool {
+  match self {
+    :widen_number(_, wide) => column == :number(wide)
+    :widen_text(_, wide) => column == :text(wide)
+    :split(split) => column == :text(split.first) or column == :text(split.second)
+    :add(added, _) => column == added
+    :drop(_, _) => false
+  }
+}
 
 type Operation { field: Text, action: Action }
 
@@ -78,6 +115,8 @@ pub fn Conversion.back(edit self, new_record: [u8], edit old_record: [u8]) fails
 
 // Returns false if that would lose something.
 fn Action.apply(self, edit workspace: [u8]) -> Bool {
+  claim if @is_tidy() { @was_applied(old workspace, workspace, result) }
+
   match self {
     :widen_number(narrow, wide) => wide.store(edit workspace, narrow.load(workspace))
     :widen_text(narrow, wide) => wide.store_span(edit workspace, narrow.span(workspace))
@@ -89,6 +128,8 @@ fn Action.apply(self, edit workspace: [u8]) -> Bool {
 
 // Returns false if `apply` couldn't have left what's in the workspace.
 fn Action.undo(self, edit workspace: [u8]) -> Bool {
+  claim if @is_tidy() { @was_undone(old workspace, workspace, result) }
+
   match self {
     :widen_number(narrow, wide) => narrow.store(edit workspace, wide.load(workspace))
     :widen_text(narrow, wide) => narrow.store_span(edit workspace, wide.span(workspace))
@@ -100,7 +141,34 @@ fn Action.undo(self, edit workspace: [u8]) -> Bool {
 
 type Split { whole: TextColumn, separator: u8, first: TextColumn, second: TextColumn }
 
+spec fn Split.holds(self, workspace: [u8]) -> Bool {
+  Column.text(@whole).read(workspace) is some(:text(whole))
+    and Column.text(@first).read(workspace) == Content.text(first_part(whole, @separator))
+    and Column.text(@second).read(workspace) == Content.text(second_part(whole, @separator))
+}
+
+spec fn second_part(text: [u8], separator: u8) -> [u8] {
+  text[min(text.find_or_end(separator) + 1, text.size)..]
+}
+
+spec fn first_part(text: [u8], separator: u8) -> [u8] {
+  if second_part(text, separator).is_empty() { text } else { text[..text.find_or_end(separator)] }
+}
+
 fn Split.cut(self, edit workspace: [u8]) -> Bool {
+  claim if @is_tidy() and Column.text(@whole).read(old workspace) is some(:text(text)) {
+    result
+        == (first_part(text, @separator).size <= @first.max_bytes
+          and second_part(text, @separator).size <= @second.max_bytes)
+      and (not result or @holds(workspace))
+  }
+
+  claim every other: Column {
+    if other.is_apart(:text(@first)) and other.is_apart(:text(@second)) {
+      other.read(workspace) == other.read(old workspace)
+    }
+  }
+
   whole = @whole.span(workspace)
   first = Span { start: whole.start, size: first_part_size(@whole.load(workspace), @separator) }
   skipped = if first.size == whole.size { first.size } else { first.size + 1 }
@@ -109,6 +177,16 @@ fn Split.cut(self, edit workspace: [u8]) -> Bool {
 }
 
 fn Split.join(self, edit workspace: [u8]) -> Bool {
+  claim if @is_tidy()
+      and Column.text(@first).read(old workspace) is some(:text(head))
+      and Column.text(@second).read(old workspace) is some(:text(tail)) {
+    text = joined(head, @separator, tail)
+    result == (text.size <= @whole.max_bytes and first_part(text, @separator).size == head.size)
+      and (not result or Column.text(@whole).read(workspace) == Content.text(text))
+  }
+
+  claim Column.text(@whole).is_only_change(old workspace, workspace)
+
   first = @first.span(workspace)
   second = @second.span(workspace)
   size = if second.size == 0 { first.size } else { first.size + 1 + second.size }
@@ -119,12 +197,16 @@ fn Split.join(self, edit workspace: [u8]) -> Bool {
     workspace.copy_items(second.start, start + first.size + 1, second.size)
   }
 
+  proof columns.text_reads_back(@whole, workspace, workspace[start..start + size])
+
   // A separator inside the first part would make the joined text mean other parts.
   first_part_size(@whole.load(workspace), @separator) == first.size
 }
 
 // A separator at the very end stays in the first part, or "A" and "A/" would split alike.
 fn first_part_size(text: [u8], separator: u8) -> Size {
+  claim result == first_part(text, separator).size
+
   at = text.find_or_end(separator)
   if at + 1 < text.size { at } else { text.size }
 }
