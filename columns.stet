@@ -9,6 +9,7 @@ const length_size = 2
 // A number is stored as its distance from `low`, with the lowest byte first.
 pub type NumberColumn { offset: Size, size: Size, pub readonly low: Int, pub readonly high: Int }
   claim @size <= 8 and @high - @low < pow256(@size)
+  claim @size == number_size(@low, @high)
 
 // Text is stored as its length and its bytes, and then zeros.
 pub data TextColumn { offset: Size, max_bytes: u16 }
@@ -54,9 +55,7 @@ pub spec fn Column.kind(self) -> Kind {
   }
 }
 
-pub spec fn Column.start(self) -> Int {
-  claim result >= 0
-
+pub fn Column.start(self) -> Size {
   match self {
     :number(column) => column.offset
     :text(column) => column.offset
@@ -87,7 +86,7 @@ pub fn Column.new(kind: Kind, offset: Size) -> Column {
 
   match kind {
     :number(low, high) => {
-      size = Int(distance(low, high).bit_width()).ceil_div(8)
+      size = number_size(low, high)
       proof bytes_are_enough(distance(low, high))
       :number(NumberColumn { offset, size, low, high })
     }
@@ -98,7 +97,11 @@ pub fn Column.new(kind: Kind, offset: Size) -> Column {
 // The distance between two Ints may not fit in an Int, so this works in two's complement.
 fn distance(low: Int, high: Int) -> u64 { u64.wrap(high) -% u64.wrap(low) }
 
+fn number_size(low: Int, high: Int) -> Size { Int(distance(low, high).bit_width()).ceil_div(8) }
+
 pub fn Column.size(self) -> Size {
+  claim result == @end() - @start()
+
   match self {
     :number(column) => column.size
     :text(column) => length_size + Int(column.max_bytes)

@@ -3,7 +3,7 @@
 // The steps are compiled once. A workspace starts with the old record, and has a column after that
 // for each field that a step makes. A step then only touches its own columns, a rename costs
 // nothing, and converting a record doesn't allocate.
-part proofs/conversion
+part proofs/conversion, proofs/plan
 
 import ./columns { Codec, Column, Content, NumberColumn, Span, TextColumn, content }
 import ./failures { Damaged }
@@ -60,53 +60,76 @@ type Operation { field: Text, action: Action }
 // Bytes that are side by side in both the workspace and the new record.
 type Run { in_workspace: Size, in_record: Size, size: Size }
 
-pub type Conversion {
+// What the steps compile to.
+pub type Recipe {
   operations: List<Operation>,
+  // Where each field of the new layout is in the workspace.
+  sources: ProofOnly<List<Column>>,
   runs: List<Run>,
-  workspace: List<u8>,
-  old_codec: Codec,
-  new_codec: Codec,
+  pub readonly old_codec: Codec,
+  pub readonly new_codec: Codec,
 }
+  claim leads_to(@old_codec.columns, @operations, @sources)
+  claim runs_carry(@runs, @sources, @new_codec.columns)
+
+pub type Conversion { pub readonly recipe: Recipe, workspace: List<u8> }
 
 pub fn Conversion.new(old_fields: [Field], steps: [Step], new_fields: [Field]) -> Conversion
     fails BadSteps {
-  var plan = Plan {}
-  for field in old_fields { _ = plan.make(field) }
-  for step in steps { plan.add_step(step) }
-
-  Conversion {
-    runs: plan.runs_for(new_fields),
-    operations: plan.operations,
-    workspace: List.filled(plan.workspace_size, u8(0)),
-    old_codec: Codec.new(old_fields),
-    new_codec: Codec.new(new_fields),
+  claim if succeeds {
+    result.recipe.old_codec == Codec.new(old_fields)
+      and result.recipe.new_codec == Codec.new(new_fields)
   }
+
+  old_codec = Codec.new(old_fields)
+  var plan = Plan.new(old_codec)
+  for step in steps {
+    invariant plan.is_sound(old_codec.columns)
+
+    spec before = plan
+    plan.add_step(step)
+    proof stays_sound(old_codec.columns, before, plan)
+  }
+
+  new_codec = Codec.new(new_fields)
+  sources = plan.sources_of(new_fields)
+  proof order_is_free(old_codec.columns, plan.operations, plan.live(), sources)
+  runs = runs_for(sources, proof_only(new_codec))
+  recipe = Recipe {
+    operations: plan.operations,
+    sources: proof_only(sources),
+    runs,
+    old_codec,
+    new_codec,
+  }
+
+  Conversion { recipe, workspace: List.filled(plan.workspace_size, u8(0)) }
 }
 
-pub fn Conversion.old_size(self) -> Size { @old_codec.record_size }
+pub fn Conversion.old_size(self) -> Size { @recipe.old_codec.record_size }
 
-pub fn Conversion.new_size(self) -> Size { @new_codec.record_size }
+pub fn Conversion.new_size(self) -> Size { @recipe.new_codec.record_size }
 
 pub fn Conversion.forward(edit self, old_record: [u8], edit new_record: [u8])
     fails Damaged | Misfit {
-  @old_codec.check_bytes(old_record)
+  @recipe.old_codec.check_bytes(old_record)
   @workspace[..@old_size()].copy_from(old_record)
-  for operation in @operations {
+  for operation in @recipe.operations {
     if not operation.action.apply(edit @workspace) { fail Misfit { field: operation.field } }
   }
 
-  for run in @runs {
+  for run in @recipe.runs {
     new_record[run.in_record..][..run.size].copy_from(@workspace[run.in_workspace..][..run.size])
   }
 }
 
 pub fn Conversion.back(edit self, new_record: [u8], edit old_record: [u8]) fails Damaged | Misfit {
-  @new_codec.check_bytes(new_record)
-  for run in @runs {
+  @recipe.new_codec.check_bytes(new_record)
+  for run in @recipe.runs {
     @workspace[run.in_workspace..][..run.size].copy_from(new_record[run.in_record..][..run.size])
   }
 
-  for operation in reverse @operations {
+  for operation in reverse @recipe.operations {
     if not operation.action.undo(edit @workspace) { fail Misfit { field: operation.field } }
   }
 
@@ -212,13 +235,28 @@ fn first_part_size(text: [u8], separator: u8) -> Size {
 }
 
 // A field that exists after the steps so far, and where it is in the workspace.
-type Placed { field: Field, offset: Size }
-
-fn Placed.column(self) -> Column { Column.new(@field.kind, @offset) }
+type Placed { field: Field, column: Column }
+  claim @column.kind() == @field.kind
 
 type Plan { fields: List<Placed> = [], operations: List<Operation> = [], workspace_size: Size = 0 }
 
+fn Plan.new(old_codec: Codec) -> Plan fails BadSteps {
+  claim if succeeds { result.is_sound(old_codec.columns) }
+
+  var plan = Plan { workspace_size: old_codec.record_size }
+  for at, column in old_codec.columns {
+    invariant plan.live() == old_codec.columns[..at]
+    invariant plan.operations.is_empty() and plan.workspace_size == old_codec.record_size
+
+    plan.insert(Placed { field: old_codec.fields[at], column })
+  }
+
+  plan
+}
+
 fn Plan.add_step(edit self, step: Step) fails BadSteps {
+  claim if succeeds { @follows(old self) }
+
   match step {
     :rename(old_name, new_name) => {
       var placed = @remove(old_name)
@@ -226,7 +264,7 @@ fn Plan.add_step(edit self, step: Step) fails BadSteps {
       @insert(placed)
     }
     :widen(field) => {
-      before = @remove(field.name).column()
+      before = @remove(field.name).column
       action: Action = match (before, @make(field)) {
         (:number(narrow), :number(wide)) if wide.low <= narrow.low and narrow.high <= wide.high => {
           :widen_number(narrow, wide)
@@ -240,7 +278,7 @@ fn Plan.add_step(edit self, step: Step) fails BadSteps {
       @operations.push(Operation { field: field.name, action })
     }
     :split(name, separator, first_field, second_field) => {
-      :text(whole) = @remove(name).column() else fail :not_text(name)
+      :text(whole) = @remove(name).column else fail :not_text(name)
       :text(first) = @make(first_field) else fail :not_text(first_field.name)
       :text(second) = @make(second_field) else fail :not_text(second_field.name)
       split = Split { whole, separator, first, second }
@@ -254,20 +292,28 @@ fn Plan.add_step(edit self, step: Step) fails BadSteps {
     :drop(name, value) => {
       placed = @remove(name)
       if not placed.field.kind.holds(value) { fail :wrong_value(name) }
-      @operations.push(Operation { field: name, action: :drop(placed.column(), value) })
+      @operations.push(Operation { field: name, action: :drop(placed.column, value) })
     }
   }
 }
 
 fn Plan.make(edit self, field: Field) -> Column fails BadSteps {
-  placed = Placed { field, offset: @workspace_size }
-  column = placed.column()
-  @insert(placed)
+  claim if succeeds {
+    @live() == (old self).live() + [result]
+      and @operations == old @operations
+      and result.start() == old @workspace_size
+      and result.end() == @workspace_size
+  }
+
+  column = Column.new(field.kind, @workspace_size)
+  @insert(Placed { field, column })
   @workspace_size += column.size()
   column
 }
 
 fn Plan.insert(edit self, take placed: Placed) fails BadSteps {
+  claim if succeeds { @live() == (old self).live() + [placed.column] }
+
   name = placed.field.name
   if @fields.any(other => other.field.name == name) { fail :name_taken(name) }
   @fields.push(placed)
@@ -278,23 +324,57 @@ fn Plan.remove(edit self, name: Str) -> Placed fails BadSteps {
   @fields.remove(at)
 }
 
-// Finds each field of the new layout in the workspace.
-fn Plan.runs_for(self, new_fields: [Field]) -> List<Run> fails BadSteps {
-  if @fields.first_where(placed => not new_fields.has(placed.field)) is some(extra) {
-    fail :result_differs(extra.field.name)
+// Finds each field of the new layout in the workspace, and uses each of those once.
+fn Plan.sources_of(self, new_fields: [Field]) -> List<Column> fails BadSteps {
+  claim if succeeds {
+    result.size == new_fields.size
+      and is_permutation(result, @live())
+      and every at, column in result { column.kind() == new_fields[at].kind }
   }
 
-  var runs = List<Run>(), in_record: Size = 0
-  for field in new_fields {
-    placed =
-      @fields.first_where(other => other.field == field) else fail :result_differs(field.name)
-    size = placed.column().size()
-    if edit runs.last() is some(run) and run.in_workspace + run.size == placed.offset {
-      run.size += size
-    } else {
-      runs.push(Run { in_workspace: placed.offset, in_record, size })
+  var unused = copy @fields, sources = List<Column>(), missing: Text? = none
+  for _done, field in new_fields {
+    invariant is_permutation(sources + columns_of(unused), @live())
+    invariant if missing is none {
+      sources.size == _done and every at, column in sources { column.kind() == new_fields[at].kind }
     }
 
+    if unused.find_where(placed => placed.field == field) is some(at) {
+      spec before = columns_of(unused)
+      sources.push(unused.remove(at).column)
+      prove columns_of(unused) == before.without(at)
+    } else if missing is none {
+      missing = field.name
+    }
+  }
+
+  if unused.first() is some(extra) { fail :result_differs(extra.field.name) }
+  if missing is some(name) { fail :result_differs(name) }
+  sources
+}
+
+// Joins the fields that are side by side in the workspace too, so that one copy does for them all.
+fn runs_for(sources: [Column], new_codec: ProofOnly<Codec>) -> List<Run> {
+  spec targets = new_codec.columns
+  proved require sources.size == targets.size
+  proved require every at, source in sources { source.kind() == targets[at].kind() }
+  proved require are_apart(sources)
+  claim runs_carry(result, sources, targets)
+
+  var runs = List<Run>(), in_record: Size = 0
+  for _done, source in sources {
+    invariant in_record == if _done == 0 { 0 } else { targets[_done - 1].end() }
+    invariant runs_so_far(runs, sources, targets, _done, in_record)
+
+    spec before = runs
+    size = source.size()
+    if edit runs.last() is some(run) and run.in_workspace + run.size == source.start() {
+      run.size += size
+    } else {
+      runs.push(Run { in_workspace: source.start(), in_record, size })
+    }
+
+    proof one_more_run(before, runs, sources, targets, _done, in_record)
     in_record += size
   }
 

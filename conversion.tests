@@ -72,6 +72,7 @@ test "steps that don't lead to the new layout are refused" {
   expect Conversion.new(fields, [:widen(text("gate", 3))], fields) fails :result_differs("gate")
   expect Conversion.new(fields, [], fields[..2]) fails :result_differs("belt")
   expect Conversion.new(fields[..2], [], fields) fails :result_differs("belt")
+  expect Conversion.new(fields, [], fields + [fields[0]]) fails :result_differs("kg")
 }
 
 const names = Example {
@@ -105,6 +106,11 @@ test "parts that are too long, or would be split elsewhere, are refused" {
 test "only text can be split" {
   step = Step.split("kg", '.', text("whole", 2), text("tenths", 1))
   expect Conversion.new(bags.old_fields, [step], []) fails :not_text("kg")
+
+  (first, second) = each((number("n", 0, 9), text("t", 2)), (text("t", 2), number("n", 0, 9)))
+  expect Conversion.new(bags.old_fields, [:split("gate", '-', first, second)], []) fails :not_text(
+    "n"
+  )
 }
 
 // The plain version keeps a record as a map from names to values, and takes one step at a time.
