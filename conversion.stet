@@ -72,6 +72,30 @@ pub type Recipe {
   claim leads_to(@old_codec.columns, @operations, @sources)
   claim runs_carry(@runs, @sources, @new_codec.columns)
 
+// The two records say the same thing, each in its own layout.
+pub spec fn Recipe.pairs(self, old_record: [u8], new_record: [u8]) -> Bool {
+  any workspace: List<u8> { @links(workspace, old_record, new_record) }
+}
+
+// The workspace has the values of both records, and every step holds in it.
+spec fn Recipe.links(self, workspace: [u8], old_record: [u8], new_record: [u8]) -> Bool {
+  @old_codec.is_valid(old_record)
+    and @new_codec.is_valid(new_record)
+    and have_same_values(@old_codec.columns, workspace, @old_codec.columns, old_record)
+    and have_same_values(@sources, workspace, @new_codec.columns, new_record)
+    and every operation in @operations { operation.action.holds(workspace) }
+}
+
+spec fn have_same_values(
+  sources: [Column],
+  workspace: [u8],
+  targets: [Column],
+  record: [u8],
+) -> Bool {
+  sources.size == targets.size
+    and every at, source in sources { source.read(workspace) == targets[at].read(record) }
+}
+
 pub type Conversion { pub readonly recipe: Recipe, workspace: List<u8> }
 
 pub fn Conversion.new(old_fields: [Field], steps: [Step], new_fields: [Field]) -> Conversion
@@ -112,28 +136,69 @@ pub fn Conversion.new_size(self) -> Size { @recipe.new_codec.record_size }
 
 pub fn Conversion.forward(edit self, old_record: [u8], edit new_record: [u8])
     fails Damaged | Misfit {
-  @recipe.old_codec.check_bytes(old_record)
-  @workspace[..@old_size()].copy_from(old_record)
-  for operation in @recipe.operations {
-    if not operation.action.apply(edit @workspace) { fail Misfit { field: operation.field } }
+  require new_record.size == @new_size()
+
+  // It finds the record that pairs with this one, and only fails if there's none.
+  claim @recipe == old @recipe
+  claim if succeeds and @recipe.old_codec.is_valid(old_record) {
+    @recipe.pairs(old_record, new_record)
   }
 
-  for run in @recipe.runs {
+  claim every paired: List<u8> {
+    if @recipe.pairs(old_record, paired) { succeeds and new_record == paired }
+  }
+
+  @recipe.old_codec.check_bytes(old_record)
+  @workspace[..@old_size()].copy_from(old_record)
+  proof forward_starts(@recipe, old_record, @workspace)
+  for _done, operation in @recipe.operations {
+    invariant @recipe.is_applied(_done, old_record, @workspace)
+
+    spec before = @workspace
+    is_done = operation.action.apply(edit @workspace)
+    proof forward_goes_on(@recipe, _done, old_record, before, @workspace, is_done)
+    if not is_done { fail Misfit { field: operation.field } }
+  }
+
+  for _done, run in @recipe.runs {
+    invariant every at in 0.._done { @recipe.runs[at].is_copied(@workspace, new_record) }
+
     new_record[run.in_record..][..run.size].copy_from(@workspace[run.in_workspace..][..run.size])
   }
+
+  proof forward_ends(@recipe, old_record, @workspace, new_record)
 }
 
 pub fn Conversion.back(edit self, new_record: [u8], edit old_record: [u8]) fails Damaged | Misfit {
+  // It finds the record that pairs with this one, and only fails if there's none.
+  claim @recipe == old @recipe
+  claim if succeeds and @recipe.new_codec.is_valid(new_record) {
+    @recipe.pairs(old_record, new_record)
+  }
+
+  claim every paired: List<u8> {
+    if @recipe.pairs(paired, new_record) { succeeds and old_record == paired }
+  }
+
   @recipe.new_codec.check_bytes(new_record)
-  for run in @recipe.runs {
+  for _done, run in @recipe.runs {
+    invariant every at in 0.._done { @recipe.runs[at].is_copied(@workspace, new_record) }
+
     @workspace[run.in_workspace..][..run.size].copy_from(new_record[run.in_record..][..run.size])
   }
 
-  for operation in reverse @recipe.operations {
-    if not operation.action.undo(edit @workspace) { fail Misfit { field: operation.field } }
+  proof back_starts(@recipe, new_record, @workspace)
+  for _left, operation in reverse @recipe.operations {
+    invariant @recipe.is_undone(_left, new_record, @workspace)
+
+    spec before = @workspace
+    is_done = operation.action.undo(edit @workspace)
+    proof back_goes_on(@recipe, _left, new_record, before, @workspace, is_done)
+    if not is_done { fail Misfit { field: operation.field } }
   }
 
   old_record.copy_from(@workspace[..@old_size()])
+  proof back_ends(@recipe, new_record, @workspace, old_record)
 }
 
 // Returns false if that would lose something.

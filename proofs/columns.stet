@@ -29,6 +29,20 @@ pub proof fn others_are_kept(changed: Column, before: [u8], after: [u8], other: 
   }
 }
 
+// A column's bytes stand for the same value wherever they're copied to.
+pub proof fn copy_reads_alike(source: Column, from: [u8], target: Column, to: [u8]) {
+  require source.kind() == target.kind(), source.end() <= from.size
+  require target.start() + source.end() - source.start() <= to.size
+  require every at in source.start()..source.end() {
+    from[at] == to[at - source.start() + target.start()]
+  }
+
+  claim source.read(from) == target.read(to)
+
+  prove source.end() - source.start() == target.end() - target.start()
+  prove from[source.start()..source.end()] == to[target.start()..target.end()]
+}
+
 // No value is stored in two ways.
 proof fn same_bytes(column: Column, one: [u8], other: [u8]) {
   require column.read(one) is not none, column.read(one) == column.read(other)
