@@ -1,5 +1,6 @@
 // The way back from a trial to the release before it.
 import ./boot_record { BootRecord, Trial }
+import ./columns { Codec }
 import ./conversion { Conversion, Misfit }
 import ./failures { OnDamage }
 import ./firmware { Manifest }
@@ -8,7 +9,7 @@ import ./partition { Partition }
 import ./record_log { Bank, Cell, RecordLog }
 
 pub type Fallback {
-  conversion: Conversion,
+  pub readonly conversion: Conversion,
   old_log: RecordLog,
   // The record that was converted last.
   old_record: List<u8>,
@@ -17,6 +18,15 @@ pub type Fallback {
 // The manifest is the trial's.
 pub fn Fallback.new(partition: Partition, manifest: Manifest, trial: Trial) -> Fallback {
   claim if succeeds { result.old_log.bank == partition.records_of(trial.previous) }
+
+  // It converts between the trial's layout and the one that's stored with the previous release.
+  claim if succeeds {
+    recipe = result.conversion.recipe
+    recipe.new_codec == Codec.new(manifest.fields)
+      and any firmware.read_manifest(_, release) returned found {
+        release == trial.previous and recipe.old_codec.fields == found.fields
+      }
+  }
 
   previous = trial.previous
   old_fields = firmware.read_manifest(partition, previous).fields
@@ -120,6 +130,13 @@ fn Fallback.carry_back(
   kept_sectors: Size,
 ) {
   claim if succeeds { RecordLog.add.calls.size == changes.size }
+  claim before RecordLog.add(_, id, added) {
+    changes.get(id) is some(change)
+      and (change is none) == (added is none)
+      and (added is none
+        or (last Conversion.back(_, _, converted) returned _ and added == converted))
+  }
+
   claim if succeeds {
     after RecordLog.add returned _ { RecordLog.flush returned _ }
   }

@@ -184,6 +184,18 @@ fn checksum(cell: [u8]) -> u32 { crc.crc32c(0, cell[id_offset..]) }
 
 fn is_sealed(cell: [u8]) -> Bool { cell.load_le32(0) == checksum(cell) }
 
+// The last cell in these bytes is whole, and has that id with that record, or with none its
+// removal.
+pub spec fn RecordLog.is_last_in(self, cells: [u8], id: u64, record: [u8]?) -> Bool {
+  if cells.size < @cell_size { return false }
+  cell = cells[cells.size - @cell_size..]
+  is_removal = (cell[flags_offset] & removal_flag) != 0
+  is_sealed(cell)
+    and cell.load_le64(id_offset) == id
+    and record
+      == if is_removal { none } else { some(cell[record_offset..record_offset + @record_size]) }
+}
+
 // Keeps that many sectors of the log, and discards whatever follows them.
 pub fn RecordLog.restart_at(edit self, sector: Size) {
   require sector < @bank.sector_count
@@ -199,6 +211,11 @@ pub fn RecordLog.restart_at(edit self, sector: Size) {
 
 // Adds a record, or with none its removal. It may not be on the flash until `flush` returns.
 pub fn RecordLog.add(edit self, id: u64, record: [u8]?) -> ignorable Cell {
+  claim if fails Refused(why) { why is :full and (old self).is_full() }
+  claim if succeeds {
+    result == old @end and @end == result + 1 and @is_last_in(@unsaved, id, record)
+  }
+
   if @is_full() { fail Refused.full }
   if Int(@end) % @cells_per_sector == 0 { @flush() }
   start = @unsaved.size
@@ -214,7 +231,9 @@ pub fn RecordLog.add(edit self, id: u64, record: [u8]?) -> ignorable Cell {
   }
 
   if start == 0 and @may_end_torn { bytes[flags_offset] |= after_tear_flag }
+  spec summed = bytes[id_offset..]
   bytes.store_le32(0, checksum(bytes))
+  prove bytes[id_offset..] == summed
   cell = @end
   @end += 1
   cell
@@ -222,6 +241,12 @@ pub fn RecordLog.add(edit self, id: u64, record: [u8]?) -> ignorable Cell {
 
 pub fn RecordLog.flush(edit self) {
   claim @unsaved.is_empty() and @end == if succeeds { old @end } else { (old self).saved_end() }
+
+  claim if succeeds and not (old @unsaved).is_empty() {
+    last Flash.program(address, bytes) returned _
+      and address == @address((old self).saved_end())
+      and bytes == old @unsaved
+  }
 
   if @unsaved.is_empty() { return }
   first = Cell(Int(@end) - @unsaved.size / @cell_size)

@@ -4,7 +4,7 @@ pub module
 
 import ./boot_record { BootRecord, Committed, Trial }
 import ./columns { Codec }
-import ./conversion { Conversion, Misfit }
+import ./conversion { Conversion, Misfit, Recipe }
 import ./failures { Damaged, OnDamage, Refused }
 import ./fallback { Fallback }
 import ./firmware { Manifest }
@@ -35,6 +35,15 @@ pub unique type Store {
 }
   claim (@way_back is not none) == (@committed.record.phase is :on_trial(_))
   claim @log.bank == @partition.records_of(@committed.record.active)
+  claim @codec.fields == @manifest.fields and @scratch.size == @codec.record_size
+  claim if @way_back is some(way_back) { way_back.conversion.recipe.new_codec == @codec }
+  // A store checks that it isn't stale before it changes anything.
+  claim every pub method {
+    before Flash.program { Store.check_current returned _ }
+  }
+  claim every pub method {
+    before Flash.erase { Store.check_current returned _ }
+  }
   // No call writes or erases the running firmware. Only `install` touches the other slot.
   claim every pub method except [install] {
     before Flash.erase(sector) { (old self).may_change(sector) }
@@ -129,6 +138,19 @@ pub fn Store.put(edit self, id: u64, values: [Value])
   claim before Flash.program { not (old self).is_on_trial() or Conversion.back returned _ }
   claim before Flash.erase { not (old self).is_on_trial() or Conversion.back returned _ }
 
+  // The bytes that it wrote stand for these values. During a trial, they pair with an old record.
+  claim if succeeds {
+    @codec.holds(@scratch, values)
+      and @can_carry_back(@scratch)
+      and last Flash.program(_, written) returned _
+      and @log.is_last_in(written, id, @scratch)
+  }
+
+  // It doesn't refuse a record that the old layout can represent.
+  claim if fails Refused.cannot_carry_back(_) {
+    @codec.holds(@scratch, values) and not @can_carry_back(@scratch)
+  }
+
   // A change is only acknowledged once it has been flushed.
   claim if succeeds { @has(id) and RecordLog.add(id: id) returned _ }
   claim if succeeds {
@@ -149,11 +171,22 @@ pub fn Store.put(edit self, id: u64, values: [Value])
   @cells[id] = cell
 }
 
+spec fn Store.recipe(self) -> Recipe? { (try @way_back).conversion.recipe }
+
+spec fn Store.can_carry_back(self, record: [u8]) -> Bool {
+  recipe = @recipe() else return true
+  any old_record: List<u8> { recipe.pairs(old_record, record) }
+}
+
 // Returns whether there was such a record.
 pub fn Store.remove(edit self, id: u64) -> ignorable Bool fails Damaged | FlashFault | Refused
     uses Flash {
   claim if succeeds { result == (old self).has(id) and not @has(id) }
   claim if succeeds and result { RecordLog.add(id: id, record: none) returned _ }
+  claim if succeeds and result {
+    last Flash.program(_, written) returned _ and @log.is_last_in(written, id, none)
+  }
+
   claim if succeeds {
     after RecordLog.add returned _ { RecordLog.flush returned _ }
   }
@@ -218,6 +251,17 @@ pub fn Store.install(edit self, release: Release, starts: Starts = 3)
 }
 
 fn Store.migrate(edit self, edit conversion: Conversion, edit next_log: RecordLog) {
+  claim if succeeds { RecordLog.add.calls.size == @size() }
+  claim before RecordLog.add(_, id, added) {
+    (old self).has(id)
+      and last Conversion.forward(_, _, converted) returned _
+      and added == converted
+  }
+
+  claim if succeeds {
+    after RecordLog.add returned _ { RecordLog.flush returned _ }
+  }
+
   // Skipping a damaged removal can leave a store over its own capacity, with no room to fall back.
   if @size() > min(@capacity(), next_log.capacity()) { fail Refused.full }
   next_log.restart_at(0)
@@ -242,11 +286,26 @@ pub fn Store.confirm(edit self) fails FlashFault | Refused uses Flash {
 }
 
 fn Store.check_current(edit self) {
+  claim if succeeds {
+    Committed.is_current returned true and RecordLog.is_current returned true
+  }
+
   if not (@committed.is_current() and @log.is_current()) { fail Refused.stale }
 }
 
 // Moves to the slot's other bank, with only the latest version of each record.
 fn Store.compact(edit self) {
+  claim @scratch == old @scratch and @codec == old @codec and @recipe() == (old self).recipe()
+  claim @partition == old @partition
+    and @committed.record.active.slot == old @committed.record.active.slot
+  claim never fails Refused.cannot_carry_back(_)
+
+  // The other bank is only selected once it's been flushed, and this one stays as it is.
+  claim before boot_record.commit(changed) {
+    changed.active.slot == old @committed.record.active.slot
+      and after RecordLog.add returned _ { RecordLog.flush returned _ }
+  }
+
   claim before Flash.erase(sector) {
     (old self).is_spare(sector) and (old self).may_change(sector)
   }
@@ -282,6 +341,9 @@ fn Store.copy_with_journal(
   edit log: RecordLog,
   edit cells: Map<u64, Cell>,
 ) -> Trial {
+  claim @recipe() == (old self).recipe() and log.bank == old log.bank
+  claim never fails Refused.cannot_carry_back(_)
+
   edit way_back = @way_back else panic("a trial has a way back")
   var removed: List<u64> = if trial.kept_sectors == 0 { [] } else { way_back.old_ids() }
   removed.retain(id => not @cells.has(id))
@@ -307,6 +369,8 @@ fn Store.copy_records(
   edit cells: Map<u64, Cell>,
   is_chosen: fn(Cell) -> Bool,
 ) {
+  claim never fails Refused.cannot_carry_back(_)
+
   for at in 0..@cells.size {
     cell = @cells.value_at(at)
     if is_chosen(cell) {
