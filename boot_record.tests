@@ -58,3 +58,18 @@ test "a record is current until another is committed" {
   second = commit(numbered(1))
   expect second.is_current() and not first.is_current()
 }
+
+test "after a torn commit, the record before it only looks current if a start would find it" {
+  first = commit(numbered(1))
+  Flash.cut_power(each(0..4), any_tear())
+  expect commit(numbered(2)) fails :power_lost
+  Flash.restore_power()
+  expect not first.is_current() or load()?.record == numbered(1)
+}
+
+test "a record doesn't become current again after many commits" {
+  first = commit(numbered(1))
+  for _ in 0..300 {
+    expect commit(numbered(1)).is_current() and not first.is_current()
+  }
+}

@@ -50,6 +50,13 @@ pub fn boot(on_damage: OnDamage = :stop) -> Start fails Damaged | Refused | Flas
     }
   }
 
+  // A fallback only begins once the boot record says so, which keeps both releases from opening.
+  claim before fallback.finish(_, marked, trial) {
+    marked.phase == :falling_back(trial)
+      and (boot_record.commit(marked) returned _
+        or any boot_record.load returned some(found) { found.record == marked })
+  }
+
   // Only a fallback has it change anything but the boot record.
   claim never uses Flash.program except [boot_record.load, boot_record.commit, fallback.finish]
   claim never uses Flash.erase except [boot_record.load, boot_record.commit, fallback.finish]

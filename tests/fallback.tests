@@ -61,6 +61,19 @@ test "a trial goes on if the old image is damaged" {
   for _ in 0..5 { expect rollback.boot().status == :on_trial }
 }
 
+test "changes are carried back to a log whose last write was torn" {
+  var store = open_first()
+  for _ in 0..each(1..=3) { store.put(0, first_bag("NOOR", 1)) }
+  Flash.cut_power(0, :first_half)
+  expect store.put(1, first_bag("OMAR", 2)) fails :power_lost
+  Flash.restore_power()
+
+  store = start_trial(0)
+  store.put(2, second_bag("LEE", "MIN", 30))
+  rollback.reject()
+  expect rollback.boot().version == 1 and open_first().ids() == [0, 2]
+}
+
 // The trial writes to the same three records in turn. The chip has room for 200.
 fn cost_of_fallback(bags: Int, writes: Int) -> Usage {
   var chip = SimulatedFlash.new(Geometry { ..kiosk.geometry, sector_count: 406 })
@@ -95,14 +108,15 @@ test "an old log that was nearly full at the switch still only gets the changes"
   var store = open_first()
   for kg in 0..4 { store.put(0, first_bag("NOOR", kg)) }
   store = start_trial(8)
-  for id in 0..5 { store.put(u64(id), second_bag("LEE", "MIN", 1)) }
+  changes = each(5, 8)  // Eight fill the old bank exactly.
+  for id in 0..changes { store.put(u64(id), second_bag("LEE", "MIN", 1)) }
   rollback.reject()
 
   before = Flash.usage.bytes_programmed
   _ = rollback.boot()
 
-  // That's five cells, and the two copies of the boot record.
-  expect Flash.usage.bytes_programmed - before == 5 * 64 + 2 * 256
+  // That's a cell for each change, and the two copies of the boot record.
+  expect Flash.usage.bytes_programmed - before == changes * 64 + 2 * 256
 }
 
 test "an install leaves room for more changes than a trial with larger records holds" {

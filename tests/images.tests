@@ -34,6 +34,18 @@ test "large images are provisioned, tried and fallen back to" {
   expect started_image() == first
 }
 
+test "nothing that was on the chip before shows through" {
+  for sector in 0..roomy.sector_count { Flash.program(sector * 2048, [0x55; 2048]) }
+  image = image_of(70_001)
+  rollback.provision(Release { ..first_release(), image }, image.size + 400)
+  var store = open_first()
+  store.put(1, first_bag("NOOR", 7))
+  expect Flash.bytes.chunk(2 + 35, 2048).contains("NOOR")  // That's the first bank's first sector.
+
+  store.install(Release { ..second_release(), image })
+  expect started_image() == image and kiosk.open_second().ids() == [1]
+}
+
 test "damage is noticed in any part of a large image" {
   rollback.provision(Release { ..first_release(), image: image_of(70_001) }, firmware_size)
   Flash.flip_bit(rollback.boot().image_address + each(0, 4095, 4096, 8191, 8192, 69_632, 70_000))

@@ -181,6 +181,11 @@ test "every cut in a fallback whose changes don't fit the old bank" {
   )
 }
 
+test "every cut in a trial that has used more ids than the old bank has cells" {
+  passing = puts(0, 6) + removals(0, 6) + puts(10, 6) + removals(10, 6)
+  try_every_cut(update + passing + puts(20, 8) + fall_back)
+}
+
 test "every cut in writes of records whose values are all at their lowest" {
   lowest: List<Action> = [:put(0xffff_ffff, 9), :put(1, 0), :put(0, 0), :remove(1)]
   try_every_cut(lowest + update + lowest + [:put(0xffff_ffff, 0)] + fall_back)

@@ -63,7 +63,7 @@ test "after a fault, a store goes on only if the write left no trace" {
   Flash.restore_power()
   store.put(2, first_bag("OMAR", 2))
 
-  Flash.cut_power(0, :first_half)
+  Flash.cut_power(0, each(:first_half, :last_half))
   expect store.put(3, first_bag("LEE", 3)) fails :power_lost
   Flash.restore_power()
   expect store.put(4, first_bag("ALI", 4)) fails :stale
