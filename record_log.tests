@@ -116,3 +116,27 @@ test "a cell that's torn at any byte isn't taken for a change" {
     }
   }
 }
+
+test "damage is noticed in every byte of the largest cell" {
+  var log = small_log(243)
+  log.restart_at(0)
+  for id in [u64(1), 2] { log.add(id, [7; 243]) }
+  log.flush()
+  for address in 256..512 {
+    Flash.flip_bit(address)
+    expect log.load(0) fails :records
+    expect log.index() fails :records
+    Flash.flip_bit(address)
+  }
+}
+
+test "a place where a write may have been torn doesn't excuse damage after it" {
+  var log = log_of([1])
+  log.restart_at(1)
+  log.add(2, [2])
+  if each(false, true) { log.flush() }
+  log.add(3, [3])
+  log.flush()
+  Flash.flip_bit(512)
+  expect saved_ids() fails :records
+}

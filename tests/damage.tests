@@ -75,3 +75,29 @@ test "a release that has lost both copies of its manifest isn't started" {
   expect rollback.boot() fails :firmware
   expect open_first() fails :firmware
 }
+
+test "a trial isn't given up for a release that has lost both copies of its manifest" {
+  var store = start_trial(1)
+  for _ in 0..2 { Flash.flip_bit(address_of("name")) }
+  expect rollback.reject() fails :firmware
+  store.confirm()
+  expect rollback.boot().version == 2 and kiosk.open_second().ids() == [0]
+}
+
+test "damage to the old release's records doesn't stop a trial" {
+  var store = start_trial(2)
+  Flash.flip_bit(address_of("KHAN/SARA"))
+  for weight in 0..40 { store.put(2, second_bag("NOOR", "", weight)) }
+  expect kiosk.open_second().ids() == [0, 1, 2]
+}
+
+test "a fallback that has to write every record only leaves out a damaged one on request" {
+  var store = start_trial(5)
+  for id in 2..5 { store.remove(u64(id)) }
+  for id in 10..16 { store.put(u64(id), second_bag("NOOR", "", 1)) }
+  Flash.flip_bit(address_of("KHAN\0"))  // This is the migrated copy of record 0.
+  rollback.reject()
+  if each(false, true) { expect rollback.boot() fails :records }
+  expect rollback.boot(:skip).version == 1
+  expect open_first().ids() == [1, 10, 11, 12, 13, 14, 15]
+}
