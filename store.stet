@@ -54,8 +54,7 @@ pub unique type Store {
     }
   }
 
-// It's a sector of the boot record or of the running release's banks, unless the chip changed
-// shape.
+// It's a sector of the boot record or of the running release's banks.
 spec fn Store.may_change(self, sector: Int) -> Bool {
   slot = @committed.record.active.slot
   not chip_has(@partition.geometry)
@@ -139,6 +138,7 @@ pub fn Store.put(edit self, id: u64, values: [Value])
   claim before Flash.erase { not (old self).is_on_trial() or Conversion.back returned _ }
 
   // The bytes that it wrote stand for these values. During a trial, they pair with an old record.
+  claim @codec == old @codec and @recipe() == (old self).recipe()
   claim if succeeds {
     @codec.holds(@scratch, values)
       and @can_carry_back(@scratch)
@@ -300,12 +300,17 @@ fn Store.compact(edit self) {
     and @committed.record.active.slot == old @committed.record.active.slot
   claim never fails Refused.cannot_carry_back(_)
 
-  // The other bank is only selected once it's been flushed, and this one stays as it is.
+  claim if succeeds {
+    after RecordLog.add returned _ { RecordLog.flush returned _ }
+  }
+
+  // The other bank is only selected once it's been flushed.
   claim before boot_record.commit(changed) {
     changed.active.slot == old @committed.record.active.slot
       and after RecordLog.add returned _ { RecordLog.flush returned _ }
   }
 
+  // The bank that it copies from stays as it is.
   claim before Flash.erase(sector) {
     (old self).is_spare(sector) and (old self).may_change(sector)
   }
@@ -369,9 +374,12 @@ fn Store.copy_records(
   edit cells: Map<u64, Cell>,
   is_chosen: fn(Cell) -> Bool,
 ) {
+  claim log.bank == old log.bank and identical(self, Store { ..old self, log: @log })
   claim never fails Refused.cannot_carry_back(_)
 
   for at in 0..@cells.size {
+    invariant log.bank == old log.bank and @log.bank == old @log.bank
+
     cell = @cells.value_at(at)
     if is_chosen(cell) {
       cells.value_at(at) = log.add(@cells.key_at(at), @log.load(cell))
