@@ -87,7 +87,6 @@ pub fn Column.new(kind: Kind, offset: Size) -> Column {
   match kind {
     :number(low, high) => {
       size = number_size(low, high)
-      proof bytes_are_enough(distance(low, high))
       :number(NumberColumn { offset, size, low, high })
     }
     :text(max_bytes) => :text(TextColumn { offset, max_bytes })
@@ -118,7 +117,6 @@ pub fn NumberColumn.load(self, record: [u8]) -> Int {
   for _at, byte in reverse bytes {
     invariant above_low == little_endian(bytes[_at..])
 
-    prove above_low < 1 << 56 by { cases bytes.size - _at }
     above_low = (above_low << 8) | u64(byte)
   }
 
@@ -146,8 +144,6 @@ fn store_little_endian(edit bytes: [u8], number: u64) {
     spec done = bytes[..at]
     proof little_endian_push(done, u8.wrap(rest))
     bytes[at] = u8.wrap(rest)
-    prove bytes[..at + 1] == done + [u8.wrap(rest)]
-    prove rest * pow256(at) == u8.wrap(rest) * pow256(at) + (rest >> 8) * pow256(at + 1)
     rest >>= 8
   }
 }
@@ -186,7 +182,6 @@ pub fn TextColumn.store(self, edit record: [u8], text: [u8]) -> Bool {
 
   start = @resize(edit record, text.size) else return false
   record[start..start + text.size].copy_from(text)
-  proof text_reads_back(self, record, text)
   true
 }
 
@@ -203,7 +198,6 @@ pub fn TextColumn.store_span(self, edit record: [u8], text: Span) -> Bool {
 
   start = @resize(edit record, text.size) else return false
   record.copy_items(text.start, start, text.size)
-  proof text_reads_back(self, record, record[start..start + text.size])
   true
 }
 
@@ -295,10 +289,7 @@ pub fn Codec.new(fields: [Field]) -> Codec {
   claim result.fields == fields
 
   var columns = List<Column>(), record_size: Size = 0
-  for _done, field in fields {
-    invariant columns.size == _done and fills(columns, record_size)
-    invariant every at, column in columns { column.kind() == fields[at].kind }
-
+  for field in fields {
     column = Column.new(field.kind, record_size)
     columns.push(column)
     record_size += column.size()
@@ -314,7 +305,6 @@ pub fn Codec.encode(self, values: [Value], edit record: [u8]) fails BadRecord {
 
   if values.size != @columns.size { fail :wrong_field_count }
   for at, column in @columns {
-    invariant every done in 0..at { @fields[done].kind.holds(values[done]) }
     invariant every done in 0..at { @columns[done].read(record) == content(values[done]) }
 
     if not column.store(edit record, values[at]) { fail :wrong_value(@fields[at].name) }

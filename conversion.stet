@@ -108,6 +108,7 @@ pub fn Conversion.new(old_fields: [Field], steps: [Step], new_fields: [Field]) -
   old_codec = Codec.new(old_fields)
   var plan = Plan.new(old_codec)
   for step in steps {
+    // The operations so far lead from the old columns to the plan's fields, and back.
     invariant plan.is_sound(old_codec.columns)
 
     spec before = plan
@@ -152,6 +153,7 @@ pub fn Conversion.forward(edit self, old_record: [u8], edit new_record: [u8])
   @workspace[..@old_size()].copy_from(old_record)
   proof forward_starts(@recipe, old_record, @workspace)
   for _done, operation in @recipe.operations {
+    // The steps so far hold, and have left the only values that they could.
     invariant @recipe.is_applied(_done, old_record, @workspace)
 
     spec before = @workspace
@@ -160,9 +162,7 @@ pub fn Conversion.forward(edit self, old_record: [u8], edit new_record: [u8])
     if not is_done { fail Misfit { field: operation.field } }
   }
 
-  for _done, run in @recipe.runs {
-    invariant every at in 0.._done { @recipe.runs[at].is_copied(@workspace, new_record) }
-
+  for run in @recipe.runs {
     new_record[run.in_record..][..run.size].copy_from(@workspace[run.in_workspace..][..run.size])
   }
 
@@ -181,14 +181,13 @@ pub fn Conversion.back(edit self, new_record: [u8], edit old_record: [u8]) fails
   }
 
   @recipe.new_codec.check_bytes(new_record)
-  for _done, run in @recipe.runs {
-    invariant every at in 0.._done { @recipe.runs[at].is_copied(@workspace, new_record) }
-
+  for run in @recipe.runs {
     @workspace[run.in_workspace..][..run.size].copy_from(new_record[run.in_record..][..run.size])
   }
 
   proof back_starts(@recipe, new_record, @workspace)
   for _left, operation in reverse @recipe.operations {
+    // The steps that have been undone hold, and have left the only values that they could.
     invariant @recipe.is_undone(_left, new_record, @workspace)
 
     spec before = @workspace
@@ -311,7 +310,6 @@ fn Plan.new(old_codec: Codec) -> Plan fails BadSteps {
   var plan = Plan { workspace_size: old_codec.record_size }
   for at, column in old_codec.columns {
     invariant plan.live() == old_codec.columns[..at]
-    invariant plan.operations.is_empty() and plan.workspace_size == old_codec.record_size
 
     plan.insert(Placed { field: old_codec.fields[at], column })
   }
@@ -405,9 +403,7 @@ fn Plan.sources_of(self, new_fields: [Field]) -> List<Column> fails BadSteps {
     }
 
     if unused.find_where(placed => placed.field == field) is some(at) {
-      spec before = columns_of(unused)
       sources.push(unused.remove(at).column)
-      prove columns_of(unused) == before.without(at)
     } else if missing is none {
       missing = field.name
     }
@@ -429,6 +425,8 @@ fn runs_for(sources: [Column], new_codec: ProofOnly<Codec>) -> List<Run> {
   var runs = List<Run>(), in_record: Size = 0
   for _done, source in sources {
     invariant in_record == if _done == 0 { 0 } else { targets[_done - 1].end() }
+
+    // The runs carry each source so far, and no byte of a later one.
     invariant runs_so_far(runs, sources, targets, _done, in_record)
 
     spec before = runs

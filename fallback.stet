@@ -149,7 +149,6 @@ fn Fallback.carry_back(
 
   @old_log.restart_at(kept_sectors)
   for id, latest in changes {
-    invariant @old_log.bank == old @old_log.bank
     invariant @old_log.open_sector() >= @old_log.bank.first_sector + kept_sectors
 
     if latest is some(cell) {

@@ -89,6 +89,4 @@ proof fn last_write_fits(geometry: Geometry, size: Size) {
   require size <= geometry.sector_size, size % geometry.write_size > 0
 
   claim size - size % geometry.write_size + geometry.write_size <= geometry.sector_size
-
-  prove size / geometry.write_size < geometry.sector_size / geometry.write_size
 }

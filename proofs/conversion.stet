@@ -90,21 +90,12 @@ proof fn runs_copy_values(recipe: Recipe, workspace: [u8], record: [u8]) {
   require every run in recipe.runs { run.is_copied(workspace, record) }
 
   claim have_same_values(recipe.sources, workspace, recipe.new_codec.columns, record)
-
-  targets = recipe.new_codec.columns
-  prove every at in 0..targets.size {
-    recipe.sources[at].read(workspace) == targets[at].read(record)
-  } by {
-    columns.copy_reads_alike(recipe.sources[at], workspace, targets[at], record)
-  }
 }
 
 proof fn prefix_has_values(codec: Codec, workspace: [u8], record: [u8]) {
   require record.size == codec.record_size, record.is_prefix_of(workspace)
 
-  claim every column in codec.columns { column.read(workspace) == column.read(record) } by {
-    columns.copy_reads_alike(column, workspace, column, record)
-  }
+  claim every column in codec.columns { column.read(workspace) == column.read(record) }
 }
 
 // That many operations have been applied. Each of those holds, and each column so far has a value,
@@ -133,8 +124,6 @@ proof fn forward_starts(recipe: Recipe, record: [u8], workspace: [u8]) {
   require record.size == recipe.old_codec.record_size, record.is_prefix_of(workspace)
 
   claim recipe.is_applied(0, record, workspace)
-
-  prefix_has_values(recipe.old_codec, workspace, record)
 }
 
 proof fn forward_goes_on(
@@ -154,18 +143,12 @@ proof fn forward_goes_on(
   if not recipe.old_codec.is_valid(record) { return }
   (first, operations) = (recipe.old_codec.columns, recipe.operations)
   action = operations[done].action
-  prove every column: Column {
-    if action.takes(column) { is_made(first, operations, done, column) }
-  }
 
   prove every column: Column {
     if is_made(first, operations, done, column) { column.read(after) == column.read(before) }
   }
 
-  if not is_done {
-    prove every goal: List<u8> { not recipe.starts_from(goal, record) }
-    return
-  }
+  if not is_done { return }
 
   prove action.holds(after)
   prove every at in 0..done { operations[at].action.holds(after) } by {
@@ -212,11 +195,7 @@ proof fn forward_ends(recipe: Recipe, record: [u8], workspace: List<u8>, convert
 
   if not recipe.old_codec.is_valid(record) { return }
   runs_copy_values(recipe, workspace, converted)
-  prove every source in recipe.sources {
-    is_made(recipe.old_codec.columns, recipe.operations, recipe.operations.size, source)
-  }
 
-  prove recipe.links(workspace, record, converted)
   prove every paired: List<u8> {
     if recipe.pairs(record, paired) { paired == converted }
   } by {
@@ -269,18 +248,12 @@ proof fn back_goes_on(
   if not recipe.new_codec.is_valid(record) { return }
   (last, operations) = (recipe.sources, recipe.operations)
   action = operations[left].action
-  prove every column: Column {
-    if action.makes(column) { is_needed(last, operations, left + 1, column) }
-  }
 
   prove every column: Column {
     if is_needed(last, operations, left + 1, column) { column.read(after) == column.read(before) }
   }
 
-  if not is_done {
-    prove every goal: List<u8> { not recipe.ends_in(goal, record) }
-    return
-  }
+  if not is_done { return }
 
   prove action.holds(after)
   prove every at in left + 1..operations.size { operations[at].action.holds(after) } by {
@@ -313,11 +286,7 @@ proof fn back_ends(recipe: Recipe, record: [u8], workspace: List<u8>, converted:
 
   if not recipe.new_codec.is_valid(record) { return }
   prefix_has_values(recipe.old_codec, workspace, converted)
-  prove every column in recipe.old_codec.columns {
-    is_needed(recipe.sources, recipe.operations, 0, column)
-  }
 
-  prove recipe.links(workspace, converted, record)
   prove every paired: List<u8> {
     if recipe.pairs(paired, record) { paired == converted }
   } by {

@@ -122,15 +122,12 @@ proof fn stays_sound(first: [Column], before: Plan, after: Plan) {
   claim after.is_sound(first)
 
   count = before.operations.size
-  prove every column in before.live() { column.end() <= before.workspace_size }
   if after.operations == before.operations {
     same_columns(first, after.operations, before.live(), after.live())
     return
   }
 
   added = after.operations[count]
-  prove after.operations == before.operations + [added]
-  made_with_one_more(first, before.operations, added)
   one_more_forward(first, before.operations, before.live(), added, after.live())
   one_more_back(first, before.operations, before.live(), added, after.live())
 }
@@ -146,9 +143,6 @@ proof fn made_with_one_more(first: [Column], operations: [Operation], added: Ope
     is_made(first, operations + [added], operations.size + 1, column)
       == (is_made(first, operations, operations.size, column) or added.action.makes(column))
   }
-
-  prove (operations + [added])[operations.size] == added
-  prove every at, operation in operations { (operations + [added])[at] == operation }
 }
 
 spec fn is_fresh(first: [Column], operations: [Operation], action: Action) -> Bool {
@@ -189,13 +183,6 @@ proof fn one_more_back(
   claim runs_back(first, operations + [added], last)
 
   longer = operations + [added]
-  prove longer[operations.size] == added
-  prove every at, operation in operations { longer[at] == operation }
-  prove every done in 0..=operations.size {
-    every column: Column {
-      if is_needed(live, operations, done, column) { is_needed(last, longer, done, column) }
-    }
-  }
 
   prove every done in 0..=operations.size {
     every column: Column {
@@ -217,12 +204,6 @@ proof fn same_columns(first: [Column], operations: [Operation], live: [Column], 
   require every column: Column { last.has(column) == live.has(column) }
 
   claim leads_to(first, operations, last)
-
-  prove every done in 0..=operations.size {
-    every column: Column {
-      is_needed(live, operations, done, column) == is_needed(last, operations, done, column)
-    }
-  }
 }
 
 proof fn order_is_free(first: [Column], operations: [Operation], live: [Column], last: [Column]) {
@@ -301,16 +282,6 @@ proof fn one_more_run(
     done + 1,
     size + sources[done].end() - sources[done].start(),
   )
-
-  prove after[after.size - 1].carries(sources[done], targets[done])
-  prove every i in 0..after.size - 1 { after[i] == before[i] }
-  prove every at in 0..done {
-    every i, run in before {
-      if run.carries(sources[at], targets[at]) { after[i].carries(sources[at], targets[at]) }
-    }
-  }
-
-  prove runs_are_apart(after)
 }
 
 // The source has been added to the last run, or is a new one.
