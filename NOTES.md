@@ -28,3 +28,5 @@
 - A trial has to be confirmed before it can install another release.
 - If the old release's image is damaged, `reject` fails, and the trial goes on past its starts.
 - A chip that has a boot record can't be provisioned again.
+- A boot loader and its releases may be built with different versions of this package, so a change
+  to what's on the flash has to stay readable by both.
