@@ -101,3 +101,18 @@ test "a fallback that has to write every record only leaves out a damaged one on
   expect rollback.boot(:skip).version == 1
   expect open_first().ids() == [1, 10, 11, 12, 13, 14, 15]
 }
+
+test "damage to every record isn't taken for a row of torn writes" {
+  var store = open_first()
+  for id in 0..8 { store.put(u64(id), first_bag("NOOR", 1)) }
+  for _ in 0..8 { Flash.flip_bit(address_of("NOOR")) }
+  expect open_first() fails :records
+}
+
+test "a fallback doesn't quietly leave out a journal's last few changes" {
+  var store = start_trial(1)
+  for id in 1..4 { store.put(u64(id), second_bag("NOOR", "", 1)) }
+  for _ in 1..4 { Flash.flip_bit(address_of("NOOR")) }
+  rollback.reject()
+  expect rollback.boot() fails :records
+}
