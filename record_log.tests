@@ -140,3 +140,30 @@ test "a place where a write may have been torn doesn't excuse damage after it" {
   Flash.flip_bit(512)
   expect saved_ids() fails :records
 }
+
+test "whichever cells are damaged, a scan says so, unless it's only the last" {
+  _ = log_of([0, 1, 2, 3, 4, 5])
+  chosen = each(0..64)  // It has a bit for each cell.
+  offset = each(0, id_offset, flags_offset, record_offset, 63)
+  for cell in 0..6 {
+    if ((chosen >> cell) & 1) == 1 { Flash.flip_bit(256 + 64 * cell + offset) }
+  }
+
+  match chosen {
+    0 => expect saved_ids() == [0, 1, 2, 3, 4, 5]
+    0b100000 => expect saved_ids() == [0, 1, 2, 3, 4]
+    else => expect saved_ids() fails :records
+  }
+}
+
+test "torn writes in a row are never taken for damage" (tears: [Tear; 5]) {
+  var log = log_of([1])
+  for tear in tears {
+    // A sector's first write erases the next sector before it programs.
+    Flash.cut_power(if log.end % 4 == 0 { 1 } else { 0 }, tear)
+    log.add(2, [2])
+    expect log.flush() fails :power_lost
+    Flash.restore_power()
+    expect log.index().has(1)
+  }
+}
