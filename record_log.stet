@@ -17,7 +17,8 @@ const record_offset = 13
 const removal_flag: u8 = 1
 
 // The cell before this one may have been torn. A broken cell that has no such excuse was whole when
-// the next was written, so it has been damaged since.
+// the next was written, so it has been damaged since. A tear only leaves extra bits set, so a cell
+// keeps this flag even if it's torn too.
 const after_tear_flag: u8 = 2
 
 // Every cell is written with this, so that none ends in only zeros from the middle of its id. The
@@ -148,11 +149,12 @@ pub fn RecordLog.scan(edit self, from: Cell, on_damage: OnDamage, visit: fn(Entr
       continue
     }
 
+    flags = @loaded[flags_offset]
+    follows_damage = @may_end_torn and (flags & after_tear_flag) == 0
+    if follows_damage and on_damage is :stop { fail Damaged.records }
+
     is_whole = is_sealed(@loaded)
     if is_whole {
-      flags = @loaded[flags_offset]
-      follows_damage = @may_end_torn and (flags & after_tear_flag) == 0
-      if follows_damage and on_damage is :stop { fail Damaged.records }
       is_removal = (flags & removal_flag) != 0
       visit(Entry { cell: Cell(cell), id: @loaded.load_le64(id_offset), is_removal })
     }
