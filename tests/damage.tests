@@ -116,3 +116,18 @@ test "a fallback doesn't quietly leave out a journal's last few changes" {
   rollback.reject()
   expect rollback.boot() fails :records
 }
+
+test "damage to the last migrated record isn't taken for a torn write" {
+  _ = start_trial(1)
+  Flash.flip_bit(address_of("KHAN\0"))
+  expect kiosk.open_second() fails :records
+}
+
+test "a trial whose log has been wiped takes no write that a fallback would miss" {
+  _ = start_trial(2)
+  Flash.erase(address_of("KHAN\0") / 256)
+  expect Store.open(2, kiosk.second_fields, each(:stop, :skip)) fails :records
+
+  rollback.reject()
+  expect rollback.boot().version == 1 and open_first().ids() == [0, 1]
+}
