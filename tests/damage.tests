@@ -1,6 +1,7 @@
 // Bits that go bad long after they were written.
 import rollback
 import rollback/flash { Flash }
+import rollback/simulated { SimulatedFlash }
 import rollback/store { Store }
 import ./kiosk { first_bag, first_fields, open_first, second_bag, start_trial }
 
@@ -130,4 +131,66 @@ test "a trial whose log has been wiped takes no write that a fallback would miss
 
   rollback.reject()
   expect rollback.boot().version == 1 and open_first().ids() == [0, 1]
+}
+
+// The trial's first write may be torn, which is the best excuse that damage just before it can
+// have.
+fn chip_on_trial(bags: Int) -> SimulatedFlash {
+  var chip = kiosk.provisioned_chip()
+  var store = with Flash = edit chip { start_trial(bags) }
+  if each(false, true) {
+    chip.cut_power(if bags % 4 == 0 { 1 } else { 0 }, :last_half)
+    with Flash = edit chip {
+      expect store.put(99, second_bag("OMAR", "", 1)) fails :power_lost
+    }
+
+    chip.restore_power()
+  }
+
+  chip
+}
+
+// Spoils one bit of a cell of the trial's log, or leaves that cell blank.
+fn damage_trial_cell(edit chip: SimulatedFlash, cell: Int) {
+  (sector, offset) = (14 + cell / 4, cell % 4 * 64)
+  if each(false, true) { return chip.flip_bit(sector * 256 + offset) }
+
+  var contents = copy chip.bytes.chunk(sector, 256)
+  contents[offset..offset + 64].fill(0xff)
+  with Flash = edit chip {
+    Flash.erase(sector)
+    Flash.program(sector * 256, contents)
+  }
+}
+
+test "damage to any migrated record stops the trial from opening, but not from falling back" {
+  bags = each(1..=7)
+  var chip = chip_on_trial(bags)
+  ids = with Flash = edit chip {
+    var store = kiosk.open_second()
+    for _ in 0..each(0, 1, 5) { store.put(10, second_bag("NOOR", "", 1)) }
+    store.ids()
+  }
+
+  damage_trial_cell(edit chip, each(0..bags))
+  with Flash = edit chip {
+    expect kiosk.open_second() fails :records
+    rollback.reject()
+    expect rollback.boot().version == 1 and open_first().ids() == ids
+  }
+}
+
+test "damage to any migrated record stops a fallback that has to write every record" {
+  var chip = chip_on_trial(5)
+  with Flash = edit chip {
+    var store = kiosk.open_second()
+    for id in 0..3 { store.remove(u64(id)) }
+    for id in 10..16 { store.put(u64(id), second_bag("NOOR", "", 1)) }
+    rollback.reject()
+  }
+
+  damage_trial_cell(edit chip, each(0..5))
+  with Flash = edit chip {
+    for _ in 0..2 { expect rollback.boot() fails :records }
+  }
 }
