@@ -42,6 +42,14 @@ pub type Phase =
   // The trial of this version failed, and the release before it is active again.
   | fell_back(u32)
 
+// How many cells of the active log are known to have been saved before this was committed.
+pub fn Phase.whole_cells(self) -> u32 {
+  match self {
+    :on_trial(trial) | :falling_back(trial) => trial.journal_start
+    :confirmed | :fell_back(_) => 0
+  }
+}
+
 pub data BootRecord is Bytes { firmware_sectors: u32, active: Selection, phase: Phase = :confirmed }
 
 // A boot record that's on the flash. The sequence number counts commits.

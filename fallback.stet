@@ -78,14 +78,16 @@ pub fn finish(
 
   manifest = firmware.read_manifest(partition, record.active)
   var fallback = Fallback.new(partition, manifest, trial)
-  var journal = RecordLog.new(partition.records_of(record.active), fallback.conversion.new_size())
+  bank = partition.records_of(record.active)
+  var journal = RecordLog.new(bank, fallback.conversion.new_size(), record.phase.whole_cells())
   var changes = net_changes(edit journal, trial, on_damage), kept_sectors = trial.kept_sectors
 
   // The old bank had room for a full store at the switch. So if the changes don't fit, they
   // outnumber the records, and it's cheaper to write those.
   if changes.size > fallback.old_log.room_after(kept_sectors) {
-    boot_record.commit(BootRecord { ..record, phase: :falling_back(trial.from_scratch()) })
+    // This comes first, so that damage is reported before the old log is given up.
     changes = net_changes(edit journal, trial.from_scratch(), on_damage)
+    boot_record.commit(BootRecord { ..record, phase: :falling_back(trial.from_scratch()) })
     kept_sectors = 0
   }
 

@@ -40,6 +40,8 @@ pub type RecordLog {
   pub readonly record_size: Size,
   cell_size: Size,
   cells_per_sector: Size,
+  // This many cells are known to have been saved in full, so none of them is torn or unused.
+  whole_cells: Cell,
   pub readonly end: Cell = 0,
   may_end_torn: Bool = false,
   // The bytes of the cells that were added since the last flush, which are all in one sector.
@@ -96,7 +98,7 @@ spec fn RecordLog.is_past_saved(self, address: Int) -> Bool {
 }
 
 // This doesn't touch the flash, so follow it with `scan` or `restart_at`.
-pub fn RecordLog.new(bank: Bank, record_size: Size) -> RecordLog {
+pub fn RecordLog.new(bank: Bank, record_size: Size, whole_cells: Cell = 0) -> RecordLog {
   cell_size = (record_offset + record_size).round_up(bank.geometry.write_size)
   cells_per_sector = bank.geometry.sector_size / cell_size
   if cells_per_sector == 0 { fail Refused.record_too_large }
@@ -105,6 +107,7 @@ pub fn RecordLog.new(bank: Bank, record_size: Size) -> RecordLog {
     record_size,
     cell_size,
     cells_per_sector,
+    whole_cells,
     loaded: List.filled(cell_size, u8(0)),
   }
 }
@@ -143,6 +146,9 @@ pub fn RecordLog.scan(edit self, from: Cell, on_damage: OnDamage, visit: fn(Entr
   @may_end_torn = false
   while cell < @room_after(0) {
     Flash.read(@address(cell), edit @loaded)
+    is_whole = is_sealed(@loaded)
+    if not is_whole and cell < @whole_cells and on_damage is :stop { fail Damaged.records }
+
     if is_erased(@loaded) {
       if cell % @cells_per_sector == 0 { return }
       cell = cell.round_up(@cells_per_sector)  // `restart_at` leaves such a gap.
@@ -153,7 +159,6 @@ pub fn RecordLog.scan(edit self, from: Cell, on_damage: OnDamage, visit: fn(Entr
     follows_damage = @may_end_torn and (flags & after_tear_flag) == 0
     if follows_damage and on_damage is :stop { fail Damaged.records }
 
-    is_whole = is_sealed(@loaded)
     if is_whole {
       is_removal = (flags & removal_flag) != 0
       visit(Entry { cell: Cell(cell), id: @loaded.load_le64(id_offset), is_removal })

@@ -99,8 +99,12 @@ pub fn Store.open(version: u32, fields: [Field], on_damage: OnDamage = :stop) ->
   }
 
   codec = Codec.new(fields)
-  var log = RecordLog.new(partition.records_of(active), codec.record_size)
+  whole_cells = committed.record.phase.whole_cells()
+  var log = RecordLog.new(partition.records_of(active), codec.record_size, whole_cells)
   cells = log.index(on_damage)
+
+  // This can't be skipped, since changes would go before the journal, where no fallback looks.
+  if log.end < whole_cells { fail Damaged.records }
   scratch = List.filled(codec.record_size, u8(0))
   Store { committed, partition, manifest, codec, log, cells, scratch, way_back }
 }
