@@ -194,3 +194,12 @@ test "damage to any migrated record stops a fallback that has to write every rec
     for _ in 0..2 { expect rollback.boot() fails :records }
   }
 }
+
+test "a fallback doesn't remove a record that the trial only skipped" {
+  _ = start_trial(3)
+  Flash.flip_bit(address_of("KHAN\0"))
+  var store = Store.open(2, kiosk.second_fields, :skip)
+  for _ in 0..20 { store.put(9, second_bag("NOOR", "", 1)) }  // That compacts the log.
+  rollback.reject()
+  expect rollback.boot().version == 1 and open_first().ids() == [0, 1, 2, 9]
+}
