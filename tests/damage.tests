@@ -203,3 +203,19 @@ test "a fallback doesn't remove a record that the trial only skipped" {
   rollback.reject()
   expect rollback.boot().version == 1 and open_first().ids() == [0, 1, 2, 9]
 }
+
+test "a fallback removes just what the trial removed, whatever it skipped and compacted" {
+  var chip = chip_on_trial(6)
+  chip.flip_bit(14 * 256 + each(0..6) * 64)
+  with Flash = edit chip {
+    var expected: List<u64> = [0, 1, 2, 3, 4, 5, 9]
+    for id in [u64(1), 4] {
+      var store = Store.open(2, kiosk.second_fields, :skip)
+      if store.remove(id) { expected.retain(kept => kept != id) }
+      for _ in 0..each(1, 15, 40) { store.put(9, second_bag("NOOR", "", 1)) }
+    }
+
+    rollback.reject()
+    expect rollback.boot().version == 1 and open_first().ids() == expected
+  }
+}
