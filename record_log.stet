@@ -71,7 +71,7 @@ pub type RecordLog {
     before Flash.erase(sector) { (old @bank).has(sector) }
   }
   // Only `restart_at` writes over or erases a cell that has been saved.
-  claim every pub method except [load, restart_at, scan, index] {
+  claim every pub method except [load, restart_at, scan, index, removals] {
     @open_sector() >= (old self).open_sector()
   }
   claim every pub method except [load, restart_at] {
@@ -178,6 +178,16 @@ pub fn RecordLog.index(edit self, on_damage: OnDamage = :stop) -> Map<u64, Cell>
   })
 
   cells
+}
+
+// Scans from a cell on, and returns the id of each removal.
+pub fn RecordLog.removals(edit self, from: Cell, on_damage: OnDamage) -> Set<u64> {
+  var ids = Set<u64>()
+  @scan(from, on_damage, entry => {
+    if entry.is_removal { ids.add(entry.id) }
+  })
+
+  ids
 }
 
 // Reads the record in a cell that was saved in full.

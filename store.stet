@@ -28,6 +28,9 @@ pub unique type Store {
   log: RecordLog,
   // Where each record's latest version is.
   cells: Map<u64, Cell>,
+  // The ids whose removal a trial may have to carry back. A record that's only missing from `cells`
+  // may have been skipped as damaged, and then the old release is to keep its copy.
+  removed: Set<u64>,
   // Room for the bytes of one record.
   scratch: List<u8>,
   // This is here until a trial is confirmed.
@@ -101,12 +104,17 @@ pub fn Store.open(version: u32, fields: [Field], on_damage: OnDamage = :stop) ->
   codec = Codec.new(fields)
   whole_cells = committed.record.phase.whole_cells()
   var log = RecordLog.new(partition.records_of(active), codec.record_size, whole_cells)
+  removed = match committed.record.phase {
+    :on_trial(trial) => log.removals(trial.journal_start, on_damage)
+    else => Set<u64>()
+  }
+
   cells = log.index(on_damage)
 
   // This can't be skipped, since changes would go before the journal, where no fallback looks.
   if log.end < whole_cells { fail Damaged.records }
   scratch = List.filled(codec.record_size, u8(0))
-  Store { committed, partition, manifest, codec, log, cells, scratch, way_back }
+  Store { committed, partition, manifest, codec, log, cells, removed, scratch, way_back }
 }
 
 pub fn Store.size(self) -> Int { @cells.size }
@@ -202,6 +210,7 @@ pub fn Store.remove(edit self, id: u64) -> ignorable Bool fails Damaged | FlashF
   @log.add(id, none)
   @log.flush()
   @cells.swap_remove(id)
+  if @is_on_trial() { @removed.add(id) }
   true
 }
 
@@ -355,7 +364,8 @@ fn Store.copy_with_journal(
 
   edit way_back = @way_back else panic("a trial has a way back")
   var removed: List<u64> = if trial.kept_sectors == 0 { [] } else { way_back.old_ids() }
-  removed.retain(id => not @cells.has(id))
+  removed.retain(id => @removed.has(id) and not @cells.has(id))
+  @removed = Set.of(removed)
 
   // Once the removals outnumber the unchanged records, those are the cheaper ones to carry back.
   // This also keeps removals from taking more than a quarter of the bank.
