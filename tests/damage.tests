@@ -219,3 +219,21 @@ test "a fallback removes just what the trial removed, whatever it skipped and co
     expect rollback.boot().version == 1 and open_first().ids() == expected
   }
 }
+
+test "a trial whose old release has lost its manifest can be read, and written once confirmed" {
+  _ = start_trial(1)
+  for _ in 0..2 { Flash.flip_bit(address_of("name")) }
+  expect rollback.boot().status == :on_trial
+  var store = kiosk.open_second()
+  expect store.is_on_trial() and store.get(0) == second_bag("KHAN", "SARA", 0)
+
+  before = copy Flash.bytes
+  expect store.put(1, second_bag("NOOR", "", 9999)) fails :firmware
+  expect store.remove(0) fails :firmware
+  expect store.install(kiosk.first_release()) fails :trial_in_progress
+  expect Flash.bytes == before
+
+  store.confirm()
+  store.put(1, second_bag("NOOR", "", 9999))
+  expect rollback.boot().status == :confirmed and kiosk.open_second().ids() == [0, 1]
+}
