@@ -237,3 +237,42 @@ test "a trial whose old release has lost its manifest can be read, and written o
   store.put(1, second_bag("NOOR", "", 9999))
   expect rollback.boot().status == :confirmed and kiosk.open_second().ids() == [0, 1]
 }
+
+type FirmwareDamage = nothing | image | one_manifest | both_manifests
+
+// The two copies of the manifest follow the image.
+fn damage_firmware(
+  edit chip: SimulatedFlash,
+  damage: FirmwareDamage,
+  image: Str,
+  manifest_size: Int,
+) {
+  address = chip.bytes.find_bytes(image) else panic("{image} isn't on the chip")
+  if damage is :image { chip.flip_bit(address) }
+  if damage is :one_manifest | :both_manifests { chip.flip_bit(address + image.size) }
+  if damage is :both_manifests { chip.flip_bit(address + image.size + manifest_size) }
+}
+
+test "however the two releases are damaged, the one that starts can get to work" {
+  (old_damage, new_damage) = (each(FirmwareDamage.all), each(FirmwareDamage.all))
+  var chip = chip_on_trial(1)
+  damage_firmware(edit chip, old_damage, "first image", 33)
+  damage_firmware(edit chip, new_damage, "second image", 126)
+  with Flash = edit chip {
+    if old_damage is :nothing | :one_manifest and new_damage is not :both_manifests {
+      for _ in 0..3 { _ = rollback.boot() }
+      var store = open_first()
+      store.put(1, first_bag("NOOR", 1))
+      expect store.ids() == [0, 1]
+    } else if new_damage is :nothing | :one_manifest {
+      for _ in 0..3 { expect rollback.boot().status == :on_trial }
+      var store = kiosk.open_second()
+      store.confirm()
+      store.put(1, second_bag("NOOR", "", 1))
+      expect store.ids() == [0, 1]
+    } else {
+      // Either neither release is intact, or the steps that would carry changes back are lost.
+      expect rollback.boot() fails :firmware
+    }
+  }
+}
