@@ -33,10 +33,10 @@ pub unique type Store {
   removed: Set<u64>,
   // Room for the bytes of one record.
   scratch: List<u8>,
-  // This is here until a trial is confirmed.
+  // This is here until a trial is confirmed, unless the old release's manifest has been lost.
   way_back: Fallback?,
 }
-  claim (@way_back is not none) == (@committed.record.phase is :on_trial(_))
+  claim @way_back is none or @committed.record.phase is :on_trial(_)
   claim @log.bank == @partition.records_of(@committed.record.active)
   claim @codec.fields == @manifest.fields and @scratch.size == @codec.record_size
   claim if @way_back is some(way_back) { way_back.conversion.recipe.new_codec == @codec }
@@ -76,6 +76,9 @@ spec fn Store.is_spare(self, sector: Int) -> Bool {
 }
 
 // The firmware passes the version and the layout that it was built with.
+//
+// If a trial's old release has lost its manifest, nothing can be carried back. Then `put` and
+// `remove` fail with `Damaged.firmware` until the trial is confirmed.
 pub fn Store.open(version: u32, fields: [Field], on_damage: OnDamage = :stop) -> Store
     fails Damaged | FlashFault | Refused uses Flash {
   // One boot record chose both the manifest that the firmware matches and the bank that's opened.
@@ -89,6 +92,11 @@ pub fn Store.open(version: u32, fields: [Field], on_damage: OnDamage = :stop) ->
       }
   }
 
+  // A trial only lacks a way back if it couldn't be read.
+  claim if succeeds {
+    not result.is_on_trial() or result.way_back is not none or Fallback.new failed Damaged(_)
+  }
+
   committed = boot_record.load() else fail Refused.no_boot_record
   active = committed.record.active
   partition = Partition.of_chip(committed.record.firmware_sectors)
@@ -97,7 +105,7 @@ pub fn Store.open(version: u32, fields: [Field], on_damage: OnDamage = :stop) ->
 
   way_back: Fallback? = match committed.record.phase {
     :confirmed | :fell_back(_) => none
-    :on_trial(trial) => Fallback.new(partition, manifest, trial)
+    :on_trial(trial) => Fallback.new(partition, manifest, trial) catch Damaged(_) { none }
     :falling_back(_) => fail Refused.wrong_release
   }
 
@@ -128,7 +136,7 @@ pub fn Store.capacity(self) -> Int {
   }
 }
 
-pub fn Store.is_on_trial(self) -> Bool { @way_back is not none }
+pub fn Store.is_on_trial(self) -> Bool { @committed.record.phase is :on_trial(_) }
 
 pub fn Store.has(self, id: u64) -> Bool { @cells.has(id) }
 
@@ -170,6 +178,7 @@ pub fn Store.put(edit self, id: u64, values: [Value])
   }
 
   @check_current()
+  @check_way_back()
   @codec.encode(values, edit @scratch)
   if edit @way_back is some(way_back) {
     way_back.convert(@scratch) catch Misfit(misfit) { fail Refused.cannot_carry_back(misfit.field) }
@@ -186,7 +195,7 @@ pub fn Store.put(edit self, id: u64, values: [Value])
 spec fn Store.recipe(self) -> Recipe? { (try @way_back).conversion.recipe }
 
 spec fn Store.can_carry_back(self, record: [u8]) -> Bool {
-  recipe = @recipe() else return true
+  recipe = @recipe() else return not @is_on_trial()
   any old_record: List<u8> { recipe.pairs(old_record, record) }
 }
 
@@ -204,6 +213,7 @@ pub fn Store.remove(edit self, id: u64) -> ignorable Bool fails Damaged | FlashF
   }
 
   @check_current()
+  @check_way_back()
   if not @has(id) { return false }
 
   if @log.is_full() { @compact() }
@@ -304,6 +314,10 @@ fn Store.check_current(edit self) {
   }
 
   if not (@committed.is_current() and @log.is_current()) { fail Refused.stale }
+}
+
+fn Store.check_way_back(self) {
+  if @is_on_trial() and @way_back is none { fail Damaged.firmware }
 }
 
 // Moves to the slot's other bank, with only the latest version of each record.
