@@ -121,3 +121,10 @@ test "records have to fit the areas of both releases" {
   store.confirm()
   expect store.put(4, first_bag("NOOR", 1)) succeeds
 }
+
+test "a damaged bit of the boot record doesn't let the old release write after the switch" {
+  var store = open_first()
+  store.install(second_release())
+  Flash.flip_bit(4)  // That takes the first copy's sequence number back by one.
+  expect store.put(1, first_bag("NOOR", 7)) fails :stale
+}
