@@ -73,3 +73,14 @@ test "a record doesn't become current again after many commits" {
     expect commit(numbered(1)).is_current() and not first.is_current()
   }
 }
+
+test "no damaged byte of either copy makes an earlier record look current" {
+  var earlier = List<Committed>()
+  for _ in 0..each(1..=3) { earlier.push(commit(numbered(1))) }
+  commit(numbered(2))
+  for address in 0..2 * 256 {
+    Flash.flip_bit(address)
+    for committed in earlier { expect not committed.is_current() }
+    Flash.flip_bit(address)
+  }
+}
