@@ -87,11 +87,15 @@ pub fn commit(record: BootRecord) -> ignorable Committed {
 }
 
 // A later commit that's torn can't pass for this one. It leaves extra bits set, so its number only
-// looks larger.
+// looks larger. One damaged bit could make it look smaller, so both copies have to agree.
 pub fn Committed.is_current(self) -> Bool {
+  read_sequence(0) == @sequence and read_sequence(1) == @sequence
+}
+
+fn read_sequence(sector: Int) -> u64 {
   var sequence = [u8(0); 8]
-  Flash.read(sequence_offset, edit sequence)
-  sequence.load_le64(0) == @sequence
+  Flash.read(sector * Flash.geometry().sector_size + sequence_offset, edit sequence)
+  sequence.load_le64(0)
 }
 
 // Returns the newest whole copy, after making the other the same.
