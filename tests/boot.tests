@@ -1,5 +1,5 @@
 import rollback { Release }
-import rollback/flash { Flash }
+import rollback/flash { Flash, Geometry }
 import rollback/layout { text }
 import rollback/simulated { SimulatedFlash }
 import ./kiosk { firmware_size, first_release, tears }
@@ -48,4 +48,9 @@ test "provisioning can be tried again after a power cut" {
   Flash.restore_power()
   rollback.provision(first_release(), firmware_size) catch :already_provisioned {}
   expect rollback.boot().version == 1
+}
+
+test "a chip of one sector is refused as too small"
+    with Flash = SimulatedFlash.new(Geometry { sector_size: 4096, sector_count: 1 }) {
+  expect rollback.provision(first_release(), firmware_size) fails :chip_too_small
 }
