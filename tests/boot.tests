@@ -54,3 +54,17 @@ test "a chip of one sector is refused as too small"
     with Flash = SimulatedFlash.new(Geometry { sector_size: 4096, sector_count: 1 }) {
   expect rollback.provision(first_release(), firmware_size) fails :chip_too_small
 }
+
+test "every call gives an answer on a new chip, however small" {
+  sector_count = each(1..=15)
+  with Flash = SimulatedFlash.new(Geometry { ..kiosk.geometry, sector_count }) {
+    expect rollback.boot() fails :no_boot_record
+    expect rollback.reject() fails :no_boot_record
+    expect kiosk.open_first() fails :no_boot_record
+    if sector_count < 14 {
+      expect rollback.provision(first_release(), firmware_size) fails :chip_too_small
+    } else {
+      expect rollback.provision(first_release(), firmware_size) succeeds
+    }
+  }
+}
