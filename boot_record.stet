@@ -9,6 +9,8 @@ import bytes { Bytes }
 import crc
 import ./flash { Flash, max_write_size }
 
+pub const boot_sectors = 2
+
 pub type Side = a | b
 
 pub fn Side.other(self) -> Side {
@@ -64,6 +66,7 @@ type Page = [u8; copy_size]
 
 // Returns none if there's no whole copy.
 pub fn load() -> Committed? {
+  if Flash.geometry().sector_count < boot_sectors { return none }
   page = try mend_copies()
   var at = record_offset
   record = try bytes.try_decode_at<BootRecord>(page, edit at)
