@@ -128,3 +128,22 @@ test "a damaged bit of the boot record doesn't let the old release write after t
   Flash.flip_bit(4)  // That takes the first copy's sequence number back by one.
   expect store.put(1, first_bag("NOOR", 7)) fails :stale
 }
+
+test "an install whose records can't fit doesn't touch the flash" {
+  var store = open_first()
+  for id in 0..5 { store.put(u64(id), first_bag("NOOR", 1)) }
+  before = Flash.usage
+  expect store.install(Release {
+    version: 2,
+    image: "",
+    fields: noted,
+    steps: add_note,
+  }) fails :full
+
+  essay = text("essay", 300)
+  fields = kiosk.first_fields + [essay]
+  steps: List<Step> = [:add(essay, :text(""))]
+  expect store.install(Release { version: 2, image: "", fields, steps }) fails :record_too_large
+  expect Flash.usage.sectors_erased == before.sectors_erased
+  expect Flash.usage.bytes_programmed == before.bytes_programmed
+}
