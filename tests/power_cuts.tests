@@ -211,13 +211,6 @@ fn serve(edit rng: random.Rng, edit models: List<Model>) {
   loop {
     action = random_action(edit rng, models[0].capacity())
     if action is :restart { return }
-    if action is :install and models[0].starts_left is none and not models[0].allows(action) {
-      // The firmware is written before the records are found not to fit, so the power may fail
-      // first. Either way, the model stays as it is.
-      expect perform_on(edit store, started, action) fails :full | :power_lost
-      return
-    }
-
     if not models[0].allows(action) {
       expect perform_on(edit store, started, action) fails :full | :trial_in_progress | :no_trial
       continue
