@@ -255,8 +255,13 @@ pub fn Store.install(edit self, release: Release, starts: Starts = 3)
   layout.check_layout(release.fields)
   var conversion = Conversion.new(@manifest.fields, release.steps, release.fields)
 
-  next = firmware.write(@partition, @committed.record.active.slot.other(), release)
-  var next_log = RecordLog.new(@partition.records_of(next), conversion.new_size())
+  spare_slot = @committed.record.active.slot.other()
+  var next_log = RecordLog.new(@partition.bank(spare_slot, :a), conversion.new_size())
+
+  // Skipping a damaged removal can leave a store over its own capacity, with no room to fall back.
+  if @size() > min(@capacity(), next_log.capacity()) { fail Refused.full }
+
+  next = firmware.write(@partition, spare_slot, release)
   @migrate(edit conversion, edit next_log)
 
   // Leave room to carry a whole store's worth of changes back.
@@ -285,8 +290,6 @@ fn Store.migrate(edit self, edit conversion: Conversion, edit next_log: RecordLo
     after RecordLog.add returned _ { RecordLog.flush returned _ }
   }
 
-  // Skipping a damaged removal can leave a store over its own capacity, with no room to fall back.
-  if @size() > min(@capacity(), next_log.capacity()) { fail Refused.full }
   next_log.restart_at(0)
   var converted = List.filled(conversion.new_size(), u8(0))
   for id, cell in @cells {
