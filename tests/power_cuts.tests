@@ -1,7 +1,7 @@
 // Runs a kiosk beside a plain map of what its travelers were told, and cuts the power.
 import random
 import rollback
-import rollback/flash { Flash }
+import rollback/flash { Flash, FlashFault, Geometry }
 import rollback/simulated { SimulatedFlash, Tear }
 import rollback/store { Store }
 import ./kiosk { tears }
@@ -265,5 +265,71 @@ fn live_long(edit rng: random.Rng, product: Product) {
     }
 
     with Flash = edit chip { models = restart(models) }
+  }
+}
+
+// A chip that fails one read, write or erase now and then, and then works again.
+type FlakyFlash { chip: SimulatedFlash, shape: Geometry, rng: random.Rng }
+
+fn FlakyFlash.prepare_write(edit self) {
+  @chip.restore_power()
+  if @rng.below(25) == 0 { @chip.cut_power(0, tears[@rng.below(tears.size)]) }
+}
+
+FlakyFlash is Flash {
+  fn geometry(self) -> Geometry { @shape }
+
+  fn read(edit self, address: Int, edit into: [u8]) fails FlashFault {
+    @chip.restore_power()
+    if @rng.below(150) == 0 { fail :device_error }
+    with Flash = edit @chip { Flash.read(address, edit into) }
+  }
+
+  fn program(edit self, address: Int, bytes: [u8]) fails FlashFault {
+    @prepare_write()
+    with Flash = edit @chip { Flash.program(address, bytes) } catch _ { fail :device_error }
+  }
+
+  fn erase(edit self, sector: Int) fails FlashFault {
+    @prepare_write()
+    with Flash = edit @chip { Flash.erase(sector) } catch _ { fail :device_error }
+  }
+}
+
+// Keeps to one store through faults, until it says that it's stale or a restart is due. If it goes
+// on working after a fault, the action that failed must never take effect.
+fn serve_through_faults(edit rng: random.Rng, take model: Model) -> List<Model> {
+  var store = model.product.open(model.version) catch :device_error { return [model] }
+  var possible: List<Model> = [model]
+  loop {
+    action = random_action(edit rng, model.capacity())
+    if not model.allows(action) { continue }
+
+    // A reject doesn't go through the store, so it wouldn't settle what a fault has left open.
+    if action is :restart or (action is :reject and possible.size > 1) { return possible }
+
+    perform_on(edit store, model, action) catch problem {
+      if problem is :stale { return possible }
+      expect problem is :device_error
+      possible.push(model.after(action))
+      continue
+    }
+
+    model = model.after(action)
+    possible = [model]
+  }
+}
+
+test "a store that's kept open through a chip's faults loses nothing" (seed: u32) {
+  var rng = random.new(seed)
+  product = [products.steady, products.growing, products.shrinking, products.tiny][rng.below(4)]
+  chip = product.provisioned_chip()
+  var flaky = FlakyFlash { chip, shape: product.geometry(), rng: random.new(~seed) }
+  var models: List<Model> = [Model { product }]
+  for _ in 0..20 {
+    possible = with Flash = edit flaky { serve_through_faults(edit rng, models[0]) }
+    flaky.chip.restore_power()
+    with Flash = edit flaky.chip { models = restart(possible) }
+    expect models.size == 1
   }
 }

@@ -63,10 +63,13 @@ pub fn Product.capacity(self, version: u32) -> Int {
   @bank_sectors / 2 * (@sector_size / @cell_size(version))
 }
 
-pub fn Product.provisioned_chip(self) -> SimulatedFlash {
+pub fn Product.geometry(self) -> Geometry {
   sector_count = 6 + 4 * @bank_sectors
-  geometry = Geometry { sector_size: @sector_size, sector_count, write_size: @write_size }
-  var chip = SimulatedFlash.new(geometry)
+  Geometry { sector_size: @sector_size, sector_count, write_size: @write_size }
+}
+
+pub fn Product.provisioned_chip(self) -> SimulatedFlash {
+  var chip = SimulatedFlash.new(@geometry())
   fields = @fields(1)
   with Flash = edit chip {
     rollback.provision(Release { version: 1, image: "first image", fields }, kiosk.firmware_size)
