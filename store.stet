@@ -156,6 +156,7 @@ pub fn Store.put(edit self, id: u64, values: [Value])
   // During a trial, the flash isn't touched unless the record has converted back.
   claim before Flash.program { not (old self).is_on_trial() or Conversion.back returned _ }
   claim before Flash.erase { not (old self).is_on_trial() or Conversion.back returned _ }
+  claim if succeeds { not (old self).is_on_trial() or (old self).recipe() is not none }
 
   // The bytes that it wrote stand for these values. During a trial, they pair with an old record.
   claim @codec == old @codec and @recipe() == (old self).recipe()
@@ -195,7 +196,7 @@ pub fn Store.put(edit self, id: u64, values: [Value])
 spec fn Store.recipe(self) -> Recipe? { (try @way_back).conversion.recipe }
 
 spec fn Store.can_carry_back(self, record: [u8]) -> Bool {
-  recipe = @recipe() else return not @is_on_trial()
+  recipe = @recipe() else return true
   any old_record: List<u8> { recipe.pairs(old_record, record) }
 }
 
@@ -328,6 +329,7 @@ fn Store.compact(edit self) {
   claim @scratch == old @scratch and @codec == old @codec and @recipe() == (old self).recipe()
   claim @partition == old @partition
     and @committed.record.active.slot == old @committed.record.active.slot
+  claim @is_on_trial() == (old self).is_on_trial()
   claim never fails Refused.cannot_carry_back(_)
 
   claim if succeeds {
@@ -410,6 +412,7 @@ fn Store.copy_records(
 
   for at in 0..@cells.size {
     invariant log.bank == old log.bank and @log.bank == old @log.bank
+    invariant identical(self, Store { ..old self, log: @log })
 
     cell = @cells.value_at(at)
     if is_chosen(cell) {
