@@ -54,6 +54,18 @@ pub fn Phase.whole_cells(self) -> u32 {
 
 pub data BootRecord is Bytes { firmware_sectors: u32, active: Selection, phase: Phase = :confirmed }
 
+// The release that a fallback would return to.
+pub spec fn BootRecord.previous(self) -> Selection? {
+  match @phase {
+    :on_trial(trial) | :falling_back(trial) => trial.previous
+    :confirmed | :fell_back(_) => none
+  }
+}
+
+pub spec fn BootRecord.has_releases_of(self, other: BootRecord) -> Bool {
+  @active == other.active and @previous() == other.previous()
+}
+
 // A boot record that's on the flash. The sequence number counts commits.
 pub type Committed { pub readonly record: BootRecord, sequence: u64 }
 

@@ -125,7 +125,11 @@ pub fn RecordLog.is_current(edit self) -> Bool {
   is_erased(@loaded)
 }
 
-pub fn RecordLog.used_sectors(self) -> Size { Int(@end).ceil_div(@cells_per_sector) }
+pub fn RecordLog.used_sectors(self) -> Size {
+  claim @end <= result * @cells_per_sector
+
+  Int(@end).ceil_div(@cells_per_sector)
+}
 
 // How many cells there are after that many sectors.
 pub fn RecordLog.room_after(self, sectors: Size) -> Int {

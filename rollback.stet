@@ -42,11 +42,20 @@ pub data Start { version: u32, status: Status, image_address: Int, image_size: I
 // The boot loader calls this once each time that the kiosk starts. If a trial has failed, this
 // carries its changes back and returns the release before it.
 pub fn boot(on_damage: OnDamage = :stop) -> Start fails Damaged | Refused | FlashFault uses Flash {
-  // It only starts an image that it has checked.
+  // It only starts the image that the boot record selects, and only after checking it.
   claim if succeeds {
     any firmware.is_intact(chip, checked) returned true {
       result.image_address == chip.firmware_address(checked.slot)
         and result.image_size == checked.image.size
+        and is_selected(checked)
+    }
+  }
+
+  // Only a fallback changes the selection, and then to the release that the trial began from.
+  claim before boot_record.commit(changed) {
+    any boot_record.load returned some(found) {
+      changed.has_releases_of(found.record)
+        or (changed.phase is :fell_back(_) and found.record.previous() == changed.active)
     }
   }
 
@@ -87,6 +96,13 @@ pub fn boot(on_damage: OnDamage = :stop) -> Start fails Damaged | Refused | Flas
   }
 }
 
+// The boot record that was committed last, or else the one that was loaded, selects this release.
+spec fn is_selected(release: boot_record.Selection) -> Bool {
+  (last boot_record.commit(record) returned _ and record.active == release)
+    or (boot_record.commit never called
+      and any boot_record.load returned some(found) { found.record.active == release })
+}
+
 // Gives a trial one more start, or fails it.
 fn judge(partition: Partition, record: BootRecord, trial: Trial) -> boot_record.Phase {
   if not firmware.is_intact(partition, record.active) { return :falling_back(trial) }
@@ -104,6 +120,14 @@ fn judge(partition: Partition, record: BootRecord, trial: Trial) -> boot_record.
 
 // Fails the trial, so that the next `boot` falls back. An open store is stale from then on.
 pub fn reject() fails Damaged | Refused | FlashFault uses Flash {
+  // It leaves the trial as it was, for a fallback to carry its changes back.
+  claim before boot_record.commit(changed) {
+    any boot_record.load returned some(found) {
+      found.record.phase is :on_trial(trial)
+        and changed == BootRecord { ..found.record, phase: :falling_back(trial) }
+    }
+  }
+
   claim never uses Flash.program except [boot_record.load, boot_record.commit]
   claim never uses Flash.erase except [boot_record.load, boot_record.commit]
 

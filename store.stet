@@ -2,7 +2,7 @@
 
 pub module
 
-import ./boot_record { BootRecord, Committed, Trial }
+import ./boot_record { BootRecord, Committed, Selection, Trial }
 import ./columns { Codec }
 import ./conversion { Conversion, Misfit, Recipe }
 import ./failures { Damaged, OnDamage, Refused }
@@ -97,6 +97,9 @@ pub fn Store.open(version: u32, fields: [Field], on_damage: OnDamage = :stop) ->
     not result.is_on_trial() or result.way_back is not none or Fallback.new failed Damaged(_)
   }
 
+  claim never uses Flash.program except [boot_record.load]
+  claim never uses Flash.erase except [boot_record.load]
+
   committed = boot_record.load() else fail Refused.no_boot_record
   active = committed.record.active
   partition = Partition.of_chip(committed.record.firmware_sectors)
@@ -156,7 +159,9 @@ pub fn Store.put(edit self, id: u64, values: [Value])
   // During a trial, the flash isn't touched unless the record has converted back.
   claim before Flash.program { not (old self).is_on_trial() or Conversion.back returned _ }
   claim before Flash.erase { not (old self).is_on_trial() or Conversion.back returned _ }
-  claim if succeeds { not (old self).is_on_trial() or (old self).recipe() is not none }
+  claim if succeeds {
+    not (old self).is_on_trial() or (old self).recipe() is not none
+  }
 
   // The bytes that it wrote stand for these values. During a trial, they pair with an old record.
   claim @codec == old @codec and @recipe() == (old self).recipe()
@@ -248,6 +253,16 @@ pub fn Store.install(edit self, release: Release, starts: Starts = 3)
       or (firmware.write returned changed.active and Store.migrate returned _)
   }
 
+  // A fallback will return to the running release, and keep all of its log.
+  claim if succeeds {
+    last boot_record.commit(changed) returned _
+      and changed.phase is :on_trial(trial)
+      and changed.active.slot != trial.previous.slot
+      and trial.previous
+        == Selection { ..old @committed.record.active, bank: @committed.record.active.bank }
+      and trial.kept_sectors == @log.used_sectors()
+  }
+
   @check_current()
   if @is_on_trial() { fail Refused.trial_in_progress }
 
@@ -306,6 +321,9 @@ fn Store.migrate(edit self, edit conversion: Conversion, edit next_log: RecordLo
 
 // Keeps the running release for good. It does nothing if there's no trial.
 pub fn Store.confirm(edit self) fails FlashFault | Refused uses Flash {
+  claim before boot_record.commit(changed) { changed.active == old @committed.record.active }
+  claim if succeeds { not @is_on_trial() }
+
   @check_current()
   if not @is_on_trial() { return }
   @committed = boot_record.commit(BootRecord { ..@committed.record, phase: :confirmed })
@@ -340,6 +358,12 @@ fn Store.compact(edit self) {
   claim before boot_record.commit(changed) {
     changed.active.slot == old @committed.record.active.slot
       and after RecordLog.add returned _ { RecordLog.flush returned _ }
+  }
+
+  // It changes neither the running release nor the one to fall back to.
+  claim before boot_record.commit(changed) {
+    changed.active == Selection { ..old @committed.record.active, bank: changed.active.bank }
+      and changed.previous() == (old @committed.record).previous()
   }
 
   // The bank that it copies from stays as it is.
