@@ -18,8 +18,8 @@ pub type Release = firmware.Release
 
 pub type Starts = u32 where it >= 1
 
-// A call fails with `Refused.stale` if the flash has changed other than by this store's successful
-// calls, as it may have after a `FlashFault`. Open the store again to go on.
+// A call that uses the flash fails with `Refused.stale` if that has changed other than by this
+// store's successful calls, as it may have after a `FlashFault`. Open the store again to go on.
 pub unique type Store {
   committed: Committed,
   partition: Partition,
