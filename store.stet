@@ -320,7 +320,7 @@ fn Store.migrate(edit self, edit conversion: Conversion, edit next_log: RecordLo
 }
 
 // Keeps the running release for good. It does nothing if there's no trial.
-pub fn Store.confirm(edit self) fails FlashFault | Refused uses Flash {
+pub fn Store.confirm(edit self) fails Damaged | FlashFault | Refused uses Flash {
   claim before boot_record.commit(changed) { changed.active == old @committed.record.active }
   claim if succeeds { not @is_on_trial() }
 

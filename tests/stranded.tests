@@ -1,0 +1,44 @@
+// A kiosk that has one good release has to start it.
+import rollback
+import rollback/flash { Flash }
+import ./example { open_1, open_2 }
+import ./kiosk { first_bag, image_address, manifest_addresses }
+
+with Flash = example.chip_on_trial()
+
+test "a trial whose image is damaged isn't confirmed, and falls back with its changes" {
+  var bags = open_2()
+  Flash.flip_bit(image_address(Flash.bytes, "new code"))
+  before = copy Flash.bytes
+  expect bags.confirm() fails :firmware
+  expect Flash.bytes == before
+
+  start = rollback.boot()
+  expect start.version == 1 and start.status == :fell_back_from(2)
+  bags = open_1()
+  expect bags.get(101) == first_bag("NAIR/ARJUN", 18)
+  expect bags.get(102) == first_bag("SANTOS/LIZA", 30)
+}
+
+test "a trial is confirmed with one copy of its manifest damaged" {
+  var bags = open_2()
+  Flash.flip_bit(manifest_addresses(Flash.bytes, "new code")[each(0, 1)])
+  bags.confirm()
+  start = rollback.boot()
+  expect start.version == 2 and start.status == :confirmed
+}
+
+test "a trial isn't confirmed with both copies of its manifest damaged" {
+  var bags = open_2()
+  for address in manifest_addresses(Flash.bytes, "new code") { Flash.flip_bit(address) }
+  expect bags.confirm() fails :firmware
+}
+
+test "with no trial, confirm does nothing even if the image is damaged" {
+  var bags = open_2()
+  bags.confirm()
+  Flash.flip_bit(image_address(Flash.bytes, "new code"))
+  before = copy Flash.bytes
+  expect bags.confirm() succeeds
+  expect Flash.bytes == before
+}
