@@ -324,6 +324,14 @@ pub fn Store.confirm(edit self) fails Damaged | FlashFault | Refused uses Flash 
   claim before boot_record.commit(changed) { changed.active == old @committed.record.active }
   claim if succeeds { not @is_on_trial() }
 
+  // The way back is only given up for firmware that would start.
+  claim before boot_record.commit(changed) {
+    firmware.is_intact(old @partition, changed.active) returned true
+  }
+
+  claim never uses Flash.program except [boot_record.commit]
+  claim never uses Flash.erase except [boot_record.commit]
+
   @check_current()
   if not @is_on_trial() { return }
   @committed = boot_record.commit(BootRecord { ..@committed.record, phase: :confirmed })

@@ -42,3 +42,30 @@ test "with no trial, confirm does nothing even if the image is damaged" {
   expect bags.confirm() succeeds
   expect Flash.bytes == before
 }
+
+test "whichever byte of its firmware is damaged, a trial is confirmed just if it would start" {
+  var chip = kiosk.provisioned_chip()
+  var bags = with Flash = edit chip { kiosk.start_trial(1) }
+  image = image_address(chip.bytes, "second image")
+  if each(false, true) {
+    chip.flip_bit(manifest_addresses(chip.bytes, "second image")[0])
+  }
+
+  chip.flip_bit(image + each(0..kiosk.firmware_size))
+
+  var restarted = copy chip
+  would_start = with Flash = edit restarted { rollback.boot().version == 2 } catch :firmware {
+    false
+  }
+
+  with Flash = take chip {
+    if would_start {
+      bags.confirm()
+      expect rollback.boot().status == :confirmed
+    } else {
+      before = copy Flash.bytes
+      expect bags.confirm() fails :firmware
+      expect Flash.bytes == before and bags.is_on_trial()
+    }
+  }
+}
