@@ -319,7 +319,8 @@ fn Store.migrate(edit self, edit conversion: Conversion, edit next_log: RecordLo
   next_log.flush()
 }
 
-// Keeps the running release for good. It does nothing if there's no trial.
+// Keeps the running release for good, unless its firmware wouldn't pass the check at a start. It
+// does nothing if there's no trial.
 pub fn Store.confirm(edit self) fails Damaged | FlashFault | Refused uses Flash {
   claim before boot_record.commit(changed) { changed.active == old @committed.record.active }
   claim if succeeds { not @is_on_trial() }
@@ -334,6 +335,7 @@ pub fn Store.confirm(edit self) fails Damaged | FlashFault | Refused uses Flash 
 
   @check_current()
   if not @is_on_trial() { return }
+  if not firmware.is_intact(@partition, @committed.record.active) { fail Damaged.firmware }
   @committed = boot_record.commit(BootRecord { ..@committed.record, phase: :confirmed })
   @way_back = none
 }

@@ -19,7 +19,9 @@ const steps: List<Step> = [
 
 pub fn release_1() -> Release { Release { version: 1, image: "old code", fields: fields_1 } }
 
-pub fn release_2() -> Release { Release { version: 2, image: "new code", fields: fields_2, steps } }
+pub fn release_2() -> Release {
+  Release { version: 2, image: "new code", fields: fields_2, steps }
+}
 
 pub fn open_1() -> Store { Store.open(1, fields_1) }
 
