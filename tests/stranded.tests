@@ -2,7 +2,7 @@
 import rollback
 import rollback/flash { Flash }
 import ./example { open_1, open_2 }
-import ./kiosk { first_bag, image_address, manifest_addresses }
+import ./kiosk { first_bag, image_address, manifest_addresses, second_bag, tears }
 
 with Flash = example.chip_on_trial()
 
@@ -68,4 +68,55 @@ test "whichever byte of its firmware is damaged, a trial is confirmed just if it
       expect Flash.bytes == before and bags.is_on_trial()
     }
   }
+}
+
+test "a rejected trial goes on if the old image is then damaged" {
+  rollback.reject()
+  Flash.flip_bit(image_address(Flash.bytes, "old code"))
+  for _ in 0..6 {
+    start = rollback.boot()
+    expect start.version == 2 and start.status == :on_trial
+  }
+
+  var bags = open_2()
+  expect bags.ids() == [101, 102]
+  bags.put(103, second_bag("NOOR", "", 7))
+  bags.confirm()
+  expect rollback.boot().status == :confirmed and open_2().ids() == [101, 102, 103]
+}
+
+test "a trial goes on after an interrupted fallback, and a later one keeps every change" {
+  set_time_limit(120s)
+  var bags = open_2()
+  bags.remove(101)
+  rollback.reject()
+
+  // The fallback erases two sectors and writes one before its commit.
+  Flash.cut_power(each(0..3), tears[each(0..tears.size)])
+  expect rollback.boot() fails :power_lost
+  Flash.restore_power()
+
+  weak_bit = image_address(Flash.bytes, "old code")
+  Flash.flip_bit(weak_bit)
+  start = rollback.boot()
+  expect start.version == 2 and start.status == :on_trial
+  bags = open_2()
+  expect bags.ids() == [102]
+  for _ in 0..10_000 { bags.put(102, second_bag("SANTOS", "LIZA", 31)) }
+
+  Flash.flip_bit(weak_bit)
+  rollback.reject()
+  expect rollback.boot().version == 1
+  bags = open_1()
+  expect bags.ids() == [102] and bags.get(102) == first_bag("SANTOS/LIZA", 31)
+}
+
+test "a trial that goes on has as many starts left as if it hadn't been rejected" {
+  weak_bit = image_address(Flash.bytes, "old code")
+  if each(false, true) { rollback.reject() }
+  Flash.flip_bit(weak_bit)
+  expect rollback.boot().status == :on_trial
+  Flash.flip_bit(weak_bit)
+  expect rollback.boot().status == :on_trial
+  expect rollback.boot().status == :fell_back_from(2)
 }
