@@ -6,7 +6,7 @@ pub module
 import ./boot_record { BootRecord, Trial }
 import ./columns { Codec }
 import ./failures { Damaged, OnDamage, Refused }
-import ./fallback
+import ./fallback { Fallback }
 import ./firmware
 import ./flash { Flash, FlashFault }
 import ./layout { BadLayout }
@@ -57,6 +57,16 @@ pub fn boot(on_damage: OnDamage = :stop) -> Start fails Damaged | Refused | Flas
       changed.has_releases_of(found.record)
         or (changed.phase is :fell_back(_) and found.record.previous() == changed.active)
     }
+  }
+
+  // The trial is only given up for a release that passes its check, after any changes have been
+  // carried back.
+  claim before boot_record.commit(changed) {
+    changed.phase is not :fell_back(_)
+      or (last firmware.is_intact(_, changed.active) returned true
+        and after Fallback.carry_back returned _ {
+          firmware.is_intact(_, changed.active) returned true
+        })
   }
 
   // A fallback only begins once the boot record says so, which keeps both releases from opening.

@@ -8,13 +8,13 @@ import ./kiosk { tears }
 import ./products { Product, Update }
 
 // The model gives each bag just a number, which stands for all of its values.
-type Bags = Map<u64, u8>
+pub type Bags = Map<u64, u8>
 
-type Action = put(u64, u8) | remove(u64) | install | confirm | reject | restart
+pub type Action = put(u64, u8) | remove(u64) | install | confirm | reject | restart
 
-type Model { product: Product, bags: Bags = Map(), version: u32 = 1, starts_left: Int? = none }
+pub data Model { product: Product, bags: Bags = Map(), version: u32 = 1, starts_left: Int? = none }
 
-fn Model.is_stored(self) -> Bool {
+pub fn Model.is_stored(self) -> Bool {
   var store = @product.open(@version)
   store.ids() == @bags.keys().sorted()
     and @bags.all((id, number) => store.get(id) == @product.bag(@version, number))
@@ -34,7 +34,7 @@ fn Model.allows(self, action: Action) -> Bool {
   }
 }
 
-fn Model.after(take self, action: Action) -> Model {
+pub fn Model.after(take self, action: Action) -> Model {
   match action {
     :put(id, number) => @bags[id] = number
     :remove(id) => @bags.swap_remove(id)
@@ -52,7 +52,7 @@ fn Model.after(take self, action: Action) -> Model {
   self
 }
 
-fn perform(model: Model, action: Action) {
+pub fn perform(model: Model, action: Action) {
   match action {
     :reject => rollback.reject()
     :restart => _ = rollback.boot()
@@ -112,7 +112,7 @@ fn cut_short(
 }
 
 // Every state that one power cut during the action can leave.
-fn every_cut(chip: SimulatedFlash, model: Model, action: Action) -> List<SimulatedFlash> {
+pub fn every_cut(chip: SimulatedFlash, model: Model, action: Action) -> List<SimulatedFlash> {
   var chips = List<SimulatedFlash>(), after = 0
   loop {
     for tear in tears {
@@ -144,15 +144,15 @@ fn try_every_cut(story: [Action]) {
   with Flash = edit chip { _ = restart([model]) }
 }
 
-fn puts(first: u64, count: Int) -> List<Action> {
+pub fn puts(first: u64, count: Int) -> List<Action> {
   List.filled_by(count, at => Action.put(first + u64(at), u8(count + at)))
 }
 
-fn removals(first: u64, count: Int) -> List<Action> {
+pub fn removals(first: u64, count: Int) -> List<Action> {
   List.filled_by(count, at => Action.remove(first + u64(at)))
 }
 
-const update: List<Action> = [:install, :restart]
+pub const update: List<Action> = [:install, :restart]
 const fall_back: List<Action> = [:reject, :restart]
 
 test "every cut in a trial that runs out of starts" {

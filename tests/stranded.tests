@@ -120,3 +120,16 @@ test "a trial that goes on has as many starts left as if it hadn't been rejected
   expect rollback.boot().status == :on_trial
   expect rollback.boot().status == :fell_back_from(2)
 }
+
+test "with both images damaged, whichever reads well again starts with every change" {
+  images = [image_address(Flash.bytes, "old code"), image_address(Flash.bytes, "new code")]
+  if each(false, true) { rollback.reject() }
+  for address in images { Flash.flip_bit(address) }
+  expect rollback.boot(each(:stop, :skip)) fails :firmware
+
+  version = each(1, 2)
+  Flash.flip_bit(images[version - 1])
+  expect rollback.boot().version == version
+  bags = if version == 1 { open_1() } else { open_2() }
+  expect bags.ids() == [101, 102]
+}

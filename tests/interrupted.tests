@@ -1,0 +1,141 @@
+// Firmware that goes bad part of the way through a fallback.
+import rollback
+import rollback/failures { OnDamage }
+import rollback/flash { Flash, FlashFault, Geometry }
+import rollback/simulated { SimulatedFlash }
+import ./kiosk { image_address, manifest_addresses }
+import ./power_cuts { Action, Model, every_cut, perform, puts, removals, update }
+import ./products
+
+// What's done before the switch, and during the trial.
+type Story { before: List<Action>, during: List<Action> }
+
+// In these, a fallback adds to the old log.
+fn adding_story() -> Story {
+  each(
+    Story { before: puts(0, 5), during: removals(0, 1) + puts(4, 3) },
+    Story { before: puts(0, 8), during: removals(0, 2) + puts(4, 6) },
+  )
+}
+
+// In these, it may write that log from the start. The first has more changes than fit, the second
+// is compacted after many removals, and the third began with no records.
+fn rewriting_story() -> Story {
+  each(
+    Story {
+      before: puts(0, 3) + puts(0, 2),
+      during: puts(10, 5) + removals(0, 2) + removals(10, 1) + puts(20, 3),
+    },
+    Story { before: puts(0, 8), during: removals(0, 8) + puts(10, 8) + puts(10, 7) + puts(10, 2) },
+    Story { before: [], during: puts(0, 7) },
+  )
+}
+
+fn any_story() -> Story {
+  if each(false, true) { rewriting_story() } else { adding_story() }
+}
+
+fn play(take model: Model, actions: [Action]) -> Model {
+  for action in actions {
+    perform(model, action)
+    model = model.after(action)
+  }
+
+  model
+}
+
+// The model is of the trial, just before the reject.
+fn rejected_trial(story: Story) -> (SimulatedFlash, Model) {
+  product = each(products.steady, products.growing, products.shrinking, products.tiny)
+  var chip = product.provisioned_chip()
+  trial = with Flash = edit chip {
+    play(Model { product }, story.before + update + story.during)
+  }
+
+  with Flash = edit chip { rollback.reject() }
+  (chip, trial)
+}
+
+fn has_fallen_back(chip: SimulatedFlash) -> Bool {
+  var spare = copy chip
+  with Flash = edit spare { rollback.reject() } catch :no_trial { return true }
+  false
+}
+
+// Every state that one power cut can leave before the old release is selected.
+fn interruptions(chip: SimulatedFlash, trial: Model) -> List<SimulatedFlash> {
+  every_cut(chip, trial, :restart).filter(cut => not has_fallen_back(cut))
+}
+
+// The trial has to start with all of its records. It then works until its log has been compacted,
+// the weak bits read well again, and the old release has to get every change.
+fn expect_trial_goes_on(take chip: SimulatedFlash, trial: Model, weak_bits: [Int]) {
+  with Flash = take chip {
+    start = rollback.boot()
+    expect start.version == 2 and start.status == :on_trial and trial.is_stored()
+
+    ids = trial.bags.keys().sorted().reversed()
+    later = play(trial, removals(ids[0], 1) + List.filled(33, Action.put(ids[1], 77)))
+    for address in weak_bits { Flash.flip_bit(address) }
+    expect play(later, [:reject, :restart]).is_stored()
+  }
+}
+
+test "wherever a fallback is cut, damage to the old release starts the trial, and loses nothing" {
+  set_time_limit(120s)
+  (rejected, trial) = rejected_trial(any_story())
+  weak_bits: List<Int> = if each(false, true) {
+    manifest_addresses(rejected.bytes, "first image")[..]
+  } else {
+    [image_address(rejected.bytes, "first image")]
+  }
+
+  for interrupted in take interruptions(rejected, trial) {
+    var damaged = interrupted
+    for address in weak_bits { damaged.flip_bit(address) }
+    for chip in take every_cut(damaged, trial, :restart) + [damaged] {
+      expect_trial_goes_on(chip, trial, weak_bits)
+    }
+  }
+}
+
+// A chip with a bit that goes bad after some number of writes and erases in the slots.
+type WeakFlash { chip: SimulatedFlash, shape: Geometry, weak_bit: Int, writes_left: Int }
+
+fn WeakFlash.wear(edit self, sector: Int) {
+  if sector < 2 { return }
+  @writes_left -= 1
+  if @writes_left == 0 { @chip.flip_bit(@weak_bit) }
+}
+
+WeakFlash is Flash {
+  fn geometry(self) -> Geometry { @shape }
+
+  fn read(edit self, address: Int, edit into: [u8]) fails FlashFault {
+    with Flash = edit @chip { Flash.read(address, edit into) }
+  }
+
+  fn program(edit self, address: Int, bytes: [u8]) fails FlashFault {
+    with Flash = edit @chip { Flash.program(address, bytes) }
+    @wear(address / @shape.sector_size)
+  }
+
+  fn erase(edit self, sector: Int) fails FlashFault {
+    with Flash = edit @chip { Flash.erase(sector) }
+    @wear(sector)
+  }
+}
+
+test "if the old image goes bad while changes are carried back, that very start is the trial's" {
+  (chip, trial) = rejected_trial(any_story())
+  weak_bit = image_address(chip.bytes, "first image")
+  shape = trial.product.geometry()
+  var weak = WeakFlash { chip, shape, weak_bit, writes_left: each(1..=5) }
+  start = with Flash = edit weak { rollback.boot(each(OnDamage.all)) }
+  if weak.writes_left > 0 {
+    expect start.status == :fell_back_from(2)
+  } else {
+    expect start.status == :on_trial
+    expect_trial_goes_on(weak.chip, trial, [weak_bit])
+  }
+}
