@@ -25,8 +25,11 @@
 - A release may have any version but the running one's, including a lower one or one that failed.
 - A trial has to be confirmed before it can install another release.
 - If the old release's image is damaged, `reject` fails, and the trial goes on past its starts.
+  If that happens before a fallback has finished, `boot` goes back to the trial. It has the starts
+  that it had left, and has to fail again before it falls back.
 - If both copies of its manifest are damaged, the same goes, and the trial can't change a record
   until it's confirmed.
+- If both releases are damaged, `boot` fails and gives up neither. One that reads well again starts.
 - A trial whose log ends before its journal starts can't be opened, even with `:skip`. It can fall
   back.
 - A chip that has a boot record can't be provisioned again.

@@ -36,6 +36,11 @@ pub data Trial {
 // The same trial, with all of its records counted as changes to an empty old log.
 pub fn Trial.from_scratch(self) -> Trial { Trial { ..self, journal_start: 0, kept_sectors: 0 } }
 
+// A trial goes on past its last start if the old release is damaged.
+pub fn Trial.after_start(self) -> Trial {
+  if @starts_left > 0 { Trial { ..self, starts_left: @starts_left - 1 } } else { self }
+}
+
 pub type Phase =
   | confirmed
   | on_trial(Trial)

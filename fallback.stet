@@ -54,12 +54,16 @@ pub fn Fallback.old_ids(edit self) -> List<u64> { @old_log.index(:skip).keys() }
 // Carries a failed trial's changes back, and then selects the previous release. Until that last
 // commit, the journal and the old log's kept sectors stay as they are, so after a power cut this
 // just runs again.
+//
+// Returns the boot record. That's still falling back if the old firmware has gone bad meanwhile.
 pub fn finish(
   partition: Partition,
   record: BootRecord,
   trial: Trial,
   on_damage: OnDamage,
 ) -> BootRecord {
+  proved require record.phase == :falling_back(trial)
+
   // The old release is only selected once the changes have been carried back.
   claim before boot_record.commit(changed) {
     (changed.active == record.active and changed.phase is :falling_back(_))
@@ -67,7 +71,14 @@ pub fn finish(
   }
 
   claim if succeeds {
-    result.active == trial.previous and boot_record.commit(result) returned _
+    (result.phase is :fell_back(_) and result.active == trial.previous)
+      or (result.has_releases_of(record)
+        and last firmware.is_intact(_, trial.previous) returned false)
+  }
+
+  claim if succeeds {
+    last boot_record.commit(result) returned _
+      or (result == record and boot_record.commit never called)
   }
 
   // It leaves alone all that it would need to run again.
@@ -81,19 +92,40 @@ pub fn finish(
   bank = partition.records_of(record.active)
   var journal = RecordLog.new(bank, fallback.conversion.new_size(), record.phase.whole_cells())
   var changes = net_changes(edit journal, trial, on_damage), kept_sectors = trial.kept_sectors
+  var unfinished = record
 
   // The old bank had room for a full store at the switch. So if the changes don't fit, they
   // outnumber the records, and it's cheaper to write those.
   if changes.size > fallback.old_log.room_after(kept_sectors) {
     // This comes first, so that damage is reported before the old log is given up.
     changes = net_changes(edit journal, trial.from_scratch(), on_damage)
-    boot_record.commit(BootRecord { ..record, phase: :falling_back(trial.from_scratch()) })
+    unfinished.phase = :falling_back(trial.from_scratch())
+    boot_record.commit(unfinished)
     kept_sectors = 0
   }
 
   fallback.carry_back(edit journal, changes, kept_sectors)
+  if not firmware.is_intact(partition, trial.previous) { return unfinished }
   restored = BootRecord { ..record, active: trial.previous, phase: :fell_back(manifest.version) }
   boot_record.commit(restored).record
+}
+
+// Takes what an unfinished fallback added out of the old log, so that the trial can go on. A
+// compaction reads that log for the records at the switch, and would drop a removal that seemed to
+// be there already.
+pub fn undo(partition: Partition, trial: Trial) {
+  require trial.kept_sectors < partition.records_of(trial.previous).sector_count
+
+  claim before Flash.erase(sector) {
+    is_past(partition.records_of(trial.previous), trial.kept_sectors, sector)
+  }
+
+  claim never uses Flash.program
+
+  // A trial that keeps none of the old log never reads it.
+  if trial.kept_sectors > 0 {
+    Flash.erase(partition.records_of(trial.previous).first_sector + trial.kept_sectors)
+  }
 }
 
 // It's a sector of the boot record, or of the old bank past those that the boot record says to

@@ -40,7 +40,8 @@ pub type Status =
 pub data Start { version: u32, status: Status, image_address: Int, image_size: Int }
 
 // The boot loader calls this once each time that the kiosk starts. If a trial has failed, this
-// carries its changes back and returns the release before it.
+// carries its changes back and returns the release before it. But if that one's firmware is
+// damaged, the trial goes on.
 pub fn boot(on_damage: OnDamage = :stop) -> Start fails Damaged | Refused | FlashFault uses Flash {
   // It only starts the image that the boot record selects, and only after checking it.
   claim if succeeds {
@@ -78,7 +79,12 @@ pub fn boot(on_damage: OnDamage = :stop) -> Start fails Damaged | Refused | Flas
 
   // Only a fallback has it change anything but the boot record.
   claim never uses Flash.program except [boot_record.load, boot_record.commit, fallback.finish]
-  claim never uses Flash.erase except [boot_record.load, boot_record.commit, fallback.finish]
+  claim never uses Flash.erase except [
+    boot_record.load,
+    boot_record.commit,
+    fallback.finish,
+    fallback.undo,
+  ]
 
   var record = boot_record.load()?.record else fail Refused.no_boot_record
   partition = Partition.of_chip(record.firmware_sectors)
@@ -87,8 +93,16 @@ pub fn boot(on_damage: OnDamage = :stop) -> Start fails Damaged | Refused | Flas
     boot_record.commit(record)
   }
 
-  if record.phase is :falling_back(trial) {
+  if record.phase is :falling_back(trial) and firmware.is_intact(partition, trial.previous) {
     record = fallback.finish(partition, record, trial, on_damage)
+  }
+
+  // The fallback is only unfinished by now if the old firmware has failed its check.
+  if record.phase is :falling_back(trial) {
+    if not firmware.is_intact(partition, record.active) { fail Damaged.firmware }
+    fallback.undo(partition, trial)
+    record.phase = :on_trial(trial.after_start())
+    boot_record.commit(record)
   }
 
   active = record.active
@@ -116,9 +130,7 @@ spec fn is_selected(release: boot_record.Selection) -> Bool {
 // Gives a trial one more start, or fails it.
 fn judge(partition: Partition, record: BootRecord, trial: Trial) -> boot_record.Phase {
   if not firmware.is_intact(partition, record.active) { return :falling_back(trial) }
-  if trial.starts_left > 0 {
-    return :on_trial(Trial { ..trial, starts_left: trial.starts_left - 1 })
-  }
+  if trial.starts_left > 0 { return :on_trial(trial.after_start()) }
 
   // A doubtful release is better than one that can't start at all.
   if firmware.is_intact(partition, trial.previous) {

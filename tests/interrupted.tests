@@ -74,9 +74,11 @@ fn expect_trial_goes_on(take chip: SimulatedFlash, trial: Model, weak_bits: [Int
     start = rollback.boot()
     expect start.version == 2 and start.status == :on_trial and trial.is_stored()
 
+    // A trial can only write while one copy of the old manifest can be read.
+    for address in weak_bits[1..] { Flash.flip_bit(address) }
     ids = trial.bags.keys().sorted().reversed()
     later = play(trial, removals(ids[0], 1) + List.filled(33, Action.put(ids[1], 77)))
-    for address in weak_bits { Flash.flip_bit(address) }
+    Flash.flip_bit(weak_bits[0])
     expect play(later, [:reject, :restart]).is_stored()
   }
 }
