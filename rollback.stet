@@ -35,6 +35,9 @@ pub type Status =
   | on_trial
   // The trial of this version failed. Every start says so until the next install.
   | fell_back_from(u32)
+  // A trial lost its manifest, so it was given up without carrying its changes back. Every start
+  // says so until the next install.
+  | trial_changes_lost
 
 // The firmware that the boot loader is to run.
 pub data Start { version: u32, status: Status, image_address: Int, image_size: Int }

@@ -23,6 +23,7 @@ fn start_kiosk() -> Store {
     :confirmed => "confirmed"
     :on_trial => "on trial"
     :fell_back_from(version) => "after release {version} failed"
+    :trial_changes_lost => "without a failed trial's changes"
   }
 
   Console.print("Release {start.version} starts, {status}.")

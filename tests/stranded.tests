@@ -133,3 +133,23 @@ test "with both images damaged, whichever reads well again starts with every cha
   bags = if version == 1 { open_1() } else { open_2() }
   expect bags.ids() == [101, 102]
 }
+
+test "a trial that has lost its manifest is given up on request, and every start says so" {
+  for address in manifest_addresses(Flash.bytes, "new code") { Flash.flip_bit(address) }
+  if each(true, false) { expect rollback.boot() fails :firmware }
+  start = rollback.boot(:skip)
+  expect start.version == 1 and start.status == :trial_changes_lost
+  var bags = open_1()
+  expect bags.ids() == [101] and bags.get(101) == first_bag("NAIR/ARJUN", 18)
+  expect rollback.boot() == start
+
+  for _ in 0..10_000 { bags.put(101, first_bag("NAIR/ARJUN", 19)) }  // That compacts the log.
+  bags.confirm()
+  expect rollback.reject() fails :no_trial
+  expect rollback.boot() == start
+
+  bags.install(example.release_2())
+  expect rollback.boot().status == :on_trial and open_2().ids() == [101]
+  rollback.reject()
+  expect rollback.boot(:skip).status == :fell_back_from(2)
+}
