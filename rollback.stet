@@ -73,6 +73,11 @@ pub fn boot(on_damage: OnDamage = :stop) -> Start fails Damaged | Refused | Flas
         })
   }
 
+  // A trial's changes are only left behind if the caller allows it.
+  claim before boot_record.commit(changed) {
+    changed.phase is not :fell_back(_) or Fallback.carry_back returned _ or on_damage is :skip
+  }
+
   // A fallback only begins once the boot record says so, which keeps both releases from opening.
   claim before fallback.finish(_, marked, trial) {
     marked.phase == :falling_back(trial)

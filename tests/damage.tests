@@ -276,3 +276,30 @@ test "however the two releases are damaged, the one that starts can get to work"
     }
   }
 }
+
+test "however the two releases are damaged, a start that may skip finds a good one" {
+  (old_damage, new_damage) = (each(FirmwareDamage.all), each(FirmwareDamage.all))
+  is_rejected = each(false, true)
+  var chip = chip_on_trial(1)
+  with Flash = edit chip {
+    var store = kiosk.open_second()
+    store.put(1, second_bag("NOOR", "", 1))
+    if is_rejected { rollback.reject() }
+  }
+
+  damage_firmware(edit chip, old_damage, "first image", 33)
+  damage_firmware(edit chip, new_damage, "second image", 126)
+  is_old_good = old_damage is :nothing | :one_manifest
+  is_new_good = new_damage is :nothing | :one_manifest
+  with Flash = edit chip {
+    if is_new_good and not (is_rejected and is_old_good) {
+      expect rollback.boot(:skip).status == :on_trial and kiosk.open_second().ids() == [0, 1]
+    } else if not is_old_good {
+      expect rollback.boot(:skip) fails :firmware
+    } else if new_damage is :both_manifests {
+      expect rollback.boot(:skip).status == :trial_changes_lost and open_first().ids() == [0]
+    } else {
+      expect rollback.boot(:skip).status == :fell_back_from(2) and open_first().ids() == [0, 1]
+    }
+  }
+}

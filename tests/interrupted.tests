@@ -2,10 +2,11 @@
 import rollback
 import rollback/failures { OnDamage }
 import rollback/flash { Flash, FlashFault, Geometry }
+import rollback/layout { Value }
 import rollback/simulated { SimulatedFlash }
 import ./kiosk { image_address, manifest_addresses }
 import ./power_cuts { Action, Model, every_cut, perform, puts, removals, update }
-import ./products
+import ./products { Product }
 
 // What's done before the switch, and during the trial.
 type Story { before: List<Action>, during: List<Action> }
@@ -139,5 +140,113 @@ test "if the old image goes bad while changes are carried back, that very start 
   } else {
     expect start.status == :on_trial
     expect_trial_goes_on(weak.chip, trial, [weak_bit])
+  }
+}
+
+test "wherever a fallback is cut, a plain start gives up nothing for a lost manifest" {
+  (rejected, trial) = rejected_trial(any_story())
+  weak_bits = manifest_addresses(rejected.bytes, "second image")
+  for chip in take interruptions(rejected, trial) {
+    with Flash = take chip {
+      for address in weak_bits { Flash.flip_bit(address) }
+      expect rollback.boot() fails :firmware
+      for address in weak_bits { Flash.flip_bit(address) }
+      expect play(trial, [:reject, :restart]).is_stored()
+    }
+  }
+}
+
+// Records in the old release's layout.
+type Records = Map<u64, List<Value>>
+
+fn records_after(product: Product, actions: [Action]) -> Records {
+  var model = Model { product }
+  for action in actions { model = model.after(action) }
+  Map.of(model.bags.keys(), id => (id, product.bag(1, model.bags[id])))
+}
+
+fn stored_records(product: Product, on_damage: OnDamage = :stop) -> Records {
+  var store = product.open(1, on_damage), records = Records()
+  for id in store.ids() { records[id] = store.get(id) else panic("{id} is listed") }
+  records
+}
+
+fn lose_trial_manifest(take chip: SimulatedFlash) -> SimulatedFlash {
+  for address in manifest_addresses(chip.bytes, "second image") { chip.flip_bit(address) }
+  chip
+}
+
+test "whatever a trial did, giving it up leaves the records as they were at the switch" {
+  story = any_story()
+  (rejected, trial) = rejected_trial(story)
+  with Flash = lose_trial_manifest(rejected) {
+    expect rollback.boot(:skip).status == :trial_changes_lost
+    expect stored_records(trial.product) == records_after(trial.product, story.before)
+  }
+}
+
+test "the old release keeps the changes of a fallback that was cut just before its commit" {
+  story = any_story()
+  (rejected, trial) = rejected_trial(story)
+  cuts = interruptions(rejected, trial)
+  with Flash = lose_trial_manifest(cuts[cuts.size - 1]) {
+    expect rollback.boot(:skip).status == :trial_changes_lost
+    expect stored_records(trial.product)
+      == records_after(trial.product, story.before + story.during)
+  }
+}
+
+// The fallback is cut once, and the manifest is lost. The power may fail a second time, either in
+// the fallback or in the start that gives the trial up.
+fn cuts_with_lost_manifest(rejected: SimulatedFlash, trial: Model) -> List<SimulatedFlash> {
+  var chips = List<SimulatedFlash>()
+  for once in take interruptions(rejected, trial) {
+    for twice in take interruptions(once, trial) { chips.push(lose_trial_manifest(twice)) }
+    damaged = lose_trial_manifest(once)
+    chips.append(every_cut(damaged, Model { ..trial, on_damage: :skip }, :restart))
+    chips.push(damaged)
+  }
+
+  chips
+}
+
+// Fills the old log, and expects no write to be lost, and no other record to change.
+fn expect_old_release_works(product: Product, on_damage: OnDamage) {
+  var expected = stored_records(product, on_damage), store = product.open(1, on_damage)
+  id = expected.keys().max() else 0
+  for number in 0..33 {
+    expected[id] = product.bag(1, u8(number))
+    store.put(id, expected[id])
+    expect stored_records(product, on_damage) == expected
+  }
+}
+
+test "after any cuts in adding to the old log, each record is from the switch or from the trial" {
+  set_time_limit(120s)
+  story = adding_story()
+  (rejected, trial) = rejected_trial(story)
+  earlier = records_after(trial.product, story.before)
+  later = records_after(trial.product, story.before + story.during)
+  for chip in take cuts_with_lost_manifest(rejected, trial) {
+    with Flash = take chip {
+      expect rollback.boot(:skip).status == :trial_changes_lost
+      found = stored_records(trial.product)
+      for id in found.keys() + earlier.keys() {
+        expect found.get(id) == earlier.get(id) or found.get(id) == later.get(id)
+      }
+
+      expect_old_release_works(trial.product, :stop)
+    }
+  }
+}
+
+test "after any cuts in rewriting the old log, its release loses nothing more" {
+  set_time_limit(120s)
+  (rejected, trial) = rejected_trial(rewriting_story())
+  for chip in take cuts_with_lost_manifest(rejected, trial) {
+    with Flash = take chip {
+      expect rollback.boot(:skip).status == :trial_changes_lost
+      expect_old_release_works(trial.product, :skip)
+    }
   }
 }

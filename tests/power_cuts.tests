@@ -1,6 +1,7 @@
 // Runs a kiosk beside a plain map of what its travelers were told, and cuts the power.
 import random
 import rollback
+import rollback/failures { OnDamage }
 import rollback/flash { Flash, FlashFault, Geometry }
 import rollback/simulated { SimulatedFlash, Tear }
 import rollback/store { Store }
@@ -12,7 +13,7 @@ pub type Bags = Map<u64, u8>
 
 pub type Action = put(u64, u8) | remove(u64) | install | confirm | reject | restart
 
-pub data Model { product: Product, bags: Bags = Map(), version: u32 = 1, starts_left: Int? = none }
+pub data Model { product: Product, bags: Bags = Map(), version: u32 = 1, starts_left: Int? = none, on_damage: OnDamage = :stop }
 
 pub fn Model.is_stored(self) -> Bool {
   var store = @product.open(@version)
@@ -55,7 +56,7 @@ pub fn Model.after(take self, action: Action) -> Model {
 pub fn perform(model: Model, action: Action) {
   match action {
     :reject => rollback.reject()
-    :restart => _ = rollback.boot()
+    :restart => _ = rollback.boot(model.on_damage)
     else => {
       var store = model.product.open(model.version)
       perform_on(edit store, model, action)

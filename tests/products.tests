@@ -1,5 +1,6 @@
 // Kiosks that differ in their chips, and in what an update does to the size of a record.
 import rollback { Release }
+import rollback/failures { OnDamage }
 import rollback/flash { Flash, Geometry }
 import rollback/layout { Field, Value, number, text }
 import rollback/migration { Step }
@@ -78,7 +79,9 @@ pub fn Product.provisioned_chip(self) -> SimulatedFlash {
   chip
 }
 
-pub fn Product.open(self, version: u32) -> Store { Store.open(version, @fields(version)) }
+pub fn Product.open(self, version: u32, on_damage: OnDamage = :stop) -> Store {
+  Store.open(version, @fields(version), on_damage)
+}
 
 pub fn Product.install(self, edit store: Store, version: u32) {
   (fields, steps) = (@fields(version), @steps(version))
