@@ -8,6 +8,10 @@
 4. A record that's converted for a trial, and then converted back, is exactly what it was.
 5. Falling back costs only the changes made since the switch, however many records there are.
 6. No power cut leaves the kiosk without a release to start.
+7. Damage to one release's firmware during a trial or an unfinished fallback never stops
+   `boot(:skip)` from starting the other.
+8. A trial's changes are only given up for a lost manifest if the caller passed `:skip`, and the
+   caller is told.
 
 ## Other rules
 - A trial fails by `reject`, by using up its starts, or by damaged firmware. A start after a power

@@ -46,7 +46,9 @@ pub type Phase =
   | on_trial(Trial)
   // The trial has failed, and its changes aren't all carried back yet. Neither release may run.
   | falling_back(Trial)
-  // The trial of this version failed, and the release before it is active again.
+  // The trial of this version failed, and the release before it is active again. If it was given up
+  // without its changes, this has the active release's own version, which no trial can have. A new
+  // case would keep earlier versions of the package from reading the record.
   | fell_back(u32)
 
 // How many cells of the active log are known to have been saved before this was committed.

@@ -48,5 +48,6 @@ pub Damaged is Shown {
 }
 
 // What to do about a change that was saved in full, and has been damaged since. Skipping it loses
-// that change, so its record may be missing or out of date, or come back after its removal.
+// that change, so its record may be missing or out of date, or come back after its removal. In
+// `boot`, it also gives up every change of a trial that has lost its manifest.
 pub type OnDamage = stop | skip

@@ -110,6 +110,23 @@ pub fn finish(
   boot_record.commit(restored).record
 }
 
+// Selects the previous release with whatever its log holds, which is what it had at the switch
+// unless a fallback was interrupted.
+pub fn give_up_changes(partition: Partition, record: BootRecord, trial: Trial) -> BootRecord {
+  claim before Flash.erase(sector) { may_change(partition, trial, sector) }
+
+  previous = trial.previous
+  manifest = firmware.read_manifest(partition, previous)
+  var old_log =
+    RecordLog.new(partition.records_of(previous), Codec.new(manifest.fields).record_size)
+
+  // With no sectors kept, this may still be the log from before the switch, and damage there is for
+  // the old release to report.
+  old_log.trim(trial.kept_sectors, if trial.kept_sectors == 0 { :skip } else { :stop })
+  restored = BootRecord { ..record, active: previous, phase: :fell_back(manifest.version) }
+  boot_record.commit(restored).record
+}
+
 // Takes what an unfinished fallback added out of the old log, so that the trial can go on. A
 // compaction reads that log for the records at the switch, and would drop a removal that seemed to
 // be there already.

@@ -69,7 +69,11 @@ fn fingerprint(contents: [u8]) -> Fingerprint {
 
 // Says whether the slot holds the very image and manifest that were selected.
 pub fn is_intact(partition: Partition, selection: Selection) -> Bool {
-  has_image(partition, selection) and find_manifest(partition, selection) is not none
+  has_image(partition, selection) and has_manifest(partition, selection)
+}
+
+pub fn has_manifest(partition: Partition, selection: Selection) -> Bool {
+  find_manifest(partition, selection) is not none
 }
 
 fn has_image(partition: Partition, selection: Selection) -> Bool {

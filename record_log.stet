@@ -70,14 +70,14 @@ pub type RecordLog {
   claim every method except [load] {
     before Flash.erase(sector) { (old @bank).has(sector) }
   }
-  // Only `restart_at` writes over or erases a cell that has been saved.
-  claim every pub method except [load, restart_at, scan, index, removals] {
+  // Only `restart_at` and `trim` write over or erase a cell that has been saved.
+  claim every pub method except [load, restart_at, trim, scan, index, removals] {
     @open_sector() >= (old self).open_sector()
   }
-  claim every pub method except [load, restart_at] {
+  claim every pub method except [load, restart_at, trim] {
     before Flash.program(address, _) { (old self).is_past_saved(address) }
   }
-  claim every pub method except [load, restart_at] {
+  claim every pub method except [load, restart_at, trim] {
     before Flash.erase(sector) {
       (old self).is_past_saved(sector * (old @bank).geometry.sector_size)
     }
@@ -228,6 +228,42 @@ pub fn RecordLog.restart_at(edit self, sector: Size) {
   @end = Cell(sector * @cells_per_sector)
   @unsaved.clear()
   @may_end_torn = sector > 0
+}
+
+// Makes the log safe to add to, after a power cut may have torn an erase or a write of many cells
+// past the kept sectors. Either can leave bytes beyond the log's end, where the next cells would
+// go. With `:stop`, it also discards a sector that has damage, and whatever follows that.
+pub fn RecordLog.trim(edit self, kept_sectors: Size, on_damage: OnDamage) {
+  require @whole_cells == 0
+
+  claim before Flash.erase(sector) { sector >= (old @bank).first_sector + kept_sectors }
+  claim never uses Flash.program
+
+  var sectors = {
+    @scan(Cell(kept_sectors * @cells_per_sector), on_damage, _ => {})
+    Int(@used_sectors())
+  } catch Damaged(_) {
+    @used_sectors() - 1
+  }
+
+  while sectors > kept_sectors and @hides_cells(sectors - 1, on_damage) { sectors -= 1 }
+  if sectors < @bank.sector_count { @restart_at(sectors) }
+}
+
+// Says whether filling a blank cell of the sector would bring later ones into the log. With
+// `:skip`, a broken one doesn't count, so one bad bit in unused space doesn't cost a sector.
+fn RecordLog.hides_cells(edit self, sector: Int, on_damage: OnDamage) -> Bool {
+  var follows_blank = false
+  for cell in sector * @cells_per_sector..(sector + 1) * @cells_per_sector {
+    Flash.read(@address(cell), edit @loaded)
+    if is_erased(@loaded) {
+      follows_blank = true
+    } else if follows_blank and (on_damage is :stop or is_sealed(@loaded)) {
+      return true
+    }
+  }
+
+  false
 }
 
 // Adds a record, or with none its removal. It may not be on the flash until `flush` returns.

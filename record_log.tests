@@ -167,3 +167,28 @@ test "torn writes in a row are never taken for damage" (tears: [Tear; 5]) {
     expect log.index().has(1)
   }
 }
+
+test "whatever a power cut has left past the kept sector, a trimmed log can be filled" {
+  _ = log_of(List.filled_by(12, id => u8(id)))
+  var rest = copy Flash.bytes[2 * 256..4 * 256]
+  for cell in 0..6 {
+    match each(0..3) {
+      0 => rest.chunk(cell, 64).fill(0xff)
+      1 => rest.chunk(cell, 64)[32..].fill(0xff)
+      else => {}
+    }
+  }
+
+  flash.write_sectors(2, rest)
+  on_damage = each(OnDamage.all)
+  var log = small_log()
+  log.trim(1, on_damage)
+  var expected = log.index(on_damage).keys()
+  expect expected[..4] == [0, 1, 2, 3]
+  while not log.is_full() {
+    expected.push(100 + u64(log.end))
+    log.add(100 + u64(log.end), [0])
+    log.flush()
+    expect log.index(on_damage).keys() == expected
+  }
+}

@@ -45,6 +45,9 @@ pub data Start { version: u32, status: Status, image_address: Int, image_size: I
 // The boot loader calls this once each time that the kiosk starts. If a trial has failed, this
 // carries its changes back and returns the release before it. But if that one's firmware is
 // damaged, the trial goes on.
+//
+// A trial that has lost both copies of its manifest can't be carried back. That fails with
+// `Damaged.firmware`, and with `:skip` the old release starts without the trial's changes.
 pub fn boot(on_damage: OnDamage = :stop) -> Start fails Damaged | Refused | FlashFault uses Flash {
   // It only starts the image that the boot record selects, and only after checking it.
   claim if succeeds {
@@ -73,9 +76,19 @@ pub fn boot(on_damage: OnDamage = :stop) -> Start fails Damaged | Refused | Flas
         })
   }
 
-  // A trial's changes are only left behind if the caller allows it.
+  // A trial's changes are only left behind if its manifest is lost, and the caller allows it.
   claim before boot_record.commit(changed) {
-    changed.phase is not :fell_back(_) or Fallback.carry_back returned _ or on_damage is :skip
+    changed.phase is not :fell_back(_)
+      or Fallback.carry_back returned _
+      or (on_damage is :skip and any boot_record.load returned some(found) {
+        firmware.has_manifest(_, found.record.active) returned false
+      })
+  }
+
+  // The caller is then told, provided that the old manifest reads the same each time.
+  claim if succeeds and fallback.give_up_changes called {
+    result.status is :trial_changes_lost
+      or not every firmware.read_manifest returned found { found.version == result.version }
   }
 
   // A fallback only begins once the boot record says so, which keeps both releases from opening.
@@ -91,6 +104,7 @@ pub fn boot(on_damage: OnDamage = :stop) -> Start fails Damaged | Refused | Flas
     boot_record.load,
     boot_record.commit,
     fallback.finish,
+    fallback.give_up_changes,
     fallback.undo,
   ]
 
@@ -102,7 +116,11 @@ pub fn boot(on_damage: OnDamage = :stop) -> Start fails Damaged | Refused | Flas
   }
 
   if record.phase is :falling_back(trial) and firmware.is_intact(partition, trial.previous) {
-    record = fallback.finish(partition, record, trial, on_damage)
+    record = if on_damage is :skip and not firmware.has_manifest(partition, record.active) {
+      fallback.give_up_changes(partition, record, trial)
+    } else {
+      fallback.finish(partition, record, trial, on_damage)
+    }
   }
 
   // The fallback is only unfinished by now if the old firmware has failed its check.
@@ -115,12 +133,14 @@ pub fn boot(on_damage: OnDamage = :stop) -> Start fails Damaged | Refused | Flas
 
   active = record.active
   if not firmware.is_intact(partition, active) { fail Damaged.firmware }
+  version = firmware.read_manifest(partition, active).version
   Start {
-    version: firmware.read_manifest(partition, active).version,
+    version,
     status: match record.phase {
       :confirmed => :confirmed
       :on_trial(_) => :on_trial
-      :fell_back(version) => :fell_back_from(version)
+      :fell_back(failed) if failed == version => :trial_changes_lost
+      :fell_back(failed) => :fell_back_from(failed)
       :falling_back(_) => panic("the fallback has finished")
     },
     image_address: partition.firmware_address(active.slot),

@@ -303,3 +303,21 @@ test "however the two releases are damaged, a start that may skip finds a good o
     }
   }
 }
+
+test "giving up a trial's changes neither hides nor adds to damage in the old log" {
+  var chip = chip_on_trial(6)
+  with Flash = edit chip {
+    var store = kiosk.open_second()
+    for id in 0..each(0, 6) { store.remove(u64(id)) }
+    for _ in 0..20 { store.put(9, second_bag("NOOR", "", 1)) }  // That compacts the log.
+  }
+
+  damage_firmware(edit chip, :both_manifests, "second image", 126)
+  chip.flip_bit(4 * 256)                                    // This is the old release's record 0.
+  if each(false, true) { chip.flip_bit(5 * 256 + 3 * 64) }  // This is past its log's end.
+  with Flash = edit chip {
+    expect rollback.boot(:skip).status == :trial_changes_lost
+    expect open_first() fails :records
+    expect Store.open(1, first_fields, :skip).ids() == [1, 2, 3, 4, 5]
+  }
+}

@@ -13,7 +13,13 @@ pub type Bags = Map<u64, u8>
 
 pub type Action = put(u64, u8) | remove(u64) | install | confirm | reject | restart
 
-pub data Model { product: Product, bags: Bags = Map(), version: u32 = 1, starts_left: Int? = none, on_damage: OnDamage = :stop }
+pub data Model {
+  product: Product,
+  bags: Bags = Map(),
+  version: u32 = 1,
+  starts_left: Int? = none,
+  on_damage: OnDamage = :stop,
+}
 
 pub fn Model.is_stored(self) -> Bool {
   var store = @product.open(@version)
