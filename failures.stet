@@ -19,6 +19,8 @@ pub type Refused =
   | cannot_migrate(u64, Text)
   // The old layout can't represent what's in this field, and the trial isn't confirmed yet.
   | cannot_carry_back(Text)
+  // `Flash.geometry` isn't what it was when the chip was provisioned. Nothing has been written.
+  | wrong_geometry
 
 pub Refused is Shown {
   fn text(self) -> Text {
@@ -36,6 +38,7 @@ pub Refused is Shown {
       :no_trial => "no release is on trial"
       :cannot_migrate(id, field) => "the new layout can't represent {field} of record {id}"
       :cannot_carry_back(field) => "the previous release's layout can't represent that {field}"
+      :wrong_geometry => "the chip was provisioned with another geometry"
     }
   }
 }
