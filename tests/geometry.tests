@@ -4,6 +4,7 @@ import rollback/flash { Flash, FlashFault, Geometry }
 import rollback/simulated { SimulatedFlash }
 import rollback/store { Store }
 import ./example { fields_2 }
+import ./kiosk { tears }
 
 // A driver with its own idea of the chip. A write or an erase fails the test.
 type MistakenFlash { contents: List<u8>, shape: Geometry }
@@ -41,4 +42,59 @@ test "a release that describes the chip differently is refused"
   }
 
   expect Store.open(3, fields_2).ids() == [101, 102]
+}
+
+// The boot record's copies may agree, or one of them may be damaged, torn or out of date.
+fn chip_to_mend(geometry: Geometry) -> SimulatedFlash {
+  var chip = SimulatedFlash.new(geometry)
+  with Flash = edit chip {
+    rollback.provision(kiosk.first_release(), kiosk.firmware_size)
+    _ = kiosk.start_trial(1)
+  }
+
+  match each(0..3) {
+    0 => {}
+    1 => chip.flip_bit(each(0, geometry.sector_size) + each(0, 20, 240))
+    else => {
+      chip.cut_power(each(0..4), tears[each(0..tears.size)])
+      with Flash = edit chip { expect rollback.reject() fails :power_lost }
+    }
+  }
+
+  chip
+}
+
+test "any other geometry is refused without a write, even if the boot record needs mending" {
+  right = Geometry { sector_size: each(256, 264, 1024), sector_count: 22, write_size: 8 }
+  chip = chip_to_mend(right)
+  for sector_size in [256, 264, 512, 1024, 2048] {
+    for sector_count in [11, 21, 22, 23, 88] {
+      for write_size in [1, 8] {
+        shape = Geometry { sector_size, sector_count, write_size }
+        if shape != right { expect_refusals(chip, shape) }
+      }
+    }
+  }
+}
+
+test "a geometry whose second sector is missing, or off the chip, is refused as the wrong one" {
+  chip = kiosk.provisioned_chip()
+  expect_refusals(chip, Geometry { ..kiosk.geometry, sector_count: 1 })
+  expect_refusals(chip, Geometry { ..kiosk.geometry, sector_size: 1 << 20 })
+}
+
+fn expect_refusals(chip: SimulatedFlash, shape: Geometry) {
+  with Flash = MistakenFlash { contents: chip.bytes, shape } {
+    expect kiosk.open_second() fails :wrong_geometry
+    expect rollback.reject() fails :wrong_geometry
+    expect rollback.boot() fails :wrong_geometry
+    expect rollback.boot(:skip) fails :wrong_geometry
+  }
+}
+
+test "a chip isn't provisioned again, or written to, with another geometry" {
+  contents = kiosk.provisioned_chip().bytes
+  with Flash = MistakenFlash { contents, shape: Geometry { ..kiosk.geometry, sector_size: 512 } } {
+    expect rollback.provision(kiosk.first_release(), kiosk.firmware_size) fails :already_provisioned
+  }
 }
