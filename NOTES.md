@@ -12,6 +12,7 @@
    `boot(:skip)` from starting the other.
 8. A trial's changes are only given up for a lost manifest if the caller passed `:skip`, and the
    caller is told.
+9. A call that's refused for its `Geometry` leaves every byte of the chip as it was.
 
 ## Other rules
 - A trial fails by `reject`, by using up its starts, or by damaged firmware. A start after a power
@@ -36,6 +37,7 @@
 - If both releases are damaged, `boot` fails and gives up neither. One that reads well again starts.
 - A trial whose log ends before its journal starts can't be opened, even with `:skip`. It can fall
   back.
-- A chip that has a boot record can't be provisioned again.
+- A chip that has a boot record can't be provisioned again. That's `already_provisioned`, even with
+  another `Geometry`.
 - A boot loader and its releases may be built with different versions of this package, so a change
   to what's on the flash has to stay readable by both.

@@ -7,7 +7,8 @@
 // back an earlier record.
 import bytes { Bytes }
 import crc
-import ./flash { Flash, max_write_size }
+import ./failures { Refused }
+import ./flash { Flash, Geometry, erased, max_write_size }
 
 pub const boot_sectors = 2
 
@@ -76,31 +77,95 @@ pub spec fn BootRecord.has_releases_of(self, other: BootRecord) -> Bool {
 // A boot record that's on the flash. The sequence number counts commits.
 pub type Committed { pub readonly record: BootRecord, sequence: u64 }
 
-// A copy has a CRC-32C of the rest of it, these parts, and then zeros. It fits the smallest sector.
+// A copy has a CRC-32C of the rest of it, and then these parts, with zeros after the record. It
+// fits the smallest sector.
+//
+// The geometry isn't in the record, since earlier versions of the package can't read a record with
+// a new field. They ignore this part, and their commits leave it as zeros.
 const sequence_offset = 4
 const record_offset = 12
+const geometry_offset = copy_size - geometry_size
+const geometry_size = 24
 const copy_size = max_write_size
 
 type Page = [u8; copy_size]
 
 // Returns none if there's no whole copy.
 pub fn load() -> Committed? {
+  claim if fails Refused(_) or (succeeds and result is none) {
+    Flash.program never called and Flash.erase never called
+  }
+
+  // Only the first copy is in the same place whatever the geometry, so it's checked first.
+  first = read_copy(0)
+  check_geometry(first)
   if Flash.geometry().sector_count < boot_sectors { return none }
-  page = try mend_copies()
+  second = read_copy(1)
+  check_geometry(second)
+
+  pages = [first, second]
+  page = try pages.first_where(is_whole)
   var at = record_offset
   record = try bytes.try_decode_at<BootRecord>(page, edit at)
+  _ = mend_copies(pages)
   Committed { record, sequence: page.load_le64(sequence_offset) }
+}
+
+// Says why `load` returned none. If the first copy is broken, a wrong sector size misses the
+// second. The flash between the two is blank, so that's around the next byte that isn't.
+pub fn why_missing() -> Refused {
+  chip = Flash.geometry()
+  last = chip.sector_size * chip.sector_count - copy_size
+  for address in copy_size..=last by copy_size {
+    offset = read_page(address).find_where(byte => byte != erased) else continue
+    for start in address + offset - record_offset..=min(address + offset, last) {
+      if has_other_geometry(read_page(start)) { return :wrong_geometry }
+    }
+
+    break
+  }
+
+  :no_boot_record
+}
+
+fn check_geometry(page: Page) {
+  if has_other_geometry(page) { fail Refused.wrong_geometry }
+}
+
+fn has_other_geometry(page: Page) -> Bool {
+  recorded = page[geometry_offset..]
+  recorded != encode_geometry(Flash.geometry())
+    and recorded.any(byte => byte != 0)
+    and is_whole(page)
+}
+
+fn encode_geometry(geometry: Geometry) -> [u8; geometry_size] {
+  var encoded = [u8(0); geometry_size]
+  encoded.store_le64(0, u64(geometry.sector_size))
+  encoded.store_le64(8, u64(geometry.sector_count))
+  encoded.store_le64(16, u64(geometry.write_size))
+  encoded
 }
 
 // If this fails, the flash has either the new record or the old one.
 pub fn commit(record: BootRecord) -> ignorable Committed {
   claim if succeeds { result.record == record }
 
-  sequence: u64 = if mend_copies() is some(last) { last.load_le64(sequence_offset) + 1 } else { 0 }
+  last = mend_copies([read_copy(0), read_copy(1)])
+  sequence: u64 = if last is some(earlier) { earlier.load_le64(sequence_offset) + 1 } else { 0 }
   encoded = bytes.encode(record)
   var page: Page = [0; copy_size]
   page.store_le64(sequence_offset, sequence)
-  page[record_offset..record_offset + encoded.size].copy_from(encoded)
+  page[record_offset..geometry_offset][..encoded.size].copy_from(encoded)
+
+  // Only the first commit records the geometry. On a chip that goes unchecked, a later caller's may
+  // be wrong, and would shut the boot loader out.
+  if last is some(earlier) {
+    page[geometry_offset..].copy_from(earlier[geometry_offset..])
+  } else {
+    page[geometry_offset..].copy_from(encode_geometry(Flash.geometry()))
+  }
+
   page.store_le32(0, checksum(page))
 
   flash.write_sectors(0, page)
@@ -121,17 +186,20 @@ fn read_sequence(sector: Int) -> u64 {
 }
 
 // Returns the newest whole copy, after making the other the same.
-fn mend_copies() -> Page? {
-  pages = [read_copy(0), read_copy(1)]
-  newest = try pages.find_where(page => page.load_le32(0) == checksum(page))
+fn mend_copies(pages: [Page; 2]) -> Page? {
+  newest = try pages.find_where(is_whole)
   if pages[0] != pages[1] { flash.write_sectors(1 - newest, pages[newest]) }
   pages[newest]
 }
 
 fn checksum(page: Page) -> u32 { crc.crc32c(0, page[sequence_offset..]) }
 
-fn read_copy(sector: Int) -> Page {
+fn is_whole(page: Page) -> Bool { page.load_le32(0) == checksum(page) }
+
+fn read_copy(sector: Int) -> Page { read_page(sector * Flash.geometry().sector_size) }
+
+fn read_page(address: Int) -> Page {
   var page: Page = [0; copy_size]
-  Flash.read(sector * Flash.geometry().sector_size, edit page)
+  Flash.read(address, edit page)
   page
 }

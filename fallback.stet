@@ -2,7 +2,7 @@
 import ./boot_record { BootRecord, Trial }
 import ./columns { Codec }
 import ./conversion { Conversion, Misfit }
-import ./failures { OnDamage }
+import ./failures { OnDamage, Refused }
 import ./firmware { Manifest }
 import ./flash { Flash, chip_has }
 import ./partition { Partition }
@@ -77,9 +77,11 @@ pub fn finish(
   }
 
   claim if succeeds {
-    last boot_record.commit(result) returned _
+    (last boot_record.commit(latest) returned _ and latest == result)
       or (result == record and boot_record.commit never called)
   }
+
+  claim never fails Refused.wrong_geometry
 
   // It leaves alone all that it would need to run again.
   claim before Flash.erase(sector) { may_change(partition, trial, sector) }
@@ -113,6 +115,11 @@ pub fn finish(
 // Selects the previous release with whatever its log holds, which is what it had at the switch
 // unless a fallback was interrupted.
 pub fn give_up_changes(partition: Partition, record: BootRecord, trial: Trial) -> BootRecord {
+  claim if succeeds {
+    last boot_record.commit(restored) returned _ and restored == result
+  }
+
+  claim never fails Refused.wrong_geometry
   claim before Flash.erase(sector) { may_change(partition, trial, sector) }
 
   previous = trial.previous
@@ -180,6 +187,7 @@ fn Fallback.carry_back(
   changes: Map<u64, Cell?>,
   kept_sectors: Size,
 ) {
+  claim never fails Refused.wrong_geometry
   claim if succeeds { RecordLog.add.calls.size == changes.size }
   claim before RecordLog.add(_, id, added) {
     changes.get(id) is some(change)

@@ -33,6 +33,7 @@ pub type FlashFault = power_lost | device_error
 // An operation returns only once its effect would survive a power cut.
 pub port Flash {
   // It has to be the same in the boot loader and in every release, since it says where things are.
+  // `provision` records it, and `boot`, `reject` and `Store.open` refuse any other.
   geometry() readonly -> Geometry
   read(address: Int, edit into: [u8]) fails FlashFault
 

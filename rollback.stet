@@ -20,7 +20,8 @@ pub type Release = firmware.Release
 pub fn provision(release: Release, firmware_size: Size)
     fails Damaged | Refused | FlashFault | BadLayout uses Flash {
   layout.check_layout(release.fields)
-  if boot_record.load() is not none { fail Refused.already_provisioned }
+  is_provisioned = (boot_record.load() is not none) catch Refused.wrong_geometry { true }
+  if is_provisioned { fail Refused.already_provisioned }
   firmware_sectors = firmware_size.ceil_div(Flash.geometry().sector_size)
   partition = Partition.of_chip(firmware_sectors)
 
@@ -98,6 +99,8 @@ pub fn boot(on_damage: OnDamage = :stop) -> Start fails Damaged | Refused | Flas
         or any boot_record.load returned some(found) { found.record == marked })
   }
 
+  claim if fails Refused.wrong_geometry { Flash.program never called and Flash.erase never called }
+
   // Only a fallback has it change anything but the boot record.
   claim never uses Flash.program except [boot_record.load, boot_record.commit, fallback.finish]
   claim never uses Flash.erase except [
@@ -108,7 +111,7 @@ pub fn boot(on_damage: OnDamage = :stop) -> Start fails Damaged | Refused | Flas
     fallback.undo,
   ]
 
-  var record = boot_record.load()?.record else fail Refused.no_boot_record
+  var record = boot_record.load()?.record else fail boot_record.why_missing()
   partition = Partition.of_chip(record.firmware_sectors)
   if record.phase is :on_trial(trial) {
     record.phase = judge(partition, record, trial)
@@ -132,6 +135,7 @@ pub fn boot(on_damage: OnDamage = :stop) -> Start fails Damaged | Refused | Flas
   }
 
   active = record.active
+  prove is_selected(active)
   if not firmware.is_intact(partition, active) { fail Damaged.firmware }
   version = firmware.read_manifest(partition, active).version
   Start {
@@ -178,10 +182,11 @@ pub fn reject() fails Damaged | Refused | FlashFault uses Flash {
     }
   }
 
+  claim if fails Refused.wrong_geometry { Flash.program never called and Flash.erase never called }
   claim never uses Flash.program except [boot_record.load, boot_record.commit]
   claim never uses Flash.erase except [boot_record.load, boot_record.commit]
 
-  record = boot_record.load()?.record else fail Refused.no_boot_record
+  record = boot_record.load()?.record else fail boot_record.why_missing()
   match record.phase {
     :confirmed | :fell_back(_) => fail Refused.no_trial
     :falling_back(_) => {}

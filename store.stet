@@ -97,10 +97,11 @@ pub fn Store.open(version: u32, fields: [Field], on_damage: OnDamage = :stop) ->
     not result.is_on_trial() or result.way_back is not none or Fallback.new failed Damaged(_)
   }
 
+  claim if fails Refused.wrong_geometry { Flash.program never called and Flash.erase never called }
   claim never uses Flash.program except [boot_record.load]
   claim never uses Flash.erase except [boot_record.load]
 
-  committed = boot_record.load() else fail Refused.no_boot_record
+  committed = boot_record.load() else fail boot_record.why_missing()
   active = committed.record.active
   partition = Partition.of_chip(committed.record.firmware_sectors)
   manifest = firmware.read_manifest(partition, active)

@@ -98,3 +98,25 @@ test "a chip isn't provisioned again, or written to, with another geometry" {
     expect rollback.provision(kiosk.first_release(), kiosk.firmware_size) fails :already_provisioned
   }
 }
+
+test "the second copy is found even if its first byte looks erased"
+    with Flash = kiosk.provisioned_chip() {
+  var store = kiosk.open_first()
+  store.install(kiosk.second_release(), u32.max_value())
+  while Flash.bytes[256] != 0xff { _ = rollback.boot() }  // Each start changes the checksum.
+  Flash.erase(0)
+  with Flash = MistakenFlash {
+    contents: Flash.bytes,
+    shape: Geometry { ..kiosk.geometry, sector_size: 512 },
+  } {
+    expect rollback.boot() fails :wrong_geometry
+  }
+}
+
+test "damage to a copy's geometry is mended, and doesn't shut out the right one" {
+  var chip = kiosk.provisioned_chip()
+  before = copy chip.bytes
+  chip.flip_bit(each(0, 256) + each(232..256))
+  with Flash = edit chip { expect rollback.boot().version == 1 }
+  expect chip.bytes == before
+}
