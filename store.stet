@@ -242,6 +242,9 @@ pub fn Store.install(edit self, release: Release, starts: Starts = 3)
     slot != old @committed.record.active.slot and not (old self).is_on_trial()
   }
 
+  // A trial never begins with more records than a fallback has room for.
+  claim before firmware.write { (old self).size() <= (old @log).capacity() }
+
   // The running firmware and its bank stay as they are.
   claim before Flash.erase(sector) { (old self).is_spare(sector) }
   claim before Flash.program(address, bytes) {

@@ -1,8 +1,10 @@
 // Bits that go bad long after they were written.
-import rollback
-import rollback/flash { Flash }
+import rollback { Release }
+import rollback/flash { Flash, Geometry }
+import rollback/migration { Step }
 import rollback/simulated { SimulatedFlash }
 import rollback/store { Store }
+import ./example
 import ./kiosk { first_bag, first_fields, open_first, second_bag, start_trial }
 
 with Flash = kiosk.provisioned_chip()
@@ -59,6 +61,25 @@ test "a store that a lost removal has overfilled isn't updated until there's roo
   expect store.install(kiosk.second_release()) fails :full
   store.remove(0)
   expect store.install(kiosk.second_release()) succeeds
+}
+
+test "an overfilled store isn't updated even to a release that has room for it"
+    with Flash = SimulatedFlash.new(Geometry { sector_size: 256, sector_count: 12 }) {
+  rollback.provision(example.release_1(), 256)
+  var store = example.open_1()
+  expect store.capacity() == 6
+  for id in 1..=6 { store.put(u64(id), first_bag("A/B", 20)) }
+  store.remove(1)
+  store.put(7, first_bag("A/B", 20))
+  Flash.flip_bit(1024)  // This is in the removal.
+
+  store = Store.open(1, example.fields_1, :skip)
+  expect store.size() == 7
+  steps: List<Step> = [:drop("name", :text("A/B"))]
+  smaller = Release { version: 2, image: "new code", fields: example.fields_1[1..], steps }
+  expect store.install(smaller) fails :full
+  store.remove(1)
+  expect store.install(smaller) succeeds
 }
 
 test "a trial runs and falls back with one copy of either manifest damaged" {
