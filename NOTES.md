@@ -1,5 +1,9 @@
 # Notes
 
+## Open questions
+- Must an entry of a saved batch that's wiped wholly blank be reported as damage? Boot loaders in the
+  field read it as unused flash, as they do any other entry. For now it's a limit in README.md.
+
 ## Rules that must always hold
 1. Firmware never starts against records in another release's layout.
 2. A change that was acknowledged is never lost, wherever the power fails, even during a fallback.
@@ -13,6 +17,11 @@
 8. A trial's changes are only given up for a lost manifest if the caller passed `:skip`, and the
    caller is told.
 9. A call that's refused for its `Geometry` leaves every byte of the chip as it was.
+10. A batch is saved whole or not at all, wherever the power fails, and whichever release starts next.
+    Whichever the next `open` finds stays so. This holds even if the boot loader or the other release
+    was built with a version of this package that has no batches.
+11. A batch that's refused leaves every byte of the chip as it was.
+12. Until a trial is confirmed, no batch saves a record that the old release couldn't hold.
 
 ## Other rules
 - A trial fails by `reject`, by using up its starts, or by damaged firmware. A start after a power
@@ -20,9 +29,17 @@
 - A trial may only give a field that it added its initial value.
 - A migration may not lose data. An update is refused if a stored value wouldn't fit, and a field can
   only be dropped once every record holds the same declared value in it.
-- There's no second write for each change, and no record is mended from the other slot. README.md
-  gives what can be lost as a result.
-- A record is found by a 64-bit id that the firmware chooses. Each `put` or `remove` stands alone.
+- A `put` or `remove` is written once, and no record is mended from the other slot. README.md gives
+  what can be lost as a result.
+- A record is found by a 64-bit id that the firmware chooses.
+- A batch of any length takes effect in order, and may remove an id that isn't there. One that's
+  empty, or has only such removals, writes nothing.
+- Any batch, even an empty one, is refused by a stale store, or by a trial whose old manifest is lost.
+  Next comes its first bad record, even one that a later change overrides. Last, it's `full` only if
+  it would end with a new id, and with more records than `capacity`.
+- A batch only copies the store if the bank has no room left for it.
+- Damage to a saved batch that has a later write after it is harmless, or fails with
+  `Damaged.records`. Skipping it loses no change outside that batch. An interrupted batch isn't damage.
 - During a trial, the store holds only as many records as both releases have room for.
 - A full store refuses a new record, but still lets one be replaced or removed.
 - A record and its 13-byte header have to fit in one sector.
