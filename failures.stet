@@ -2,6 +2,8 @@
 
 pub module
 
+import ./layout { BadRecord }
+
 // The call was turned down, and has changed neither the records nor the release that will start.
 pub type Refused =
   | no_boot_record
@@ -40,6 +42,24 @@ pub Refused is Shown {
       :cannot_carry_back(field) => "the previous release's layout can't represent that {field}"
       :wrong_geometry => "the chip was provisioned with another geometry"
     }
+  }
+}
+
+// A batch was turned down for the change at this position, counted from 0. Nothing was written.
+pub data BadChange { position: Size, reason: Reason }
+
+// What `put` would have said of that record, as a `BadRecord` or a `Refused`.
+pub type Reason = wrong_field_count | wrong_value(Text) | cannot_carry_back(Text)
+
+pub BadChange is Shown {
+  fn text(self) -> Text {
+    why = match @reason {
+      :wrong_field_count => BadRecord.wrong_field_count.text()
+      :wrong_value(field) => BadRecord.wrong_value(field).text()
+      :cannot_carry_back(field) => Refused.cannot_carry_back(field).text()
+    }
+
+    "change {@position} is bad: {why}"
   }
 }
 

@@ -35,6 +35,9 @@ pub type Cell = u32
 
 pub data Entry { cell: Cell, id: u64, is_removal: Bool }
 
+// What a batch comes to: the last record that it gives each id, or none if it removes that.
+pub type Changes = Map<u64, List<u8>?>
+
 pub type RecordLog {
   pub readonly bank: Bank,
   pub readonly record_size: Size,

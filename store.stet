@@ -5,18 +5,20 @@ pub module
 import ./boot_record { BootRecord, Committed, Selection, Trial }
 import ./columns { Codec }
 import ./conversion { Conversion, Misfit, Recipe }
-import ./failures { Damaged, OnDamage, Refused }
+import ./failures { BadChange, Damaged, OnDamage, Reason, Refused }
 import ./fallback { Fallback }
 import ./firmware { Manifest }
 import ./flash { Flash, FlashFault, chip_has }
 import ./layout { BadLayout, BadRecord, Field, Value }
 import ./migration { BadSteps }
 import ./partition { Partition }
-import ./record_log { Cell, RecordLog }
+import ./record_log { Cell, Changes, RecordLog }
 
 pub type Release = firmware.Release
 
 pub type Starts = u32 where it >= 1
+
+pub type Change = put(u64, List<Value>) | remove(u64)
 
 // A call that uses the flash fails with `Refused.stale` if that has changed other than by this
 // store's successful calls, as it may have after a `FlashFault`. Open the store again to go on.
@@ -77,8 +79,8 @@ spec fn Store.is_spare(self, sector: Int) -> Bool {
 
 // The firmware passes the version and the layout that it was built with.
 //
-// If a trial's old release has lost its manifest, nothing can be carried back. Then `put` and
-// `remove` fail with `Damaged.firmware` until the trial is confirmed.
+// If a trial's old release has lost its manifest, nothing can be carried back. Then `put`,
+// `remove` and `apply` fail with `Damaged.firmware` until the trial is confirmed.
 pub fn Store.open(version: u32, fields: [Field], on_damage: OnDamage = :stop) -> Store
     fails Damaged | FlashFault | Refused uses Flash {
   // One boot record chose both the manifest that the firmware matches and the bank that's opened.
@@ -186,17 +188,19 @@ pub fn Store.put(edit self, id: u64, values: [Value])
 
   @check_current()
   @check_way_back()
-  @codec.encode(values, edit @scratch)
-  if edit @way_back is some(way_back) {
-    way_back.convert(@scratch) catch Misfit(misfit) { fail Refused.cannot_carry_back(misfit.field) }
-  }
-
+  @encode(values) catch Misfit(misfit) { fail Refused.cannot_carry_back(misfit.field) }
   if @size() >= @capacity() and not @has(id) { fail Refused.full }
 
   if @log.is_full() { @compact() }
   cell = @log.add(id, @scratch)
   @log.flush()
   @cells[id] = cell
+}
+
+// Leaves a record's bytes in `scratch`. It fails with `Misfit` if a trial couldn't carry them back.
+fn Store.encode(edit self, values: [Value]) {
+  @codec.encode(values, edit @scratch)
+  if edit @way_back is some(way_back) { way_back.convert(@scratch) }
 }
 
 spec fn Store.recipe(self) -> Recipe? { (try @way_back).conversion.recipe }
@@ -229,6 +233,58 @@ pub fn Store.remove(edit self, id: u64) -> ignorable Bool fails Damaged | FlashF
   @cells.swap_remove(id)
   if @is_on_trial() { @removed.add(id) }
   true
+}
+
+// Makes all of the changes, in order, or none of them. Once this returns, no power cut undoes them.
+//
+// Every record is checked as `put` checks it, but only the result has to fit the store's capacity.
+pub fn Store.apply(edit self, batch: [Change]) fails BadChange | Damaged | FlashFault | Refused
+    uses Flash {
+  @check_current()
+  @check_way_back()
+  changes = @net_changes(batch)
+  @check_room(changes)
+  if changes.is_empty() { return }
+
+  @compact(changes)
+  if @is_on_trial() {
+    for id, record in changes {
+      if record is none { @removed.add(id) }
+    }
+  }
+}
+
+// Checks each record of a batch, and finds what has to be saved.
+fn Store.net_changes(edit self, batch: [Change]) -> Changes {
+  var changes = Changes()
+  for position, change in batch {
+    match change {
+      :put(id, values) => {
+        @encode(values) catch problem {
+          reason: Reason = match problem {
+            BadRecord.wrong_field_count => :wrong_field_count
+            BadRecord.wrong_value(field) => :wrong_value(field)
+            Misfit(misfit) => :cannot_carry_back(misfit.field)
+            Damaged(damage) => fail damage
+          }
+
+          fail BadChange { position, reason }
+        }
+
+        changes[id] = @scratch
+      }
+      // Even a record that the batch itself added may be in the old log, if the trial skipped it.
+      :remove(id) => if @has(id) or changes.has(id) { changes[id] = none }
+    }
+  }
+
+  changes
+}
+
+fn Store.check_room(self, changes: Changes) {
+  added = changes.count((id, record) => record is not none and not @has(id))
+  removed = changes.count((id, record) => record is none and @has(id))
+  if added > 0 and @size() + added - removed > @capacity() { fail Refused.full }
 }
 
 // Puts a release in the other slot with a converted copy of the records, and selects it for a
@@ -356,8 +412,9 @@ fn Store.check_way_back(self) {
   if @is_on_trial() and @way_back is none { fail Damaged.firmware }
 }
 
-// Moves to the slot's other bank, with only the latest version of each record.
-fn Store.compact(edit self) {
+// Moves to the slot's other bank, with only the latest version of each record. The same
+// commit makes any changes that it's given.
+fn Store.compact(edit self, changes: Changes = Changes()) {
   claim @scratch == old @scratch and @codec == old @codec and @recipe() == (old self).recipe()
   claim @partition == old @partition
     and @committed.record.active.slot == old @committed.record.active.slot
@@ -397,9 +454,13 @@ fn Store.compact(edit self) {
 
   var cells = copy @cells
   if record.phase is :on_trial(trial) {
-    record.phase = :on_trial(@copy_with_journal(trial, edit log, edit cells))
+    record.phase = :on_trial(@copy_with_journal(trial, changes, edit log, edit cells))
   } else {
-    @copy_records(edit log, edit cells, _ => true)
+    @copy_records(changes, edit log, edit cells, _ => true)
+  }
+
+  for id, change in changes {
+    if change is some(contents) { cells[id] = log.add(id, contents) } else { cells.swap_remove(id) }
   }
 
   log.flush()
@@ -409,10 +470,12 @@ fn Store.compact(edit self) {
 }
 
 // Copies the records that the trial hasn't changed, and then a journal with one cell for each that
-// it has. Returns the trial as it stands in the new log.
+// it has. That includes the removals in `changes`, whose records are for the caller to add. Returns
+// the trial as it stands in the new log.
 fn Store.copy_with_journal(
   edit self,
   trial: Trial,
+  changes: Changes,
   edit log: RecordLog,
   edit cells: Map<u64, Cell>,
 ) -> Trial {
@@ -420,27 +483,33 @@ fn Store.copy_with_journal(
   claim never fails Refused.cannot_carry_back(_)
 
   edit way_back = @way_back else panic("a trial has a way back")
-  var removed: List<u64> = if trial.kept_sectors == 0 { [] } else { way_back.old_ids() }
-  removed.retain(id => @removed.has(id) and not @cells.has(id))
-  @removed = Set.of(removed)
+  old_ids: List<u64> = if trial.kept_sectors == 0 { [] } else { way_back.old_ids() }
+
+  // The store may go on without the changes after a fault, so they don't count here yet.
+  @removed = Set.of(old_ids.filter(id => @removed.has(id) and not @cells.has(id)))
+  removed = old_ids.filter(id => {
+    if changes.get(id) is some(change) { change is none } else { @removed.has(id) }
+  })
 
   // Once the removals outnumber the unchanged records, those are the cheaper ones to carry back.
   // This also keeps removals from taking more than a quarter of the bank.
-  if removed.size > @cells.count((_, cell) => cell < trial.journal_start) {
-    @copy_records(edit log, edit cells, _ => true)
+  if removed.size > @cells.count((id, cell) => cell < trial.journal_start and not changes.has(id)) {
+    @copy_records(changes, edit log, edit cells, _ => true)
     return trial.from_scratch()
   }
 
-  @copy_records(edit log, edit cells, cell => cell < trial.journal_start)
+  @copy_records(changes, edit log, edit cells, cell => cell < trial.journal_start)
   journal_start = log.end
-  @copy_records(edit log, edit cells, cell => cell >= trial.journal_start)
+  @copy_records(changes, edit log, edit cells, cell => cell >= trial.journal_start)
   for id in removed { log.add(id, none) }
   Trial { ..trial, journal_start }
 }
 
-// Copies some records to another log. `cells` is a copy of the index, and gets their new places.
+// Copies some records to another log, apart from any that the changes replace or remove. `cells` is
+// a copy of the index, and gets their new places.
 fn Store.copy_records(
   edit self,
+  changes: Changes,
   edit log: RecordLog,
   edit cells: Map<u64, Cell>,
   is_chosen: fn(Cell) -> Bool,
@@ -453,7 +522,7 @@ fn Store.copy_records(
     invariant identical(self, Store { ..old self, log: @log })
 
     cell = @cells.value_at(at)
-    if is_chosen(cell) {
+    if is_chosen(cell) and not changes.has(@cells.key_at(at)) {
       cells.value_at(at) = log.add(@cells.key_at(at), @log.load(cell))
     }
   }

@@ -4,14 +4,21 @@ import rollback
 import rollback/failures { OnDamage }
 import rollback/flash { Flash, FlashFault, Geometry }
 import rollback/simulated { SimulatedFlash, Tear }
-import rollback/store { Store }
+import rollback/store { Change, Store }
 import ./kiosk { tears }
 import ./products { Product, Update }
 
 // The model gives each bag just a number, which stands for all of its values.
 pub type Bags = Map<u64, u8>
 
-pub type Action = put(u64, u8) | remove(u64) | install | confirm | reject | restart
+pub type Action =
+  | put(u64, u8)
+  | remove(u64)
+  | apply(List<Action>)  // It has only puts and removals.
+  | install
+  | confirm
+  | reject
+  | restart
 
 pub data Model {
   product: Product,
@@ -35,6 +42,10 @@ fn Model.capacity(self) -> Int {
 fn Model.allows(self, action: Action) -> Bool {
   match action {
     :put(id, _) => @bags.has(id) or @bags.size < @capacity()
+    :apply(_) => {
+      bags = @after(action).bags
+      bags.size <= @capacity() or bags.all((id, _) => @bags.has(id))
+    }
     :install => @starts_left is none and @bags.size <= @product.capacity(@version + 1)
     :reject => @starts_left is not none
     :remove(_) | :confirm | :restart => true
@@ -45,6 +56,7 @@ pub fn Model.after(take self, action: Action) -> Model {
   match action {
     :put(id, number) => @bags[id] = number
     :remove(id) => @bags.swap_remove(id)
+    :apply(batch) => for change in batch { self = @after(change) }
     :install => return Model { ..self, version: @version + 1, starts_left: 3 }
     :confirm => @starts_left = none
     :reject => @starts_left = 0
@@ -57,6 +69,14 @@ pub fn Model.after(take self, action: Action) -> Model {
   }
 
   self
+}
+
+fn Model.change_for(self, action: Action) -> Change {
+  match action {
+    :put(id, number) => :put(id, @product.bag(@version, number))
+    :remove(id) => :remove(id)
+    else => panic("a batch only puts and removes")
+  }
 }
 
 pub fn perform(model: Model, action: Action) {
@@ -74,6 +94,7 @@ fn perform_on(edit store: Store, model: Model, action: Action) {
   match action {
     :put(id, number) => store.put(id, model.product.bag(model.version, number))
     :remove(id) => store.remove(id)
+    :apply(batch) => store.apply(batch.map(change => model.change_for(change)))
     :install => model.product.install(edit store, model.version + 1)
     :confirm => store.confirm()
     :reject | :restart => perform(model, action)
@@ -198,16 +219,37 @@ test "every cut in writes of records whose values are all at their lowest" {
   try_every_cut(lowest + update + lowest + [:put(0xffff_ffff, 0)] + fall_back)
 }
 
-fn random_action(edit rng: random.Rng, capacity: Int) -> Action {
+test "every cut in batches before and during a trial" {
+  before: List<Action> = [:apply(puts(0, 3)), :put(3, 1), :apply(removals(0, 1))]
+  during: List<Action> = [:apply(removals(1, 1) + puts(2, 4)), :apply(puts(6, 1)), :remove(2)]
+  try_every_cut(before + update + during + [:apply(puts(1, 2) + removals(3, 2))] + fall_back)
+}
+
+test "every cut in batches that replace all of a full store" {
+  during: List<Action> = [:apply(puts(10, 8) + removals(0, 8)), :apply(removals(10, 8))]
+  try_every_cut([Action.apply(puts(0, 8))] + update + during + [:apply(puts(0, 2))] + fall_back)
+}
+
+fn random_change(edit rng: random.Rng, capacity: Int) -> Action {
   id = u64(rng.below(2 * capacity))
-  match rng.below(100) {
+  match rng.below(90) {
+    0..=34 => :remove(id)
+    35..=44 => :put(id, 0)
+    else => :put(id, u8(rng.below(256)))
+  }
+}
+
+fn random_action(edit rng: random.Rng, capacity: Int) -> Action {
+  match rng.below(120) {
     0..=5 => :install
     6 => :confirm
     7..=8 => :reject
     9 => :restart
-    10..=44 => :remove(id)
-    45..=54 => :put(id, 0)
-    else => :put(id, u8(rng.below(256)))
+    10..=29 => {
+      longest = if rng.below(4) == 0 { 3 * capacity } else { 5 }
+      :apply(List.filled_by(rng.below(longest + 1), _ => random_change(edit rng, capacity)))
+    }
+    else => random_change(edit rng, capacity)
   }
 }
 
