@@ -4,6 +4,17 @@
 // that's being filled is always erased first, so the log ends at the first sector that starts with
 // a blank cell. What's beyond that is left from earlier logs, and a bank never has to be erased all
 // at once.
+//
+// A batch of changes has to appear all at once, even to a version of the package that knows nothing
+// of batches. So it relies only on how every version reads a log: a blank cell hides the rest of
+// its sector, one at a sector's start hides the rest of the log, and a torn cell is passed over.
+//
+//     | notice | gate | first change | ... | last change | last change again |
+//
+// The notice is written first, so that other open logs see that they're stale. The changes follow,
+// hidden by the gate, which is still blank. The gate is written last, and even a torn one lets all
+// of them in. It starts the next sector unless they all fit in the notice's. Both of those cells
+// are spacers, which read as torn.
 import crc
 import ./failures { Damaged, OnDamage, Refused }
 import ./flash { Flash, Geometry, is_erased }
@@ -47,6 +58,8 @@ pub type RecordLog {
   whole_cells: Cell,
   pub readonly end: Cell = 0,
   may_end_torn: Bool = false,
+  // An interrupted batch has left cells in the next sector to be started, so that has to be erased.
+  has_leftovers: Bool = false,
   // The bytes of the cells that were added since the last flush, which are all in one sector.
   unsaved: List<u8> = [],
   // The cell that was read last.
@@ -151,6 +164,7 @@ pub fn RecordLog.scan(edit self, from: Cell, on_damage: OnDamage, visit: fn(Entr
   @end = from
   @unsaved.clear()
   @may_end_torn = false
+  @has_leftovers = false
   while cell < @room_after(0) {
     Flash.read(@address(cell), edit @loaded)
     is_whole = is_sealed(@loaded)
@@ -197,6 +211,21 @@ pub fn RecordLog.removals(edit self, from: Cell, on_damage: OnDamage) -> Set<u64
   ids
 }
 
+// Makes the log safe to add to after a scan, by keeping clear of what an interrupted batch has left
+// behind its gate. Its notice is then the last cell.
+pub fn RecordLog.avoid_leftovers(edit self) {
+  if @last_sector_has_leftovers() {
+    @end = Cell(@used_sectors() * @cells_per_sector)
+  } else if @may_end_torn and @used_sectors() < @bank.sector_count {
+    @has_leftovers = @hides_cells(@used_sectors(), :stop)
+  }
+}
+
+// These can't be erased, since their sector has saved cells too.
+pub fn RecordLog.last_sector_has_leftovers(edit self) -> Bool {
+  @may_end_torn and @hides_cells(@used_sectors() - 1, :stop)
+}
+
 // Reads the record in a cell that was saved in full.
 pub fn RecordLog.load(edit self, cell: Cell) -> edit [u8] fails flash.FlashFault | Damaged {
   Flash.read(@address(cell), edit @loaded)
@@ -231,6 +260,7 @@ pub fn RecordLog.restart_at(edit self, sector: Size) {
   @end = Cell(sector * @cells_per_sector)
   @unsaved.clear()
   @may_end_torn = sector > 0
+  @has_leftovers = false
 }
 
 // Makes the log safe to add to, after a power cut may have torn an erase or a write of many cells
@@ -299,6 +329,16 @@ pub fn RecordLog.add(edit self, id: u64, record: [u8]?) -> ignorable Cell {
   cell
 }
 
+// Adds the last unsaved cell again, if there's room. Damage to a log's last cell can pass for a
+// tear, and with this one after it, that can't take a change out of a batch.
+pub fn RecordLog.repeat_last(edit self) {
+  if @unsaved.is_empty() or @is_full() { return }
+  last = copy @unsaved[@unsaved.size - @cell_size..]
+  is_removal = (last[flags_offset] & removal_flag) != 0
+  record = last[record_offset..record_offset + @record_size]
+  @add(last.load_le64(id_offset), if is_removal { none } else { record })
+}
+
 pub fn RecordLog.flush(edit self) {
   claim @unsaved.is_empty() and @end == if succeeds { old @end } else { (old self).saved_end() }
 
@@ -310,7 +350,7 @@ pub fn RecordLog.flush(edit self) {
 
   if @unsaved.is_empty() { return }
   first = Cell(Int(@end) - @unsaved.size / @cell_size)
-  @program_unsaved(first) catch fault {
+  @append(first, @unsaved) catch fault {
     @end = first
     @unsaved.clear()
     fail fault
@@ -318,13 +358,57 @@ pub fn RecordLog.flush(edit self) {
 
   @unsaved.clear()
   @may_end_torn = false
+  @has_leftovers = false
 }
 
-fn RecordLog.program_unsaved(self, first: Int) {
-  next_sector = first / @cells_per_sector + 1
-  if first % @cells_per_sector == 0 and next_sector < @bank.sector_count {
-    Flash.erase(@bank.first_sector + next_sector)
-  }
+// Writes cells at the end of what's been saved.
+fn RecordLog.append(self, first: Int, cells: [u8]) {
+  if @has_leftovers { @erase(first.ceil_div(@cells_per_sector)) }
+  @erase_ahead_of(first)
+  Flash.program(@address(first), cells)
+}
 
-  Flash.program(@address(first), @unsaved)
+fn RecordLog.erase_ahead_of(self, cell: Int) {
+  if cell % @cells_per_sector == 0 { @erase(cell / @cells_per_sector + 1) }
+}
+
+fn RecordLog.erase(self, sector: Int) {
+  if sector < @bank.sector_count { Flash.erase(@bank.first_sector + sector) }
+}
+
+pub fn RecordLog.has_room_for(self, changes: Changes) -> Bool {
+  @gate_for(changes) + 1 + changes.size < @room_after(0)
+}
+
+fn RecordLog.gate_for(self, changes: Changes) -> Int {
+  after_notice = Int(@end) + 1
+  next_sector = after_notice.round_up(@cells_per_sector)
+  if after_notice + 1 + changes.size < next_sector { after_notice } else { next_sector }
+}
+
+// Saves all of the changes or none. Returns the first one's cell, and the rest follow it in order.
+pub fn RecordLog.save_batch(edit self, changes: Changes) -> Cell {
+  require @unsaved.is_empty(), not changes.is_empty(), @has_room_for(changes)
+
+  gate = @gate_for(changes)
+  @append(@end, @spacer(@may_end_torn))
+  @erase_ahead_of(gate)
+
+  // After a fault, this log still has to end at the notice, so that it's found to be stale.
+  var hidden = RecordLog { ..self, end: Cell(gate + 1), may_end_torn: true, has_leftovers: false }
+  for id, record in changes { hidden.add(id, record) }
+  hidden.repeat_last()
+  hidden.flush()
+
+  Flash.program(@address(gate), @spacer(true))
+  self = hidden
+  Cell(gate + 1)
+}
+
+// A cell that isn't blank, and has no change, since every bit of its checksum is wrong.
+fn RecordLog.spacer(self, is_after_tear: Bool) -> List<u8> {
+  var cell = List.filled(@cell_size, u8(0))
+  cell[flags_offset] = if is_after_tear { nonzero_flag | after_tear_flag } else { nonzero_flag }
+  cell.store_le32(0, ~checksum(cell))
+  cell
 }

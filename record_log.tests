@@ -117,6 +117,23 @@ test "a cell that's torn at any byte isn't taken for a change" {
   }
 }
 
+test "a spacer that's torn at any byte, or has any one bad bit, isn't taken for a change" {
+  log = RecordLog.new(bytewise, each(0, 1, 2, 3, 4, 5, 8, 19, 51))
+  spacer = log.spacer(each(false, true))
+  blank = List.filled(spacer.size, flash.erased)
+  for at in 0..spacer.size {
+    for torn in [concat([spacer[..at], blank[at..]]), concat([blank[..at], spacer[at..]])] {
+      expect not is_sealed(torn)
+    }
+
+    for bit in 0..8 {
+      var damaged = copy spacer
+      damaged[at] ^= u8(1) << bit
+      expect not is_sealed(damaged)
+    }
+  }
+}
+
 test "damage is noticed in every byte of the largest cell" {
   var log = small_log(243)
   log.restart_at(0)
@@ -190,5 +207,74 @@ test "whatever a power cut has left past the kept sector, a trimmed log can be f
     log.add(100 + u64(log.end), [0])
     log.flush()
     expect log.index(on_damage).keys() == expected
+  }
+}
+
+fn batch_of(first: u8, count: Int) -> Changes {
+  var changes = Changes()
+  for id in first..first + u8(count) { changes[id] = [id] }
+  changes
+}
+
+fn reopened_log() -> RecordLog {
+  var log = small_log()
+  _ = log.index()
+  log.avoid_leftovers()
+  log
+}
+
+test "a batch goes in the last sector if it fits there, and otherwise in the next ones" {
+  (saved, count, first) = each((0, 1, 2), (0, 2, 5), (1, 1, 5), (3, 6, 5), (4, 1, 6), (4, 2, 9))
+  var log = log_of(List.filled(saved, u8(1)))
+  expect log.save_batch(batch_of(10, count)) == first
+  expect log.end == first + count + 1 and reopened_log().end == log.end
+  for at in 0..count { expect log.load(Cell(first + at)) == [u8(10 + at)] }
+}
+
+test "a batch needs room for its notice, its gate and its last change again" {
+  expect log_of([1, 2, 3]).has_room_for(batch_of(10, 6))
+  expect not log_of([1, 2, 3]).has_room_for(batch_of(10, 7))
+  expect log_of([1; 8]).has_room_for(batch_of(10, 1))
+  expect not log_of([1; 9]).has_room_for(batch_of(10, 1))
+}
+
+// Cuts the power in a batch, if there's room for one. The log has to have all of it or none.
+fn cut_batch(edit chip: SimulatedFlash, changes: Changes, after: Size, tear: Tear) {
+  (log, earlier) = with Flash = edit chip { (reopened_log(), saved_ids()) }
+  if not log.has_room_for(changes) { return }
+
+  var writer = log, was_cut = false
+  chip.cut_power(after, tear)
+  _ = with Flash = edit chip { writer.save_batch(changes) } catch :power_lost { was_cut = true }
+  chip.restore_power()
+  with Flash = edit chip {
+    expect saved_ids() == earlier + changes.keys() or (was_cut and saved_ids() == earlier)
+
+    // It may only go on if it ends where it would after a restart.
+    expect not writer.is_current() or writer.end == reopened_log().end
+  }
+}
+
+test "after cuts in two batches, each is whole or absent, and stays so as the log is filled" {
+  var chip = SimulatedFlash.new(geometry)
+  with Flash = edit chip {
+    _ = log_of(List.filled(12, u8(99)))
+    _ = log_of(List.filled(each(0, 1, 3, 4), u8(1)))
+  }
+
+  for first in [u8(10), 20] {
+    tear = each(Tear.nothing, :first_half, :last_half, :random_bits(1))
+    cut_batch(edit chip, batch_of(first, each(1, 4)), each(0..8), tear)
+  }
+
+  with Flash = take chip {
+    var expected = saved_ids(), log = reopened_log()
+    while not log.is_full() {
+      expected.push(100 + u64(log.end))
+      log.add(100 + u64(log.end), [0])
+      log.flush()
+      expect saved_ids() == expected
+      log = reopened_log()
+    }
   }
 }
