@@ -127,6 +127,7 @@ pub fn Store.open(version: u32, fields: [Field], on_damage: OnDamage = :stop) ->
 
   // This can't be skipped, since changes would go before the journal, where no fallback looks.
   if log.end < whole_cells { fail Damaged.records }
+  log.avoid_leftovers()
   scratch = List.filled(codec.record_size, u8(0))
   Store { committed, partition, manifest, codec, log, cells, removed, scratch, way_back }
 }
@@ -246,7 +247,7 @@ pub fn Store.apply(edit self, batch: [Change]) fails BadChange | Damaged | Flash
   @check_room(changes)
   if changes.is_empty() { return }
 
-  @compact(changes)
+  if @log.has_room_for(changes) { @append(changes) } else { @compact(changes) }
   if @is_on_trial() {
     for id, record in changes {
       if record is none { @removed.add(id) }
@@ -285,6 +286,14 @@ fn Store.check_room(self, changes: Changes) {
   added = changes.count((id, record) => record is not none and not @has(id))
   removed = changes.count((id, record) => record is none and @has(id))
   if added > 0 and @size() + added - removed > @capacity() { fail Refused.full }
+}
+
+fn Store.append(edit self, changes: Changes) {
+  var cell = @log.save_batch(changes)
+  for id, record in changes {
+    if record is none { @cells.swap_remove(id) } else { @cells[id] = cell }
+    cell += 1
+  }
 }
 
 // Puts a release in the other slot with a converted copy of the records, and selects it for a
@@ -340,8 +349,11 @@ pub fn Store.install(edit self, release: Release, starts: Starts = 3)
   next = firmware.write(@partition, spare_slot, release)
   @migrate(edit conversion, edit next_log)
 
-  // Leave room to carry a whole store's worth of changes back.
-  if @log.room_after(@log.used_sectors()) < @log.capacity() { @compact() }
+  // Leave room to carry a whole store's worth of changes back. And a boot loader that gives the
+  // trial up may discard a last sector that has leftovers, taking them for a torn fallback's.
+  if @log.room_after(@log.used_sectors()) < @log.capacity() or @log.last_sector_has_leftovers() {
+    @compact()
+  }
 
   record = @committed.record
   trial = Trial {
@@ -463,6 +475,7 @@ fn Store.compact(edit self, changes: Changes = Changes()) {
     if change is some(contents) { cells[id] = log.add(id, contents) } else { cells.swap_remove(id) }
   }
 
+  if not changes.is_empty() { log.repeat_last() }
   log.flush()
   @committed = boot_record.commit(record)
   @log = log

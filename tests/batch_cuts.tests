@@ -1,0 +1,189 @@
+// Batches that the power fails in, and what they cost.
+import rollback
+import rollback/flash { Flash, FlashFault }
+import rollback/simulated { SimulatedFlash, Tear, Usage }
+import rollback/store { Change }
+import ./batches { Records, fall_back, put_all, records_in, remove_all }
+import ./example { open_1, open_2 }
+import ./kiosk { first_bag, second_bag, tears }
+
+pub fn check_in() -> List<Change> {
+  [
+    :remove(101),
+    :put(102, second_bag("SANTOS", "LIZA", 31)),
+    :put(103, second_bag("LEE", "MIN", 20)),
+    :put(104, second_bag("OKAFOR", "EMEKA", 25)),
+  ]
+}
+
+// These are in release 1's layout.
+pub fn without_check_in() -> Records {
+  Map.of_pairs([(101, first_bag("NAIR/ARJUN", 18)), (102, first_bag("SANTOS/LIZA", 30))])
+}
+
+pub fn with_check_in() -> Records {
+  Map.of_pairs([
+    (102, first_bag("SANTOS/LIZA", 31)),
+    (103, first_bag("LEE/MIN", 20)),
+    (104, first_bag("OKAFOR/EMEKA", 25)),
+  ])
+}
+
+// What release 2 has, put into release 1's layout.
+pub fn trial_records() -> Records {
+  var records = records_in(open_2())
+  for _, edit bag in records { bag = [:text("{bag[0]}/{bag[1]}"), bag[2]] }
+  records
+}
+
+// Gives the chip as each power cut in release 2's batch leaves it.
+pub fn for_every_cut(chip: SimulatedFlash, batch: [Change], check: fn(take SimulatedFlash)) {
+  var after = 0
+  loop {
+    for tear in tears {
+      var cut = copy chip
+      cut.cut_power(after, tear)
+      with Flash = edit cut {
+        var store = open_2()
+        store.apply(batch)
+        return
+      } catch :power_lost {}
+
+      cut.restore_power()
+      check(cut)
+    }
+
+    after += 1
+  }
+}
+
+test "wherever a check-in is cut, it's whole or absent, and stays so" {
+  var saved = Set<Bool>()
+  for_every_cut(example.chip_on_trial(), check_in(), chip => {
+    var found = with Flash = copy chip { fall_back() }
+    expect found == without_check_in() or found == with_check_in()
+    saved.add(found == with_check_in())
+
+    with Flash = take chip {
+      expect rollback.boot().version == 2 and trial_records() == found
+      var store = open_2()
+      store.put(105, second_bag("DIAZ", "ANA", 9))
+      found[105] = first_bag("DIAZ/ANA", 9)
+      expect fall_back() == found
+    }
+  })
+
+  expect saved.size == 2
+}
+
+// Release 2 is on trial, with ids from 1 up to that count.
+pub fn trial_with(count: u64) -> SimulatedFlash {
+  var chip = SimulatedFlash.new(example.geometry)
+  with Flash = edit chip {
+    rollback.provision(example.release_1(), 128 * 1024)
+    var store = open_1()
+    for id in 1..=count { store.put(id, first_bag("A/B", 20)) }
+    store.install(example.release_2())
+    _ = rollback.boot()
+  }
+
+  chip
+}
+
+pub fn records_named(first: u64, last: u64, name: Str, kg: Int) -> Records {
+  var records = Records()
+  for id in first..=last { records[id] = first_bag(name, kg) }
+  records
+}
+
+test "a batch replaces every record of a full store, or none" {
+  set_time_limit(120s)
+  chip = trial_with(1403)
+  batch = put_all(2001, 3403, second_bag("C", "D", 21)) + remove_all(1, 1403)
+  (earlier, later) = (records_named(1, 1403, "A/B", 20), records_named(2001, 3403, "C/D", 21))
+  with Flash = copy chip {
+    var store = open_2()
+    expect store.size() == store.capacity()
+    store.apply(batch)
+    expect fall_back() == later
+  }
+
+  for_every_cut(chip, batch, cut => {
+    found = with Flash = take cut { fall_back() }
+    expect found == earlier or found == later
+  })
+}
+
+test "what small batches and their fallback cost doesn't depend on the number of records" {
+  costs = [u64(100), 1000].map(count => {
+    var chip = trial_with(count)
+    var store = with Flash = edit chip { open_2() }
+    chip.usage = Usage {}
+    with Flash = edit chip {
+      for turn in 0..50 {
+        first = u64(turn % 20 * 5 + 1)
+        store.apply(put_all(first, first + 4, second_bag("C", "D", turn % 33)))
+      }
+    }
+
+    batches = replace(edit chip.usage, Usage {})
+    expect batches.bytes_programmed <= 33_500 and batches.sectors_erased <= 10
+    with Flash = edit chip {
+      rollback.reject()
+      _ = rollback.boot()
+    }
+
+    (batches.bytes_programmed, batches.bytes_read, chip.usage.bytes_programmed)
+  })
+
+  expect costs[0] == costs[1]
+}
+
+test "after a cut in a batch, a put still writes just its own entry" {
+  batch = each(check_in(), put_all(201, 300, second_bag("LEE", "MIN", 20)))
+  for_every_cut(example.chip_on_trial(), batch, chip => {
+    var later = chip
+    var store = with Flash = edit later { open_2() }
+    later.usage = Usage {}
+    with Flash = edit later { store.put(105, second_bag("DIAZ", "ANA", 9)) }
+    expect later.usage.bytes_programmed == 67
+  })
+}
+
+test "once a batch has written anything, every store that was open is stale"
+    with Flash = example.chip_on_trial() {
+  var writer = open_2(), other = open_2()
+  before = copy Flash.bytes
+  Flash.cut_power(each(0..9), tears[each(0..tears.size)])
+  writer.apply(
+    each(check_in(), put_all(201, 300, second_bag("LEE", "MIN", 20)))
+  ) catch :power_lost {
+    Flash.restore_power()
+    if Flash.bytes == before { return writer.apply([]) }
+    expect writer.put(105, second_bag("DIAZ", "ANA", 9)) fails :stale
+  }
+
+  Flash.restore_power()
+  expect other.put(105, second_bag("DIAZ", "ANA", 9)) fails :stale
+}
+
+test "giving up a trial's changes loses nothing to a batch that was cut before the switch"
+    with Flash = SimulatedFlash.new(example.geometry) {
+  rollback.provision(example.release_1(), 128 * 1024)
+  var store = open_1()
+  store.put(1, first_bag("A/B", 20))
+  Flash.cut_power(each(0..6), tears[each(0..tears.size)])
+  store.apply(put_all(2, each(3, 200), first_bag("A/B", 20))) catch :power_lost {}
+  Flash.restore_power()
+
+  at_switch = records_in(open_1())
+  store = open_1()
+  store.install(example.release_2())
+
+  // This is too long for the log, and leaves a trial that would rewrite the old one.
+  store = open_2()
+  store.apply(put_all(1, 3000, second_bag("C", "D", 21)) + remove_all(1, 3000))
+  for address in kiosk.manifest_addresses(Flash.bytes, "new code") { Flash.flip_bit(address) }
+  expect rollback.boot(:skip).status == :trial_changes_lost
+  expect records_in(open_1()) == at_switch
+}
