@@ -71,12 +71,7 @@ pub type RecordLog {
   claim @unsaved.size == @unsaved_cells() * @cell_size and @saved_end() >= 0
   claim @unsaved.is_empty() or @end <= @bank.sector_count * @cells_per_sector
   claim @saved_end() % @cells_per_sector + @unsaved_cells() <= @cells_per_sector
-  claim every method except [load] {
-    @bank == old @bank
-      and @record_size == old @record_size
-      and @cell_size == old @cell_size
-      and @cells_per_sector == old @cells_per_sector
-  }
+  claim every method except [load] { @has_shape_of(old self) }
   // A log only writes and erases inside its bank, and no write crosses a sector.
   claim every method except [load] {
     before Flash.program(address, bytes) {
@@ -88,7 +83,7 @@ pub type RecordLog {
   }
   // Only `restart_at` and `trim` write over or erase a cell that has been saved.
   claim every pub method except [load, restart_at, trim, scan, index, removals] {
-    @open_sector() >= (old self).open_sector()
+    @open_sector() >= (old self).open_sector() and @saved_end() >= (old self).saved_end()
   }
   claim every pub method except [load, restart_at, trim] {
     before Flash.program(address, _) { (old self).is_past_saved(address) }
@@ -98,6 +93,13 @@ pub type RecordLog {
       (old self).is_past_saved(sector * (old @bank).geometry.sector_size)
     }
   }
+
+spec fn RecordLog.has_shape_of(self, other: RecordLog) -> Bool {
+  @bank == other.bank
+    and @record_size == other.record_size
+    and @cell_size == other.cell_size
+    and @cells_per_sector == other.cells_per_sector
+}
 
 spec fn RecordLog.unsaved_cells(self) -> Int { @unsaved.size / max(@cell_size, 1) }
 
@@ -390,19 +392,49 @@ fn RecordLog.gate_for(self, changes: Changes) -> Int {
 pub fn RecordLog.save_batch(edit self, changes: Changes) -> Cell {
   require @unsaved.is_empty(), not changes.is_empty(), @has_room_for(changes)
 
+  // The gate stays blank until all of the changes have been saved, and is the last thing written.
+  spec gate_address = (old self).address((old self).gate_for(changes))
+  claim before Flash.program(address, bytes) {
+    address + bytes.size <= gate_address
+      or address >= gate_address + old @cell_size
+      or RecordLog.save_all returned _
+  }
+
+  claim if succeeds {
+    last Flash.program(address, _) returned _ and address == gate_address
+  }
+
   gate = @gate_for(changes)
   @append(@end, @spacer(@may_end_torn))
   @erase_ahead_of(gate)
 
   // After a fault, this log still has to end at the notice, so that it's found to be stale.
   var hidden = RecordLog { ..self, end: Cell(gate + 1), may_end_torn: true, has_leftovers: false }
-  for id, record in changes { hidden.add(id, record) }
-  hidden.repeat_last()
-  hidden.flush()
-
+  hidden.save_all(changes)
   Flash.program(@address(gate), @spacer(true))
   self = hidden
   Cell(gate + 1)
+}
+
+fn RecordLog.save_all(edit self, changes: Changes) {
+  claim before Flash.program(address, _) { (old self).is_past_saved(address) }
+  claim before Flash.erase(sector) {
+    (old self).is_past_saved(sector * (old @bank).geometry.sector_size)
+  }
+
+  claim if succeeds {
+    @saved_end() >= old @end + changes.size and @unsaved.is_empty()
+  }
+
+  for at in 0..changes.size {
+    invariant @has_shape_of(old self) and @end == old @end + at
+    invariant @saved_end() >= (old self).saved_end() and @open_sector() >= (old self).open_sector()
+
+    @add(changes.key_at(at), changes.value_at(at))
+  }
+
+  @repeat_last()
+  @flush()
 }
 
 // A cell that isn't blank, and has no change, since every bit of its checksum is wrong.

@@ -241,24 +241,64 @@ pub fn Store.remove(edit self, id: u64) -> ignorable Bool fails Damaged | FlashF
 // Every record is checked as `put` checks it, but only the result has to fit the store's capacity.
 pub fn Store.apply(edit self, batch: [Change]) fails BadChange | Damaged | FlashFault | Refused
     uses Flash {
+  // The flash isn't touched until the batch has passed every check.
+  claim before Flash.program { Store.check_room returned _ }
+  claim before Flash.erase { Store.check_room returned _ }
+  claim if fails BadChange(_) or batch.is_empty() {
+    Flash.program never called and Flash.erase never called
+  }
+
+  // It saves what the batch comes to. During a trial, that has been checked against the old layout.
+  claim before Store.net_changes {
+    not (old self).is_on_trial() or (old self).recipe() is not none
+  }
+
+  claim before Store.save(_, saved) { (old self).is_net_of(saved, batch) }
+  claim if succeeds {
+    Store.save returned _ or (old self).is_net_of(Changes(), batch)
+  }
+
+  claim never uses Flash.program except [Store.save]
+
   @check_current()
   @check_way_back()
   changes = @net_changes(batch)
   @check_room(changes)
-  if changes.is_empty() { return }
+  if not changes.is_empty() { @save(changes) }
+}
 
-  if @log.has_room_for(changes) { @append(changes) } else { @compact(changes) }
-  if @is_on_trial() {
-    for id, record in changes {
-      if record is none { @removed.add(id) }
+spec fn last_change(batch: [Change], id: u64) -> Change? {
+  last = try batch.last()
+  match last {
+    :put(changed, _) | :remove(changed) if changed == id => last
+    else => last_change(batch[..batch.size - 1], id)
+  }
+}
+
+// The changes have the batch's last word on each id, and no record that can't be carried back.
+spec fn Store.is_net_of(self, changes: Changes, batch: [Change]) -> Bool {
+  every id: u64 {
+    match last_change(batch, id) {
+      none => not changes.has(id)
+      some(:remove(_)) => changes.get(id) is some(none) or not (changes.has(id) or @has(id))
+      some(:put(_, values)) => changes.get(id) is some(some(record))
+        and @codec.holds(record, values)
+        and @can_carry_back(record)
     }
   }
 }
 
 // Checks each record of a batch, and finds what has to be saved.
 fn Store.net_changes(edit self, batch: [Change]) -> Changes {
+  claim if succeeds { (old self).is_net_of(result, batch) }
+  claim if succeeds and batch.is_empty() { result.is_empty() }
+  claim @recipe() == (old self).recipe() and (@way_back is none) == (old @way_back is none)
+
   var changes = Changes()
   for position, change in batch {
+    invariant @codec == old @codec and @recipe() == (old self).recipe()
+    invariant (old self).is_net_of(changes, batch[..position])
+
     match change {
       :put(id, values) => {
         @encode(values) catch problem {
@@ -288,7 +328,27 @@ fn Store.check_room(self, changes: Changes) {
   if added > 0 and @size() + added - removed > @capacity() { fail Refused.full }
 }
 
+fn Store.save(edit self, changes: Changes) {
+  claim before Flash.erase(sector) { (old self).may_change(sector) }
+  claim before Flash.program(address, bytes) {
+    (old self).may_change((old @partition).geometry.sector_of(address, bytes.size))
+  }
+
+  if @log.has_room_for(changes) { @append(changes) } else { @compact(changes) }
+  if @is_on_trial() {
+    for id, record in changes {
+      if record is none { @removed.add(id) }
+    }
+  }
+}
+
 fn Store.append(edit self, changes: Changes) {
+  spec bank = old @log.bank
+  claim before Flash.erase(sector) { bank.has(sector) }
+  claim before Flash.program(address, bytes) {
+    bank.has(bank.geometry.sector_of(address, bytes.size))
+  }
+
   var cell = @log.save_batch(changes)
   for id, record in changes {
     if record is none { @cells.swap_remove(id) } else { @cells[id] = cell }
