@@ -1,11 +1,11 @@
 // A bag-drop kiosk tries a new release, serves travelers with it, and then has to fall back.
 import rollback { Release }
-import rollback/failures { Refused }
+import rollback/failures { BadChange, Refused }
 import rollback/flash { Flash, FlashFault, Geometry }
 import rollback/layout { Field, Value, number, text }
 import rollback/migration { Step }
 import rollback/simulated { SimulatedFlash }
-import rollback/store { Store }
+import rollback/store { Change, Store }
 
 const fields_1: List<Field> = [text("name", 24), number("kg", 0, 32)]
 const fields_2: List<Field> = [text("family", 24), text("given", 24), number("weight", 0, 500)]
@@ -46,6 +46,15 @@ fn check_in(edit bags: Store, tag: u64, bag: [Value]) {
   Console.print("  saves   {describe(tag, bag)}")
 }
 
+fn apply(edit bags: Store, what: Str, batch: [Change]) {
+  bags.apply(batch) catch BadChange(bad) {
+    Console.print("  refuses all of {what}, since {bad}")
+    return
+  }
+
+  Console.print("  saves   all of {what}")
+}
+
 fn run_release_1() {
   var bags = start_kiosk()
   check_in(edit bags, 101, [:text("AL MANSURI/MARYAM"), :number(23)])
@@ -58,6 +67,16 @@ fn run_release_2() {
   var bags = start_kiosk()
   check_in(edit bags, 103, [:text("SANTOS"), :text("LIZA"), :number(30)])
   check_in(edit bags, 104, [:text("OKAFOR"), :text("EMEKA"), :number(45)])
+  apply(edit bags, "a check-in of 105 and 106", [
+    :put(105, [:text("LEE"), :text("MIN"), :number(20)]),
+    :put(106, [:text("LEE"), :text("MIN"), :number(40)]),
+  ])
+
+  apply(edit bags, "a retagging of 103 as 107", [
+    :remove(103),
+    :put(107, [:text("SANTOS"), :text("LIZA"), :number(30)]),
+  ])
+
   bags.remove(102)
   Console.print("  removes 102, and then proves faulty")
   rollback.reject()

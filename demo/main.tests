@@ -14,10 +14,12 @@ test "the first release comes back with what the second saved" {
       has     102: NAIR | ARJUN | 18
       saves   103: SANTOS | LIZA | 30
       refuses 104: OKAFOR | EMEKA | 45, since the previous release's layout can't represent that weight
+      refuses all of a check-in of 105 and 106, since change 1 is bad: the previous release's layout can't represent that weight
+      saves   all of a retagging of 103 as 107
       removes 102, and then proves faulty
     The power fails during the fallback.
     Release 1 starts, after release 2 failed.
       has     101: AL MANSURI/MARYAM | 23
-      has     103: SANTOS/LIZA | 30
+      has     107: SANTOS/LIZA | 30
     """
 }
