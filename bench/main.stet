@@ -2,10 +2,10 @@
 // Its arguments are the number of records, and the number of writes that the trial makes.
 import rollback { Release }
 import rollback/flash { Flash, Geometry }
-import rollback/layout { Field, number, text }
+import rollback/layout { Field, Value, number, text }
 import rollback/migration { Step }
 import rollback/simulated { SimulatedFlash, Usage }
-import rollback/store { Store }
+import rollback/store { Change, Store }
 
 const fields_1: List<Field> = [text("name", 24), number("kg", 0, 32)]
 const fields_2: List<Field> = [text("family", 24), text("given", 20), number("weight", 0, 500)]
@@ -72,6 +72,38 @@ fn measure(take chip: SimulatedFlash, records: u64, writes: u64) {
   }
 
   meter.report("get")
+  measure_batches(edit meter, bags, records, writes)
+}
+
+// A second trial makes its writes five at a time, and then gives every record a new id at once.
+fn measure_batches(edit meter: Meter, take bags: Store, records: u64, writes: u64) {
+  with Flash = edit meter.chip {
+    bags.install(Release { version: 2, image: "new", fields: fields_2, steps })
+    bags = Store.open(rollback.boot().version, fields_2)
+  }
+
+  meter.report("second trial")
+  bag: List<Value> = [:text("LEE"), :text("MIN"), :number(20)]
+  with Flash = edit meter.chip {
+    for turn in 0..writes by 5 {
+      bags.apply(List.filled_by(5, at => Change.put((turn + u64(at)) % records, bag)))
+    }
+  }
+
+  meter.report("batches of 5")
+  var batch = List<Change>()
+  for tag in 0..records { batch.append([:put(records + tag, bag), :remove(tag)]) }
+  meter.since = Clock.monotonic()
+  with Flash = edit meter.chip { bags.apply(batch) }
+  meter.report("whole batch")
+  with Flash = edit meter.chip {
+    rollback.reject()
+    bags = Store.open(rollback.boot().version, fields_1)
+    if bags.size() != Int(records) { panic("there are {bags.size()} records") }
+    for tag in records..2 * records {
+      if bags.get(tag) != [:text("LEE/MIN"), :number(20)] { panic("record {tag} is wrong") }
+    }
+  }
 }
 
 // The chip's size has to fit in 32 bits.

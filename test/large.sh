@@ -1,5 +1,6 @@
 #!/bin/sh
-# Takes a full store through a trial and a fallback in optimized code. The benchmark checks each record.
+# Takes a full store through a trial and a fallback in optimized code, and then through batches.
+# The benchmark checks each record.
 set -e
 stet build bench/main.stet -o tmp/bench
 
