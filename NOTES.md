@@ -32,14 +32,7 @@
 - A `put` or `remove` is written once, and no record is mended from the other slot. README.md gives
   what can be lost as a result.
 - A record is found by a 64-bit id that the firmware chooses.
-- A batch of any length takes effect in order, and may remove an id that isn't there. One that's
-  empty, or has only such removals, writes nothing.
-- Any batch, even an empty one, is refused by a stale store, or by a trial whose old manifest is lost.
-  Next comes its first bad record, even one that a later change overrides. Last, it's `full` only if
-  it would end with a new id, and with more records than `capacity`.
-- A batch only copies the store if the bank has no room left for it.
-- Damage to a saved batch that has a later write after it is harmless, or fails with
-  `Damaged.records`. Skipping it loses no change outside that batch. An interrupted batch isn't damage.
+- A batch that's empty, or only removes ids that aren't there, writes nothing.
 - During a trial, the store holds only as many records as both releases have room for.
 - A full store refuses a new record, but still lets one be replaced or removed.
 - A record and its 13-byte header have to fit in one sector.
