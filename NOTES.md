@@ -1,8 +1,10 @@
 # Notes
 
 ## Open questions
-- Must an entry of a saved batch that's wiped wholly blank be reported as damage? Boot loaders in the
-  field read it as unused flash, as they do any other entry. For now it's a limit in README.md.
+- The ticket has no case of `scrub` during a trial, when the old release's log has departed travelers
+  too. Should it be refused there? For now it works, by rewriting that log from the trial's records.
+  So a trial that then loses its manifest leaves the records as of that `scrub`, and not of the
+  switch. And a fallback no longer brings back a record that the trial had skipped as damaged.
 
 ## Rules that must always hold
 1. Firmware never starts against records in another release's layout.
@@ -22,6 +24,10 @@
     was built with a version of this package that has no batches.
 11. A batch that's refused leaves every byte of the chip as it was.
 12. Until a trial is confirmed, no batch saves a record that the old release couldn't hold.
+13. Once `scrub` returns, no value that was removed or replaced can be read off the chip. Nor can one
+    from a write that never took effect, or from an entry that was skipped as damaged.
+14. The store has the same records after `scrub` as before it, wherever the power fails.
+15. A `scrub` that's refused leaves every byte of the chip as it was.
 
 ## Other rules
 - A trial fails by `reject`, by using up its starts, or by damaged firmware. A start after a power
@@ -31,6 +37,9 @@
   only be dropped once every record holds the same declared value in it.
 - A `put` or `remove` is written once, and no record is mended from the other slot. README.md gives
   what can be lost as a result.
+- An entry that's wiped wholly blank needn't be reported as damage, even in a saved batch.
+- If nothing has changed since the last `scrub`, another writes and erases nothing, even after a
+  restart.
 - A record is found by a 64-bit id that the firmware chooses.
 - A batch that's empty, or only removes ids that aren't there, writes nothing.
 - During a trial, the store holds only as many records as both releases have room for.
@@ -42,8 +51,8 @@
 - If the old release's image is damaged, `reject` fails, and the trial goes on past its starts.
   If that happens before a fallback has finished, `boot` goes back to the trial. It has the starts
   that it had left, and has to fail again before it falls back.
-- If both copies of its manifest are damaged, the same goes, and the trial can't change a record
-  until it's confirmed.
+- If both copies of its manifest are damaged, the same goes, and the trial can't change a record or
+  `scrub` until it's confirmed.
 - If both releases are damaged, `boot` fails and gives up neither. One that reads well again starts.
 - A trial whose log ends before its journal starts can't be opened, even with `:skip`. It can fall
   back.
