@@ -51,6 +51,18 @@ pub data BadChange { position: Size, reason: Reason }
 // What `put` would have said of that record, as a `BadRecord` or a `Refused`.
 pub type Reason = wrong_field_count | wrong_value(Text) | cannot_carry_back(Text)
 
+// These are worded to follow "change 2 is".
+pub Reason is Shown {
+  fn text(self) -> Text {
+    match self {
+      :wrong_field_count => "a record that doesn't have one value for each field"
+      :wrong_value(field) => "a record whose {field} doesn't fit its field"
+      :cannot_carry_back(field) =>
+        "a record whose {field} the previous release's layout can't represent"
+    }
+  }
+}
+
 pub BadChange is Shown {
   fn text(self) -> Text {
     why = match @reason {

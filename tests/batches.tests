@@ -1,6 +1,6 @@
 // What a batch does, and when it's refused.
 import rollback
-import rollback/failures { BadChange }
+import rollback/failures { BadChange, Reason }
 import rollback/flash { Flash, Geometry }
 import rollback/layout { Value }
 import rollback/simulated { SimulatedFlash }
@@ -150,4 +150,9 @@ test "a batch that adds and removes a record that the trial skipped removes it f
 test "a bad change says where it is and why" {
   expect "{BadChange { position: 2, reason: :wrong_value("kg") }}"
     == "change 2 is bad: the field kg can't hold that value"
+}
+
+test "a bad change's reason can be printed by itself" {
+  expect "{Reason.wrong_field_count}" == "a record that doesn't have one value for each field"
+  expect "{Reason.wrong_value("kg")}" == "a record whose kg doesn't fit its field"
 }
