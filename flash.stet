@@ -53,6 +53,18 @@ internal fn is_erased(bytes: [u8]) -> Bool {
   common == erased
 }
 
+// Says whether that part of the chip reads as erased.
+internal fn is_blank(address: Int, size: Size) -> Bool {
+  var buffer = [erased; max_write_size]
+  for done in 0..size by buffer.size {
+    edit part = buffer[..min(buffer.size, size - done)]
+    Flash.read(address + done, edit part)
+    if not is_erased(part) { return false }
+  }
+
+  true
+}
+
 // Erases as many sectors as the bytes need, and writes them there.
 internal fn write_sectors(first_sector: Size, bytes: [u8]) {
   claim before Flash.erase(sector) {

@@ -41,6 +41,14 @@ pub data Bank { geometry: Geometry, first_sector: Size, sector_count: Size }
 
 pub spec fn Bank.has(self, sector: Int) -> Bool { 0 <= sector - @first_sector < @sector_count }
 
+// Leaves the bank blank after that many sectors, and doesn't wear any that's blank already.
+pub fn Bank.clear_after(self, kept_sectors: Size) {
+  size = @geometry.sector_size
+  for sector in @first_sector + kept_sectors..@first_sector + @sector_count {
+    if not flash.is_blank(sector * size, size) { Flash.erase(sector) }
+  }
+}
+
 // A cell's position in its log.
 pub type Cell = u32
 
@@ -226,6 +234,26 @@ pub fn RecordLog.avoid_leftovers(edit self) {
 // These can't be erased, since their sector has saved cells too.
 pub fn RecordLog.last_sector_has_leftovers(edit self) -> Bool {
   @may_end_torn and @hides_cells(@used_sectors() - 1, :stop)
+}
+
+// Says whether the log's sectors have nothing but removals and the records of that index, with no
+// gap between them.
+pub fn RecordLog.has_only(edit self, cells: Map<u64, Cell>) -> Bool {
+  sector_size = @bank.geometry.sector_size
+  for cell in 0..@end {
+    Flash.read(@address(cell), edit @loaded)
+    is_removal = (@loaded[flags_offset] & removal_flag) != 0
+    is_latest = cells.get(@loaded.load_le64(id_offset)) == cell
+    if not is_sealed(@loaded) or not (is_removal or is_latest) { return false }
+
+    used_cells = Int(cell) % @cells_per_sector + 1
+    if used_cells == @cells_per_sector or cell + 1 == @end {
+      unused_size = sector_size - used_cells * @cell_size
+      if not flash.is_blank(@address(cell) + @cell_size, unused_size) { return false }
+    }
+  }
+
+  true
 }
 
 // Reads the record in a cell that was saved in full.

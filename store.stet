@@ -2,7 +2,7 @@
 
 pub module
 
-import ./boot_record { BootRecord, Committed, Selection, Trial }
+import ./boot_record { BootRecord, Committed, Selection, Side, Trial }
 import ./columns { Codec }
 import ./conversion { Conversion, Misfit, Recipe }
 import ./failures { BadChange, Damaged, OnDamage, Reason, Refused }
@@ -49,11 +49,11 @@ pub unique type Store {
   claim every pub method {
     before Flash.erase { Store.check_current returned _ }
   }
-  // No call writes or erases the running firmware. Only `install` touches the other slot.
-  claim every pub method except [install] {
+  // No call writes or erases the running firmware. Only `install` and `scrub` touch the other slot.
+  claim every pub method except [install, scrub] {
     before Flash.erase(sector) { (old self).may_change(sector) }
   }
-  claim every pub method except [install] {
+  claim every pub method except [install, scrub] {
     before Flash.program(address, bytes) {
       (old self).may_change((old @partition).geometry.sector_of(address, bytes.size))
     }
@@ -470,6 +470,28 @@ pub fn Store.confirm(edit self) fails Damaged | FlashFault | Refused uses Flash 
   if not firmware.is_intact(@partition, @committed.record.active) { fail Damaged.firmware }
   @committed = boot_record.commit(BootRecord { ..@committed.record, phase: :confirmed })
   @way_back = none
+}
+
+// Leaves no values on the chip but those that the records have now. If nothing has changed since
+// the last scrub, it only reads.
+pub fn Store.scrub(edit self) fails Damaged | FlashFault | Refused uses Flash {
+  @check_current()
+  if @is_on_trial() { fail Refused.trial_in_progress }
+
+  // A compaction would only find a damaged record after it had begun to write.
+  for _, cell in @cells { _ = @log.load(cell) }
+
+  if not @log.has_only(@cells) { @compact() }
+  for slot in Side.all {
+    for bank in Side.all {
+      @partition.bank(slot, bank).clear_after(@sectors_in_use(slot, bank))
+    }
+  }
+}
+
+fn Store.sectors_in_use(self, slot: Side, bank: Side) -> Size {
+  active = @committed.record.active
+  if slot == active.slot and bank == active.bank { @log.used_sectors() } else { 0 }
 }
 
 fn Store.check_current(edit self) {
