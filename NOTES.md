@@ -4,7 +4,9 @@
 - The ticket has no case of `scrub` during a trial, when the old release's log has departed travelers
   too. Should it be refused there? For now it works, by rewriting that log from the trial's records.
   So a trial that then loses its manifest leaves the records as of that `scrub`, and not of the
-  switch. And a fallback no longer brings back a record that the trial had skipped as damaged.
+  switch.
+- Should `scrub` erase the old release's good copy of a record that a trial skipped as damaged? A
+  fallback would bring that back, so for now rule 2 wins, and it's refused as `trial_in_progress`.
 
 ## Rules that must always hold
 1. Firmware never starts against records in another release's layout.

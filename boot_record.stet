@@ -24,8 +24,9 @@ pub data Fingerprint { size: u32, checksum: u32 }
 // A release: the slot that it's in, what that should hold, and which of its banks has the records.
 pub data Selection { slot: Side, image: Fingerprint, manifest: Fingerprint, bank: Side }
 
+// A scrub may write both logs again, as if the switch had only just been made.
 pub data Trial {
-  // The release to fall back to. Nothing writes to its slot while the trial runs.
+  // The release to fall back to. Only a scrub writes to its slot while the trial runs.
   previous: Selection,
   // The trial's log has the migrated records up to this cell. The rest of it is the journal.
   journal_start: u32,

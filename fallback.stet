@@ -47,9 +47,47 @@ pub fn Fallback.capacity(self) -> Int { @old_log.capacity() }
 // Converts one of the trial's records, and fails if the old layout can't represent it.
 pub fn Fallback.convert(edit self, record: [u8]) { @conversion.back(record, edit @old_record) }
 
+fn Fallback.convert_saved(edit self, record: [u8]) {
+  @convert(record) catch Misfit(_) { panic("a trial only saves records that convert back") }
+}
+
 // The ids of the records that the old release had at the switch. Damage there is for that
 // release to report, and shouldn't stop the trial.
 pub fn Fallback.old_ids(edit self) -> List<u64> { @old_log.index(:skip).keys() }
+
+// Says whether the old log's kept sectors have no values but those of the trial's records, which
+// are in those cells of its log.
+pub fn Fallback.has_only(
+  edit self,
+  edit log: RecordLog,
+  cells: Map<u64, Cell>,
+  trial: Trial,
+) -> Bool {
+  old_cells = @old_log.index(:skip)
+  if @old_log.used_sectors() != trial.kept_sectors { return false }
+  for id, old_cell in old_cells {
+    cell = cells.get(id) else return false
+    @convert_saved(log.load(cell))
+    if @old_log.load(old_cell) != @old_record { return false }
+  }
+
+  @old_log.has_only(old_cells)
+}
+
+// A fallback starts a sector after those that it keeps, so one has to be left.
+pub fn Fallback.can_renew(self, records: Size) -> Bool { records <= @old_log.room_after(1) }
+
+// Converts all of the trial's records back into a new log in that bank, and returns a fallback that
+// would add to it.
+pub fn Fallback.renewed(self, bank: Bank, edit log: RecordLog, cells: Map<u64, Cell>) -> Fallback {
+  var renewed = Fallback { ..self, old_log: RecordLog.new(bank, @old_log.record_size) }
+  var records = Map<u64, Cell?>()
+  for id, cell in cells { records[id] = cell }
+  renewed.carry_back(edit log, records, 0)
+  renewed
+}
+
+pub fn Fallback.used_sectors(self) -> Size { @old_log.used_sectors() }
 
 // Carries a failed trial's changes back, and then selects the previous release. Until that last
 // commit, the journal and the old log's kept sectors stay as they are, so after a power cut this
@@ -211,10 +249,7 @@ fn Fallback.carry_back(
     invariant @old_log.open_sector() >= @old_log.bank.first_sector + kept_sectors
 
     if latest is some(cell) {
-      @convert(journal.load(cell)) catch Misfit(_) {
-        panic("a trial only saves records that convert back")
-      }
-
+      @convert_saved(journal.load(cell))
       @old_log.add(id, @old_record)
     } else {
       @old_log.add(id, none)

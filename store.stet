@@ -474,14 +474,18 @@ pub fn Store.confirm(edit self) fails Damaged | FlashFault | Refused uses Flash 
 
 // Leaves no values on the chip but those that the records have now. If nothing has changed since
 // the last scrub, it only reads.
+//
+// During a trial, that includes the old release's log, and the trial can still fall back.
 pub fn Store.scrub(edit self) fails Damaged | FlashFault | Refused uses Flash {
   @check_current()
-  if @is_on_trial() { fail Refused.trial_in_progress }
+  @check_way_back()
 
   // A compaction would only find a damaged record after it had begun to write.
   for _, cell in @cells { _ = @log.load(cell) }
+  must_renew = @must_renew_way_back()
 
   if not @log.has_only(@cells) { @compact() }
+  if must_renew { @renew_way_back() }
   for slot in Side.all {
     for bank in Side.all {
       @partition.bank(slot, bank).clear_after(@sectors_in_use(slot, bank))
@@ -489,9 +493,42 @@ pub fn Store.scrub(edit self) fails Damaged | FlashFault | Refused uses Flash {
   }
 }
 
+// Says whether a trial's old log has to be replaced, and fails if a fallback would suffer for it.
+fn Store.must_renew_way_back(edit self) -> Bool {
+  :on_trial(trial) = @committed.record.phase else return false
+  edit way_back = @way_back else panic("a trial has a way back")
+  if way_back.has_only(edit @log, @cells, trial) { return false }
+
+  // The old log may have the last good copy of a record that the trial skipped.
+  old_ids: List<u64> = if trial.kept_sectors == 0 { [] } else { way_back.old_ids() }
+  if old_ids.any(id => not (@cells.has(id) or @removed.has(id))) { fail Refused.trial_in_progress }
+
+  // Only skipped removals can overfill a store so far.
+  if not way_back.can_renew(@cells.size) { fail Refused.full }
+  true
+}
+
+// Gives the old release the trial's records in its other bank, and starts an empty journal. The
+// trial's log mustn't have a torn cell or a gap, since those count as damage before a journal.
+fn Store.renew_way_back(edit self) {
+  :on_trial(trial) = @committed.record.phase else panic("only a trial has a way back")
+  way_back = @way_back else panic("a trial has a way back")
+  previous = Selection { ..trial.previous, bank: trial.previous.bank.other() }
+  renewed = way_back.renewed(@partition.records_of(previous), edit @log, @cells)
+
+  kept_sectors = u32(renewed.used_sectors())
+  caught_up = Trial { ..trial, previous, journal_start: @log.end, kept_sectors }
+  @committed = boot_record.commit(BootRecord { ..@committed.record, phase: :on_trial(caught_up) })
+  @way_back = renewed
+  @removed.clear()
+}
+
+// How many of a bank's sectors the running release or a fallback needs.
 fn Store.sectors_in_use(self, slot: Side, bank: Side) -> Size {
-  active = @committed.record.active
-  if slot == active.slot and bank == active.bank { @log.used_sectors() } else { 0 }
+  record = @committed.record
+  if slot == record.active.slot and bank == record.active.bank { return @log.used_sectors() }
+  :on_trial(trial) = record.phase else return 0
+  if slot == trial.previous.slot and bank == trial.previous.bank { trial.kept_sectors } else { 0 }
 }
 
 fn Store.check_current(edit self) {
