@@ -1,5 +1,5 @@
 #!/bin/sh
-# Runs batches beside the last version of the package that had none, which it takes from git's
+# Runs batches and scrubs beside the last version of the package that had neither, from git's
 # history. The gate doesn't run this, since a checkout may not have that history.
 set -e
 before_batches=b61daf4
@@ -18,7 +18,8 @@ for file in $(git ls-tree -r --name-only $before_batches | grep -E '^(proofs/)?[
 done
 
 # In all of these, `boot` and `reject` are the old ones.
-for name in kiosk example products power_cuts interrupted batches batch_cuts batch_damage; do
+for name in kiosk example products power_cuts interrupted batches batch_cuts batch_damage \
+    scrub scrub_trial; do
   sed -E 's#rollback\.(boot|reject)\(#loader.\1(#g; s#^import rollback( |$)#import /old/rollback as loader\n&#' \
     "tests/$name.tests" > "$work/tests/$name.tests"
 done

@@ -5,7 +5,7 @@ import rollback/flash { Flash, FlashFault, Geometry }
 import rollback/layout { Value }
 import rollback/simulated { SimulatedFlash }
 import ./kiosk { image_address, manifest_addresses }
-import ./power_cuts { Action, Model, every_cut, perform, puts, removals, update }
+import ./power_cuts { Action, Model, every_cut, expect_scrubs, perform, puts, removals, update }
 import ./products { Product }
 
 // What's done before the switch, and during the trial.
@@ -248,5 +248,32 @@ test "after any cuts in rewriting the old log, its release loses nothing more" {
       expect rollback.boot(:skip).status == :trial_changes_lost
       expect_old_release_works(trial.product, :skip)
     }
+  }
+}
+
+test "wherever a fallback was cut, a trial that goes on can scrub what it left" {
+  (rejected, trial) = rejected_trial(any_story())
+  for interrupted in take interruptions(rejected, trial) {
+    var chip = interrupted
+    chip.flip_bit(image_address(chip.bytes, "first image"))
+    with Flash = edit chip { expect rollback.boot().status == :on_trial }
+    expect_scrubs(chip, trial)
+  }
+}
+
+test "wherever a fallback was cut, a release that gave the trial up can scrub what it left" {
+  (rejected, trial) = rejected_trial(any_story())
+  product = trial.product
+  all_bags = List.filled_by(256, number => product.bag(1, u8(number)))
+  for interrupted in take interruptions(rejected, trial) {
+    var chip = lose_trial_manifest(interrupted), model = Model { product, on_damage: :skip }
+    with Flash = edit chip {
+      expect rollback.boot(:skip).status == :trial_changes_lost
+      for id, bag in stored_records(product, :skip) {
+        model.bags[id] = u8(all_bags.find(bag) else panic("{id} was never put"))
+      }
+    }
+
+    expect_scrubs(chip, model)
   }
 }

@@ -15,6 +15,7 @@ pub type Action =
   | put(u64, u8)
   | remove(u64)
   | apply(List<Action>)  // It has only puts and removals.
+  | scrub
   | install
   | confirm
   | reject
@@ -26,12 +27,33 @@ pub data Model {
   version: u32 = 1,
   starts_left: Int? = none,
   on_damage: OnDamage = :stop,
+  // Scrubs keep a log from filling, so only some random runs have them.
+  has_scrubs: Bool = false,
 }
 
 pub fn Model.is_stored(self) -> Bool {
   var store = @product.open(@version)
   store.ids() == @bags.keys().sorted()
     and @bags.all((id, number) => store.get(id) == @product.bag(@version, number))
+}
+
+// Every byte of every bank is blank, or in a cell that has no values or its bag's present ones.
+pub fn Model.is_all_on(self, chip: [u8]) -> Bool {
+  banks = 2 * @product.bank_sectors
+  for version in [@version - 1, @version] {
+    first_sector = if version % 2 == 1 { 4 } else { 6 + banks }
+    is_in_use = version == @version or @starts_left is not none
+    for sector in first_sector..first_sector + banks {
+      for cell in chip.chunk(sector, @product.sector_size).chunks(@product.cell_size(version)) {
+        if cell.all(byte => byte == 0xff) { continue }
+        if not is_in_use or cell.size < @product.cell_size(version) { return false }
+        allowed = [none, @bags.get(cell.load_le64(4))]
+        if allowed.all(bag => cell[13..] != @product.cell_contents(version, bag)) { return false }
+      }
+    }
+  }
+
+  true
 }
 
 fn Model.capacity(self) -> Int {
@@ -48,7 +70,7 @@ fn Model.allows(self, action: Action) -> Bool {
     }
     :install => @starts_left is none and @bags.size <= @product.capacity(@version + 1)
     :reject => @starts_left is not none
-    :remove(_) | :confirm | :restart => true
+    :remove(_) | :scrub | :confirm | :restart => true
   }
 }
 
@@ -57,6 +79,7 @@ pub fn Model.after(take self, action: Action) -> Model {
     :put(id, number) => @bags[id] = number
     :remove(id) => @bags.swap_remove(id)
     :apply(batch) => for change in batch { self = @after(change) }
+    :scrub => {}
     :install => return Model { ..self, version: @version + 1, starts_left: 3 }
     :confirm => @starts_left = none
     :reject => @starts_left = 0
@@ -84,7 +107,7 @@ pub fn perform(model: Model, action: Action) {
     :reject => rollback.reject()
     :restart => _ = rollback.boot(model.on_damage)
     else => {
-      var store = model.product.open(model.version)
+      var store = model.product.open(model.version, model.on_damage)
       perform_on(edit store, model, action)
     }
   }
@@ -95,6 +118,7 @@ fn perform_on(edit store: Store, model: Model, action: Action) {
     :put(id, number) => store.put(id, model.product.bag(model.version, number))
     :remove(id) => store.remove(id)
     :apply(batch) => store.apply(batch.map(change => model.change_for(change)))
+    :scrub => store.scrub()
     :install => model.product.install(edit store, model.version + 1)
     :confirm => store.confirm()
     :reject | :restart => perform(model, action)
@@ -151,6 +175,17 @@ pub fn every_cut(chip: SimulatedFlash, model: Model, action: Action) -> List<Sim
   }
 }
 
+// A scrub has to leave the model's bags and nothing else, and another has to find nothing to do.
+pub fn expect_scrubs(take chip: SimulatedFlash, model: Model) {
+  with Flash = edit chip {
+    perform(model, :scrub)
+    expect model.is_stored()
+  }
+
+  expect model.is_all_on(chip.bytes)
+  expect cut_short(chip, model, :scrub, 0, :nothing) is none
+}
+
 // Cuts the power at each write of each action, and again at each write of the start that follows.
 fn try_every_cut(story: [Action]) {
   product = each(products.steady, products.growing, products.shrinking, products.tiny)
@@ -162,7 +197,9 @@ fn try_every_cut(story: [Action]) {
         with Flash = take twice { _ = restart(either + either.map(one => one.after(:restart))) }
       }
 
-      with Flash = take once { _ = restart(either) }
+      var restarted = once
+      found = with Flash = edit restarted { restart(either) }
+      expect_scrubs(restarted, found[0])
     }
 
     with Flash = edit chip { perform(model, action) }
@@ -230,6 +267,18 @@ test "every cut in batches that replace all of a full store" {
   try_every_cut([Action.apply(puts(0, 8))] + update + during + [:apply(puts(0, 2))] + fall_back)
 }
 
+test "every cut in scrubs before, during and after a trial" {
+  before = puts(0, 8) + removals(7, 1) + [:scrub, :put(0, 1)]
+  during =
+    [Action.scrub, :remove(1), :scrub] + puts(1, 2) + [:scrub, :put(7, 1), :remove(7), :scrub]
+  try_every_cut(before + update + during + [:remove(2)] + fall_back + [:scrub])
+}
+
+test "every cut in scrubs of a trial that empties and fills its store" {
+  during = removals(0, 8) + [:scrub] + puts(10, 8) + [:scrub] + removals(10, 5) + [:scrub]
+  try_every_cut(puts(0, 8) + update + during + puts(0, 5) + fall_back)
+}
+
 fn random_change(edit rng: random.Rng, capacity: Int) -> Action {
   id = u64(rng.below(2 * capacity))
   match rng.below(90) {
@@ -239,7 +288,9 @@ fn random_change(edit rng: random.Rng, capacity: Int) -> Action {
   }
 }
 
-fn random_action(edit rng: random.Rng, capacity: Int) -> Action {
+fn random_action(edit rng: random.Rng, model: Model) -> Action {
+  if model.has_scrubs and rng.below(8) == 0 { return :scrub }
+  capacity = model.capacity()
   match rng.below(120) {
     0..=5 => :install
     6 => :confirm
@@ -258,7 +309,7 @@ fn serve(edit rng: random.Rng, edit models: List<Model>) {
   started = models[0]
   var store = started.product.open(started.version)
   loop {
-    action = random_action(edit rng, models[0].capacity())
+    action = random_action(edit rng, models[0])
     if action is :restart { return }
     if not models[0].allows(action) {
       expect perform_on(edit store, started, action) fails :full | :trial_in_progress | :no_trial
@@ -296,12 +347,13 @@ test "a long life with random power cuts, on chips of many shapes" (seed: u32) {
   for kind in Update.all {
     (sector_size, write_size) = chip_shapes[rng.below(chip_shapes.size)]
     bank_sectors = 2 + rng.below(4)
-    live_long(edit rng, Product { update: kind, sector_size, write_size, bank_sectors })
+    product = Product { update: kind, sector_size, write_size, bank_sectors }
+    for has_scrubs in [false, true] { live_long(edit rng, Model { product, has_scrubs }) }
   }
 }
 
-fn live_long(edit rng: random.Rng, product: Product) {
-  var chip = product.provisioned_chip(), models: List<Model> = [Model { product }]
+fn live_long(edit rng: random.Rng, first: Model) {
+  var chip = first.product.provisioned_chip(), models: List<Model> = [first]
   for _ in 0..30 {
     chip.cut_power(rng.below(80), tears[rng.below(tears.size)])
     with Flash = edit chip { serve(edit rng, edit models) }
@@ -314,6 +366,7 @@ fn live_long(edit rng: random.Rng, product: Product) {
     }
 
     with Flash = edit chip { models = restart(models) }
+    expect_scrubs(chip, models[0])
   }
 }
 
@@ -351,7 +404,7 @@ fn serve_through_faults(edit rng: random.Rng, take model: Model) -> List<Model> 
   var store = model.product.open(model.version) catch :device_error { return [model] }
   var possible: List<Model> = [model]
   loop {
-    action = random_action(edit rng, model.capacity())
+    action = random_action(edit rng, model)
     if not model.allows(action) { continue }
 
     // A reject doesn't go through the store, so it wouldn't settle what a fault has left open.
@@ -372,13 +425,20 @@ fn serve_through_faults(edit rng: random.Rng, take model: Model) -> List<Model> 
 test "a store that's kept open through a chip's faults loses nothing" (seed: u32) {
   var rng = random.new(seed)
   product = [products.steady, products.growing, products.shrinking, products.tiny][rng.below(4)]
-  chip = product.provisioned_chip()
-  var flaky = FlakyFlash { chip, shape: product.geometry(), rng: random.new(~seed) }
-  var models: List<Model> = [Model { product }]
+  for has_scrubs in [false, true] {
+    live_with_faults(edit rng, Model { product, has_scrubs }, ~seed)
+  }
+}
+
+fn live_with_faults(edit rng: random.Rng, first: Model, fault_seed: u32) {
+  chip = first.product.provisioned_chip()
+  var flaky = FlakyFlash { chip, shape: first.product.geometry(), rng: random.new(fault_seed) }
+  var models: List<Model> = [first]
   for _ in 0..20 {
     possible = with Flash = edit flaky { serve_through_faults(edit rng, models[0]) }
     flaky.chip.restore_power()
     with Flash = edit flaky.chip { models = restart(possible) }
     expect models.size == 1
+    expect_scrubs(flaky.chip, models[0])
   }
 }

@@ -60,6 +60,28 @@ pub fn Product.cell_size(self, version: u32) -> Int {
   (13 + if version == 1 { @update.old_size } else { @update.new_size }).round_up(@write_size)
 }
 
+// What follows the header in that bag's cell, or with none in a removal's.
+pub fn Product.cell_contents(self, version: u32, bag: u8?) -> List<u8> {
+  var contents = List<u8>()
+  values: List<Value> = if bag is some(n) { @bag(version, n) } else { [] }
+  for at, value in values {
+    start = contents.size
+    match (value, @fields(version)[at].kind) {
+      (:text(words), :text(max_bytes)) => {
+        contents.put_le16(u16(words.size))
+        contents.extend(words)
+        contents.grow_to(start + 2 + max_bytes, 0)
+      }
+      // Only a last field takes more than this one byte.
+      (:number(n), _) => contents.push(u8(n))
+      else => panic("a bag fits its layout")
+    }
+  }
+
+  contents.grow_to(@cell_size(version) - 13, 0)
+  contents
+}
+
 pub fn Product.capacity(self, version: u32) -> Int {
   @bank_sectors / 2 * (@sector_size / @cell_size(version))
 }
