@@ -51,8 +51,8 @@ fn Fallback.convert_saved(edit self, record: [u8]) {
   @convert(record) catch Misfit(_) { panic("a trial only saves records that convert back") }
 }
 
-// The ids of the records that the old release had at the switch. Damage there is for that
-// release to report, and shouldn't stop the trial.
+// The ids of the records that the old release had at the switch, or that a scrub gave it. Damage
+// there is for that release to report, and shouldn't stop the trial.
 pub fn Fallback.old_ids(edit self) -> List<u64> { @old_log.index(:skip).keys() }
 
 // Says whether the old log's kept sectors have no values but those of the trial's records, which

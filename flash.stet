@@ -65,6 +65,11 @@ internal fn is_blank(address: Int, size: Size) -> Bool {
   true
 }
 
+// The sector has been erased, or all of it has been found blank.
+internal spec fn Geometry.was_cleared(self, sector: Int) -> Bool {
+  Flash.erase(sector) returned _ or is_blank(sector * @sector_size, @sector_size) returned true
+}
+
 // Erases as many sectors as the bytes need, and writes them there.
 internal fn write_sectors(first_sector: Size, bytes: [u8]) {
   claim before Flash.erase(sector) {

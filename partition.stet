@@ -55,6 +55,13 @@ pub spec fn Partition.covers(self, region: Region, sector: Int) -> Bool {
   }
 }
 
+pub spec fn Partition.is_in_a_bank(self, sector: Int) -> Bool {
+  @covers(:bank(:a, :a), sector)
+    or @covers(:bank(:a, :b), sector)
+    or @covers(:bank(:b, :a), sector)
+    or @covers(:bank(:b, :b), sector)
+}
+
 // Each region is on the chip, and shares no sector with another or with the boot record.
 pub proof fn regions_are_apart(partition: Partition, one: Region, other: Region, sector: Int) {
   require partition.covers(one, sector)

@@ -41,8 +41,24 @@ pub data Bank { geometry: Geometry, first_sector: Size, sector_count: Size }
 
 pub spec fn Bank.has(self, sector: Int) -> Bool { 0 <= sector - @first_sector < @sector_count }
 
+pub spec fn Bank.has_in_first(self, sectors: Int, sector: Int) -> Bool {
+  @has(sector) and sector < @first_sector + sectors
+}
+
 // Leaves the bank blank after that many sectors, and doesn't wear any that's blank already.
 pub fn Bank.clear_after(self, kept_sectors: Size) {
+  claim before Flash.erase(sector) {
+    @has(sector)
+      and sector >= @first_sector + kept_sectors
+      and flash.is_blank(sector * @geometry.sector_size, @geometry.sector_size) returned false
+  }
+
+  claim if succeeds {
+    every sector in @first_sector + kept_sectors..@first_sector + @sector_count {
+      @geometry.was_cleared(sector)
+    }
+  }
+
   size = @geometry.sector_size
   for sector in @first_sector + kept_sectors..@first_sector + @sector_count {
     if not flash.is_blank(sector * size, size) { Flash.erase(sector) }

@@ -2,7 +2,7 @@
 
 pub module
 
-import ./boot_record { BootRecord, Committed, Selection, Side, Trial }
+import ./boot_record { BootRecord, Committed, Selection, Trial }
 import ./columns { Codec }
 import ./conversion { Conversion, Misfit, Recipe }
 import ./failures { BadChange, Damaged, OnDamage, Reason, Refused }
@@ -12,7 +12,7 @@ import ./flash { Flash, FlashFault, chip_has }
 import ./layout { BadLayout, BadRecord, Field, Value }
 import ./migration { BadSteps }
 import ./partition { Partition }
-import ./record_log { Cell, Changes, RecordLog }
+import ./record_log { Bank, Cell, Changes, RecordLog }
 
 pub type Release = firmware.Release
 
@@ -477,27 +477,52 @@ pub fn Store.confirm(edit self) fails Damaged | FlashFault | Refused uses Flash 
 //
 // During a trial, that includes the old release's log, and the trial can still fall back.
 pub fn Store.scrub(edit self) fails Damaged | FlashFault | Refused uses Flash {
+  // The flash isn't touched until every check has passed.
+  claim before Flash.program { Store.plan_scrub returned _ }
+  claim before Flash.erase { Store.plan_scrub returned _ }
+
+  // Both releases' firmware stays as it is.
+  claim before Flash.erase(sector) { (old self).may_scrub(sector) }
+  claim before Flash.program(address, bytes) {
+    (old self).may_scrub((old @partition).geometry.sector_of(address, bytes.size))
+  }
+
+  claim every id: u64 { @has(id) == (old self).has(id) }
+
+  // Clearing the banks comes last, so it takes in whatever the scrub itself has left behind.
+  claim if succeeds { Store.clear_unused returned _ }
+  claim before Flash.program { Store.clear_unused never called }
+
   @check_current()
   @check_way_back()
+  plan = @plan_scrub()
+  if plan.must_compact { @compact() }
+  if plan.must_renew { @renew_way_back() }
+  @clear_unused()
+}
+
+// It's a sector of the boot record or of any bank.
+spec fn Store.may_scrub(self, sector: Int) -> Bool {
+  not chip_has(@partition.geometry) or 0 <= sector < 2 or @partition.is_in_a_bank(sector)
+}
+
+type ScrubPlan { must_compact: Bool, must_renew: Bool }
+
+fn Store.plan_scrub(self) -> ScrubPlan {
+  claim never uses Flash.program
+  claim never uses Flash.erase
 
   // A compaction would only find a damaged record after it had begun to write.
-  for _, cell in @cells { _ = @log.load(cell) }
-  must_renew = @must_renew_way_back()
-
-  if not @log.has_only(@cells) { @compact() }
-  if must_renew { @renew_way_back() }
-  for slot in Side.all {
-    for bank in Side.all {
-      @partition.bank(slot, bank).clear_after(@sectors_in_use(slot, bank))
-    }
-  }
+  var log = copy @log
+  for _, cell in @cells { _ = log.load(cell) }
+  ScrubPlan { must_compact: not log.has_only(@cells), must_renew: @must_renew_way_back() }
 }
 
 // Says whether a trial's old log has to be replaced, and fails if a fallback would suffer for it.
-fn Store.must_renew_way_back(edit self) -> Bool {
+fn Store.must_renew_way_back(self) -> Bool {
   :on_trial(trial) = @committed.record.phase else return false
-  edit way_back = @way_back else panic("a trial has a way back")
-  if way_back.has_only(edit @log, @cells, trial) { return false }
+  var way_back = copy (@way_back else panic("a trial has a way back")), log = copy @log
+  if way_back.has_only(edit log, @cells, trial) { return false }
 
   // The old log may have the last good copy of a record that the trial skipped.
   old_ids: List<u64> = if trial.kept_sectors == 0 { [] } else { way_back.old_ids() }
@@ -511,6 +536,25 @@ fn Store.must_renew_way_back(edit self) -> Bool {
 // Gives the old release the trial's records in its other bank, and starts an empty journal. The
 // trial's log mustn't have a torn cell or a gap, since those count as damage before a journal.
 fn Store.renew_way_back(edit self) {
+  claim @partition == old @partition and identical(@cells, old @cells)
+
+  // The log that a fallback would use stays as it is, until the new one is complete and selected.
+  claim before Flash.erase(sector) { (old self).may_renew(sector) }
+  claim before Flash.program(address, bytes) {
+    (old self).may_renew((old @partition).geometry.sector_of(address, bytes.size))
+  }
+
+  // The trial goes on with the starts that it had, and would fall back to the same release.
+  claim before boot_record.commit(changed) {
+    changed.active == old @committed.record.active
+      and old @committed.record.phase is :on_trial(earlier)
+      and changed.phase is :on_trial(later)
+      and later.previous == Selection { ..earlier.previous, bank: earlier.previous.bank.other() }
+      and later.starts_left == earlier.starts_left
+      and last Fallback.renewed returned written
+      and later.kept_sectors == written.used_sectors()
+  }
+
   :on_trial(trial) = @committed.record.phase else panic("only a trial has a way back")
   way_back = @way_back else panic("a trial has a way back")
   previous = Selection { ..trial.previous, bank: trial.previous.bank.other() }
@@ -523,12 +567,44 @@ fn Store.renew_way_back(edit self) {
   @removed.clear()
 }
 
+// It's a sector of the boot record, or of the bank that the old release isn't using.
+spec fn Store.may_renew(self, sector: Int) -> Bool {
+  not chip_has(@partition.geometry)
+    or 0 <= sector < 2
+    or (@committed.record.previous() is some(previous)
+      and @partition.covers(:bank(previous.slot, previous.bank.other()), sector))
+}
+
+fn Store.clear_unused(self) {
+  claim before Flash.erase(sector) { @partition.is_in_a_bank(sector) and not @needs(sector) }
+  claim if succeeds {
+    every sector: Int {
+      if @partition.is_in_a_bank(sector) and not @needs(sector) {
+        @partition.geometry.was_cleared(sector)
+      }
+    }
+  }
+
+  @clear_bank(@partition.bank(:a, :a))
+  @clear_bank(@partition.bank(:a, :b))
+  @clear_bank(@partition.bank(:b, :a))
+  @clear_bank(@partition.bank(:b, :b))
+}
+
+fn Store.clear_bank(self, bank: Bank) { bank.clear_after(@sectors_in_use(bank)) }
+
+// It has some of the running release's log, or a fallback would keep it.
+spec fn Store.needs(self, sector: Int) -> Bool {
+  @log.bank.has_in_first(@log.used_sectors(), sector)
+    or (@committed.record.phase is :on_trial(trial)
+      and @partition.records_of(trial.previous).has_in_first(trial.kept_sectors, sector))
+}
+
 // How many of a bank's sectors the running release or a fallback needs.
-fn Store.sectors_in_use(self, slot: Side, bank: Side) -> Size {
-  record = @committed.record
-  if slot == record.active.slot and bank == record.active.bank { return @log.used_sectors() }
-  :on_trial(trial) = record.phase else return 0
-  if slot == trial.previous.slot and bank == trial.previous.bank { trial.kept_sectors } else { 0 }
+fn Store.sectors_in_use(self, bank: Bank) -> Size {
+  own = if bank == @log.bank { @log.used_sectors() } else { 0 }
+  :on_trial(trial) = @committed.record.phase else return own
+  if bank == @partition.records_of(trial.previous) { max(own, trial.kept_sectors) } else { own }
 }
 
 fn Store.check_current(edit self) {
@@ -550,6 +626,7 @@ fn Store.compact(edit self, changes: Changes = Changes()) {
   claim @partition == old @partition
     and @committed.record.active.slot == old @committed.record.active.slot
   claim @is_on_trial() == (old self).is_on_trial()
+  claim every id: u64 { changes.has(id) or @has(id) == (old self).has(id) }
   claim never fails Refused.cannot_carry_back(_)
 
   claim if succeeds {
@@ -591,6 +668,8 @@ fn Store.compact(edit self, changes: Changes = Changes()) {
   }
 
   for id, change in changes {
+    invariant every other: u64 { changes.has(other) or cells.has(other) == @has(other) }
+
     if change is some(contents) { cells[id] = log.add(id, contents) } else { cells.swap_remove(id) }
   }
 
@@ -612,6 +691,7 @@ fn Store.copy_with_journal(
   edit cells: Map<u64, Cell>,
 ) -> Trial {
   claim @recipe() == (old self).recipe() and log.bank == old log.bank
+  claim has_same_ids(cells, old cells)
   claim never fails Refused.cannot_carry_back(_)
 
   edit way_back = @way_back else panic("a trial has a way back")
@@ -647,15 +727,21 @@ fn Store.copy_records(
   is_chosen: fn(Cell) -> Bool,
 ) {
   claim log.bank == old log.bank and identical(self, Store { ..old self, log: @log })
+  claim has_same_ids(cells, old cells)
   claim never fails Refused.cannot_carry_back(_)
 
   for at in 0..@cells.size {
     invariant log.bank == old log.bank and @log.bank == old @log.bank
     invariant identical(self, Store { ..old self, log: @log })
+    invariant has_same_ids(cells, old cells)
 
     cell = @cells.value_at(at)
     if is_chosen(cell) and not changes.has(@cells.key_at(at)) {
       cells.value_at(at) = log.add(@cells.key_at(at), @log.load(cell))
     }
   }
+}
+
+spec fn has_same_ids(one: Map<u64, Cell>, other: Map<u64, Cell>) -> Bool {
+  every id: u64 { one.has(id) == other.has(id) }
 }
