@@ -75,7 +75,7 @@ fn measure(take chip: SimulatedFlash, records: u64, writes: u64) {
   measure_batches(edit meter, bags, records, writes)
 }
 
-// A second trial makes its writes five at a time, and then gives every record a new id at once.
+// A second trial makes its writes five at a time, gives every record a new id at once, and scrubs.
 fn measure_batches(edit meter: Meter, take bags: Store, records: u64, writes: u64) {
   with Flash = edit meter.chip {
     bags.install(Release { version: 2, image: "new", fields: fields_2, steps })
@@ -96,6 +96,15 @@ fn measure_batches(edit meter: Meter, take bags: Store, records: u64, writes: u6
   meter.since = Clock.monotonic()
   with Flash = edit meter.chip { bags.apply(batch) }
   meter.report("whole batch")
+  for label in ["trial scrub", "idle scrub"] {
+    with Flash = edit meter.chip { bags.scrub() }
+    meter.report(label)
+  }
+
+  for name in ["MANSURI", "NAIR"] {
+    if meter.chip.bytes.contains(name) { panic("{name} is still on the chip") }
+  }
+
   with Flash = edit meter.chip {
     rollback.reject()
     bags = Store.open(rollback.boot().version, fields_1)
