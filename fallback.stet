@@ -80,6 +80,11 @@ pub fn Fallback.can_renew(self, records: Size) -> Bool { records <= @old_log.roo
 // Converts all of the trial's records back into a new log in that bank, and returns a fallback that
 // would add to it.
 pub fn Fallback.renewed(self, bank: Bank, edit log: RecordLog, cells: Map<u64, Cell>) -> Fallback {
+  claim if succeeds { Fallback.carry_back returned _ }
+  claim before Fallback.carry_back(_, _, carried, _) {
+    every id, cell in cells { carried.get(id) is some(some(found)) and found == cell }
+  }
+
   var renewed = Fallback { ..self, old_log: RecordLog.new(bank, @old_log.record_size) }
   var records = Map<u64, Cell?>()
   for id, cell in cells { records[id] = cell }
