@@ -209,3 +209,21 @@ test "an overfilled trial is scrubbed, unless its old log would leave a fallback
     expect has_none_of(Flash.bytes, ["KHAN/1"])
   }
 }
+
+test "a trial's scrub finds what a wiped sector hides in the old log"
+    with Flash = batch_cuts.trial_with(200) {
+  var store = open_2()
+  store.apply(batches.put_all(1, 200, second_bag("C", "D", 21)))
+  Flash.erase(address_of(Flash.bytes, "A/B") / 4096)
+  store.scrub()
+  expect has_none_of(Flash.bytes, ["A/B"]) and fall_back() == records_named(1, 200, "C/D", 21)
+}
+
+test "a fallback doesn't carry back again what a scrub has" {
+  var store = open_2()
+  store.apply(check_in())
+  store.put(101, second_bag("DIAZ", "ANA", 9))
+  store.scrub()
+  slots = copy Flash.bytes[2 * 4096..]
+  expect fall_back().size == 4 and Flash.bytes[2 * 4096..] == slots
+}
