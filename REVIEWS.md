@@ -86,3 +86,93 @@ README.md or NOTES.md names each of these gaps. I saw each one, and each could h
 8. **A scrub erases what a wiped sector hides.** The ticket accepts that such a sector isn't reported.
    With the second of three wiped, `open` found 102 of 300 records, and `scrub` then erased the 96 that
    were still whole in the third.
+
+## 2027-01-08, of 09a4bf0
+The code is the same as above, so the numbers go on from there. I looked where that review didn't.
+These went right:
+- 22,000 random runs of 40 starts each, beside a plain map, through chains of releases with random
+  layouts and steps. They had empty layouts, the ends of Int, reused versions, sectors of 256 to 528
+  bytes, chips that didn't start blank, damaged firmware that healed, and lost manifests. Two stores
+  stayed open through 870,000 failed reads, writes and erases, torn in nine ways.
+- `sh slow/old_package.sh`. I also ran its batch, scrub and power-cut tests with the boot loaders of
+  ed77ced and 7200cb4, but with today's `boot(:skip)`. Only the test that calls off a fallback failed,
+  which those versions can't do.
+
+In 100,000 more runs, one bit went bad and the writes went on. I also tried bits that read well again,
+overfilled trials, and sectors that fail for good.
+
+Cases begin as above, unless they say otherwise. All four bugs show on `SimulatedFlash`. Bugs 5 and 6
+flip a bit back, as the ticket in 28c833d does with an image: "A weak bit can read well again, and a
+later fallback must then still keep every change."
+
+### Bug 4: after a power cut and one bad bit in unused flash, a `put` is lost and lets in half a batch
+1. Put 103 as LEE/MIN, 20. Call `cut_power(3, :nothing)`, and apply a batch that removes 103 and puts
+   201 to 400, each as OKAFOR/EMEKA, 25. Restore the power.
+2. Call `flip_bit(34 * 4096 + 2000)`. That's in the unused part of 103's sector, and isn't the batch's
+   blank entry, as in gap 4. After `boot`, a plain `open` finds only 103.
+3. Put 103 as DIAZ/ANA, 9, and open the store again.
+
+**Right:** only 103, as DIAZ/ANA, 9. The `put` was acknowledged, and a batch that `open` didn't find
+stays absent (rules 2 and 10).
+
+**Seen:** no error. 103 is gone, and the store has 201 to 300.
+
+**That bit also lets a stale store scrub a record away.** Put 103, and tear a put of 104 with
+`cut_power(0)`. Restore the power, open a store, and flip the bit. Open a second store, and put 105 with
+it. The first should refuse `scrub` as `stale`. It succeeds, and the next `open` has no 105.
+
+### Bug 5: a weak bit in unused flash loses acknowledged records once it reads well again
+Call `flip_bit(34 * 4096)`, where the first entry would go. Open the store, and put 201 to 400, one at a
+time. A plain `open` finds all 200. Flip the bit back, and open the store again.
+
+**Right:** all 200 (rule 2). No entry was ever damaged or wiped, and every byte of the chip is now just
+as the package left it.
+
+**Seen:** the store is empty, with no error. With 101 put first, and the bit at `34 * 4096 + 40`, it
+loses 201 to 300. There, a `scrub` before the bit healed prevented it.
+
+### Bug 6: a weak bit in the old log makes a fallback bring back a record that the trial removed
+1. Put 101 as NAIR/ARJUN, 18 and 102 as SANTOS/LIZA, 30. Start a trial, and remove 101.
+2. Call `flip_bit(34 * 4096 + 15)`, in the old log's NAIR. Put 104 as KIM, SOO, 5, and do that 3,000
+   times. Flip the bit back.
+3. Call `reject` and `boot`, and open release 1.
+
+**Right:** 102 and 104. A fallback keeps every acknowledged change (SPEC.md and rule 2), and the trial's
+log was never damaged.
+
+**Seen:** 101 is back, with no error and no `:skip`. A `scrub` just before step 3 is refused as
+`trial_in_progress`, on a chip with no damage. 101 also comes back if the bit reads wrong only once.
+
+### Bug 7: an overfilled trial that fails leaves no release to start
+1. Provision 12 sectors of 256 bytes, with 256 for firmware, and README.md's release 1. The capacity
+   is 6. Put 1 as A/B, 20. Install and start a release 2 with only `kg`, which drops `name` as A/B.
+2. For each id from 2 to 8, put it and remove it. Put 9 to 13, and then 1 again.
+3. Damage the seven removals, with `flip_bit(2048 + 28 * k)` for k from 1 to 7. With `:skip`, the trial
+   opens with 13 records. Call `reject`, and then `boot(:skip)`.
+
+**Right:** one of the releases starts. Both are whole, and `:skip` is the way past damaged entries.
+README.md has an overfilled trial refuse `scrub`, but gives no such limit for a fallback.
+
+**Seen:** `reject` succeeds. Each `boot(:skip)` then fails as `full`, and both releases' `open` as
+`wrong_release`, so no record can be removed to make room. It's unlikely on a larger chip: README.md's
+took 49 damaged removals, with an old layout that had a 2,000-byte field.
+
+### For the owner to decide
+I saw each of these too. README.md or NOTES.md names 11 to 14, at least in part, but not 9 or 10.
+
+9. **A worn-out boot sector strands a kiosk.** With a `Flash` whose `erase(1)` always fails as
+   `device_error`, one `scrub` made `boot(:skip)` and `open` fail, though the first copy of the boot
+   record and the firmware were whole. Hourly scrubs can erase that sector 8,760 times a year. And
+   when a bank's first sector wouldn't erase, `scrub` failed and left the names in the next two as well.
+10. **Rule 7 doesn't hold if the chip reports damage as a failed read,** as one with ECC may. With the
+    trial's image unreadable, `boot(:skip)` failed past the trial's starts, until I called `reject`.
+    With the old image unreadable after a `reject`, it didn't go back to the trial.
+11. **Damage to the old log loses records that the trial has whole,** with no error. With one bad bit
+    in the old log's last entry, the fallback lost that record. With its first entry wiped blank, the
+    fallback also lost all 200 records that the trial had put.
+12. **A wiped entry can undo a later `put`.** Put 101, 102 and 103, and wipe 102's entry. Open the
+    store, and put 103 as DIAZ/ANA, 9. That's acknowledged, but the next `open` has the earlier 103.
+13. **A trial can't remove a record that it skipped.** I skipped the migrated 101, and applied a batch
+    that removed 101 and put 104. That was acknowledged, but after a fallback the store had both.
+14. **Once a release is confirmed, one bad bit in its image stops `boot(:skip)`.** README.md only
+    promises another release during a trial or an unfinished fallback.
