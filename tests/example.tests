@@ -27,12 +27,20 @@ pub fn open_1() -> Store { Store.open(1, fields_1) }
 
 pub fn open_2() -> Store { Store.open(2, fields_2) }
 
-// Release 2 is on trial. Bag 101 is from before the switch, and bag 102 is from after it.
-pub fn chip_on_trial() -> SimulatedFlash {
+pub fn started_chip() -> SimulatedFlash {
   var chip = SimulatedFlash.new(geometry)
   with Flash = edit chip {
     rollback.provision(release_1(), 128 * 1024)
     _ = rollback.boot()
+  }
+
+  chip
+}
+
+// Release 2 is on trial. Bag 101 is from before the switch, and bag 102 is from after it.
+pub fn chip_on_trial() -> SimulatedFlash {
+  var chip = started_chip()
+  with Flash = edit chip {
     var bags = open_1()
     bags.put(101, first_bag("NAIR/ARJUN", 18))
     bags.install(release_2())

@@ -10,17 +10,7 @@ import ./example { fields_1, open_1, open_2 }
 import ./kiosk { first_bag, second_bag, tears }
 import ./products
 
-with Flash = started_chip()
-
-fn started_chip() -> SimulatedFlash {
-  var chip = SimulatedFlash.new(example.geometry)
-  with Flash = edit chip {
-    rollback.provision(example.release_1(), 128 * 1024)
-    _ = rollback.boot()
-  }
-
-  chip
-}
+with Flash = example.started_chip()
 
 pub fn address_of(chip: [u8], word: Str) -> Int {
   chip.find_bytes(word) else panic("{word} isn't on the chip")
@@ -134,7 +124,7 @@ pub fn cuts_in(
 }
 
 test "a scrub takes away a batch that never took effect" {
-  var chip = started_chip(), outcomes = Set<Int>()
+  var chip = example.started_chip(), outcomes = Set<Int>()
   with Flash = edit chip {
     var store = open_1()
     store.put(103, first_bag("LEE/MIN", 20))

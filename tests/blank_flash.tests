@@ -1,0 +1,73 @@
+// One bit that goes bad where nothing has been written, on README.md's chip.
+import rollback { Release }
+import rollback/flash { Flash }
+import rollback/layout { Field, number }
+import rollback/migration { Step }
+import rollback/simulated { SimulatedFlash }
+import rollback/store { Store }
+import ./batch_cuts { records_named, trial_records }
+import ./batches { fall_back, put_all, records_in }
+import ./example { fields_2, open_1, open_2 }
+import ./kiosk { first_bag, second_bag }
+
+with Flash = example.started_chip()
+
+fn start(take store: Store, release: Release) -> Store {
+  store.install(release)
+  Store.open(rollback.boot().version, release.fields)
+}
+
+fn start_trial() -> Store { start(open_1(), example.release_2()) }
+
+test "a bad bit after a trial's log brings back nothing of an earlier trial" {
+  var store = start_trial()
+  for _ in 0..100 { store.put(101, second_bag("NAIR", "ARJUN", 18)) }
+  store.apply(put_all(201, 400, second_bag("OKAFOR", "EMEKA", 25)))
+  store.remove(101)
+  _ = fall_back()
+  store = open_1()
+  for id in 201..=400 { store.remove(u64(id)) }
+
+  store = start_trial()
+  store.put(101, second_bag("DIAZ", "ANA", 9))
+  Flash.flip_bit(161 * 4096)
+  expect open_2().ids() == [101] and trial_records() == records_named(101, 101, "DIAZ/ANA", 9)
+  expect fall_back() == records_named(101, 101, "DIAZ/ANA", 9)
+}
+
+test "a bad bit after a release's log shows it no record in another's layout"
+    with Flash = SimulatedFlash.new(example.geometry) {
+  bags_first: List<Field> = [number("bags", 0, 200), number("kg", 0, 200)]
+  kg_first = bags_first.reversed()
+  rollback.provision(Release { version: 1, image: "old code", fields: bags_first }, 128 * 1024)
+  var store = Store.open(rollback.boot().version, bags_first)
+  for id in 1..=300 { store.put(u64(id), [:number(2), :number(23)]) }
+  store.apply(put_all(1, 300, [:number(2), :number(30)]))
+
+  store = start(store, Release { version: 2, image: "new code", fields: kg_first })
+  store.confirm()
+  for id in 2..=300 { store.remove(u64(id)) }
+  _ = start(store, Release { version: 3, image: "newer code", fields: kg_first })
+  Flash.flip_bit(35 * 4096)
+  store = Store.open(3, kg_first)
+  expect store.size() == 1 and store.get(1) == [:number(30), :number(2)]
+}
+
+test "a bad bit after a trial's log doesn't stop it from falling back" {
+  var store = start_trial()
+  store.confirm()
+  for _ in 0..300 { store.put(1, second_bag("NAIR", "ARJUN", 45)) }
+
+  names = fields_2[..2]
+  drop_kg: List<Step> = [:drop("kg", :number(45))]
+  store = start(store, Release { version: 3, image: "third code", fields: names, steps: drop_kg })
+  store.confirm()
+  add_kg: List<Step> = [:add(fields_2[2], :number(0))]
+  _ = start(store, Release { version: 4, image: "fourth code", fields: fields_2, steps: add_kg })
+
+  Flash.flip_bit(161 * 4096)
+  rollback.reject()
+  started = rollback.boot()
+  expect started.version == 3 and started.status == :fell_back_from(4)
+  expect records_in(Store.open(3, names)) == Map.of_pairs([(1, [:text("NAIR"), :text("ARJUN")])])
+}
