@@ -61,7 +61,7 @@ fn Model.capacity(self) -> Int {
   if @starts_left is none { own } else { min(own, @product.capacity(@version - 1)) }
 }
 
-fn Model.allows(self, action: Action) -> Bool {
+pub fn Model.allows(self, action: Action) -> Bool {
   match action {
     :put(id, _) => @bags.has(id) or @bags.size < @capacity()
     :apply(_) => {
@@ -127,7 +127,7 @@ fn perform_on(edit store: Store, model: Model, action: Action) {
 
 // Starts the kiosk, and returns the models that agree with what it then has. After a power cut,
 // there's one in which the last action happened, and one in which it didn't.
-fn restart(models: [Model]) -> List<Model> {
+pub fn restart(models: [Model]) -> List<Model> {
   start = rollback.boot()
   var agreeing = List<Model>()
   for model in models.map(each_model => each_model.after(:restart)) {
@@ -147,7 +147,7 @@ fn restart(models: [Model]) -> List<Model> {
 }
 
 // Returns the chip as a power cut leaves it, or none if the action ends before the cut.
-fn cut_short(
+pub fn cut_short(
   take chip: SimulatedFlash,
   model: Model,
   action: Action,
@@ -288,7 +288,7 @@ fn random_change(edit rng: random.Rng, capacity: Int) -> Action {
   }
 }
 
-fn random_action(edit rng: random.Rng, model: Model) -> Action {
+pub fn random_action(edit rng: random.Rng, model: Model) -> Action {
   if model.has_scrubs and rng.below(8) == 0 { return :scrub }
   capacity = model.capacity()
   match rng.below(120) {
@@ -331,7 +331,7 @@ fn serve(edit rng: random.Rng, edit models: List<Model>) {
 }
 
 // The sizes of a sector and of a write.
-const chip_shapes: List<(Int, Int)> = [
+pub const chip_shapes: List<(Int, Int)> = [
   (256, 64),
   (256, 256),
   (288, 24),
