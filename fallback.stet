@@ -191,7 +191,7 @@ pub fn undo(partition: Partition, trial: Trial) {
 
   // A trial that keeps none of the old log never reads it.
   if trial.kept_sectors > 0 {
-    Flash.erase(partition.records_of(trial.previous).first_sector + trial.kept_sectors)
+    partition.records_of(trial.previous).cut_off(trial.kept_sectors)
   }
 }
 

@@ -1,9 +1,9 @@
 // An append-only log of changes to records, in one bank of flash.
 //
-// Each change is a cell, and each sector holds a whole number of cells. The sector after the one
-// that's being filled is always erased first, so the log ends at the first sector that starts with
-// a blank cell. What's beyond that is left from earlier logs, and a bank never has to be erased all
-// at once.
+// Each change is a cell, and each sector holds a whole number of cells. The log ends at the first
+// sector that starts with a blank cell. What's beyond that is left from earlier logs, so a bank
+// never has to be erased all at once. Two sectors after the one that's being filled are always
+// erased first, so that a bad bit in one of them can't join an earlier log to this one.
 //
 // A batch of changes has to appear all at once, even to a version of the package that knows nothing
 // of batches. So it relies only on how every version reads a log: a blank cell hides the rest of
@@ -65,6 +65,29 @@ pub fn Bank.clear_after(self, kept_sectors: Size) {
   }
 }
 
+// Ends the bank's log after that many sectors, by leaving the next two blank. The further one goes
+// first, since what's in it may only be hidden by the nearer one.
+pub fn Bank.cut_off(self, kept_sectors: Size) {
+  claim before Flash.erase(sector) { @has(sector) and sector >= @first_sector + kept_sectors }
+
+  if not @is_blank(kept_sectors + 1) { @erase(kept_sectors + 1) }
+  @erase(kept_sectors)
+}
+
+fn Bank.is_cut_off(self, kept_sectors: Size) -> Bool {
+  @is_blank(kept_sectors) and @is_blank(kept_sectors + 1)
+}
+
+// In these two, a sector past the bank's end counts as blank, and is left alone.
+fn Bank.is_blank(self, sector: Size) -> Bool {
+  size = @geometry.sector_size
+  sector >= @sector_count or flash.is_blank((@first_sector + sector) * size, size)
+}
+
+fn Bank.erase(self, sector: Size) {
+  if sector < @sector_count { Flash.erase(@first_sector + sector) }
+}
+
 // A cell's position in its log.
 pub type Cell = u32
 
@@ -82,7 +105,8 @@ pub type RecordLog {
   whole_cells: Cell,
   pub readonly end: Cell = 0,
   may_end_torn: Bool = false,
-  // An interrupted batch has left cells in the next sector to be started, so that has to be erased.
+  // The next two sectors to be started aren't blank, so they have to be erased. An interrupted
+  // batch leaves cells there, and earlier versions of the package only erased the first.
   has_leftovers: Bool = false,
   // The bytes of the cells that were added since the last flush, which are all in one sector.
   unsaved: List<u8> = [],
@@ -237,17 +261,14 @@ pub fn RecordLog.removals(edit self, from: Cell, on_damage: OnDamage) -> Set<u64
   ids
 }
 
-// Makes the log safe to add to after a scan, by keeping clear of what an interrupted batch has left
-// behind its gate. Its notice is then the last cell.
+// Makes the log safe to add to after a scan, by keeping clear of whatever is past its end.
 pub fn RecordLog.avoid_leftovers(edit self) {
-  if @last_sector_has_leftovers() {
-    @end = Cell(@used_sectors() * @cells_per_sector)
-  } else if @may_end_torn and @used_sectors() < @bank.sector_count {
-    @has_leftovers = @hides_cells(@used_sectors(), :stop)
-  }
+  if @last_sector_has_leftovers() { @end = Cell(@used_sectors() * @cells_per_sector) }
+  @has_leftovers = not @bank.is_cut_off(@used_sectors())
 }
 
-// These can't be erased, since their sector has saved cells too.
+// An interrupted batch leaves these behind its gate, and its notice is then the last cell. They
+// can't be erased, since their sector has saved cells too.
 pub fn RecordLog.last_sector_has_leftovers(edit self) -> Bool {
   @may_end_torn and @hides_cells(@used_sectors() - 1, :stop)
 }
@@ -299,10 +320,10 @@ pub spec fn RecordLog.is_last_in(self, cells: [u8], id: u64, record: [u8]?) -> B
 pub fn RecordLog.restart_at(edit self, sector: Size) {
   require sector < @bank.sector_count
 
-  claim before Flash.erase(erased) { erased == (old @bank).first_sector + sector }
+  claim before Flash.erase(erased) { 0 <= erased - (old @bank).first_sector - sector <= 1 }
   claim if succeeds { @open_sector() == @bank.first_sector + sector }
 
-  Flash.erase(@bank.first_sector + sector)
+  @bank.cut_off(sector)
   @end = Cell(sector * @cells_per_sector)
   @unsaved.clear()
   @may_end_torn = sector > 0
@@ -409,17 +430,13 @@ pub fn RecordLog.flush(edit self) {
 
 // Writes cells at the end of what's been saved.
 fn RecordLog.append(self, first: Int, cells: [u8]) {
-  if @has_leftovers { @erase(first.ceil_div(@cells_per_sector)) }
+  if @has_leftovers { @bank.cut_off(first.ceil_div(@cells_per_sector)) }
   @erase_ahead_of(first)
   Flash.program(@address(first), cells)
 }
 
 fn RecordLog.erase_ahead_of(self, cell: Int) {
-  if cell % @cells_per_sector == 0 { @erase(cell / @cells_per_sector + 1) }
-}
-
-fn RecordLog.erase(self, sector: Int) {
-  if sector < @bank.sector_count { Flash.erase(@bank.first_sector + sector) }
+  if cell % @cells_per_sector == 0 { @bank.erase(cell / @cells_per_sector + 2) }
 }
 
 pub fn RecordLog.has_room_for(self, changes: Changes) -> Bool {

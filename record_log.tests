@@ -41,8 +41,15 @@ test "nothing of a bank's earlier log shows through" {
   expect saved_ids() == List.filled_by(count, id => u64(id))
 }
 
+// This has a fourth sector, so that starting the second takes an erase too.
+fn longer_log_of(ids: [u8]) -> RecordLog {
+  var log = log_of(ids)
+  log.bank.sector_count = 4
+  log
+}
+
 test "a log carries on past a torn cell" {
-  var log = log_of([1, 2, 3, 4])
+  var log = longer_log_of([1, 2, 3, 4])
   Flash.cut_power(each(0, 1), each(Tear.nothing, :first_half, :last_half, :random_bits(1)))
   log.add(5, [5])
   expect log.flush() fails :power_lost
@@ -174,9 +181,9 @@ test "whichever cells are damaged, a scan says so, unless it's only the last" {
 }
 
 test "torn writes in a row are never taken for damage" (tears: [Tear; 5]) {
-  var log = log_of([1])
+  var log = longer_log_of([1])
   for tear in tears {
-    // A sector's first write erases the next sector before it programs.
+    // A sector's first write erases a later sector before it programs.
     Flash.cut_power(if log.end % 4 == 0 { 1 } else { 0 }, tear)
     log.add(2, [2])
     expect log.flush() fails :power_lost
@@ -276,5 +283,20 @@ test "after cuts in two batches, each is whole or absent, and stays so as the lo
       expect saved_ids() == expected
       log = reopened_log()
     }
+  }
+}
+
+test "a log that has only one blank sector after it, as earlier versions leave, is given a second" {
+  _ = log_of(List.filled(12, u8(99)))
+  third_sector = copy Flash.bytes.chunk(3, 256)
+  _ = log_of(List.filled(each(1, 4), u8(1)))
+  Flash.program(3 * 256, third_sector)
+
+  var log = reopened_log()
+  for id in 2..10 {
+    log.add(u64(id), [0])
+    log.flush()
+    expect saved_ids() == List.filled_by(id, at => u64(at + 1))
+    expect log.bank.is_cut_off(log.used_sectors())
   }
 }
