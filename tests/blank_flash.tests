@@ -1,10 +1,10 @@
 // One bit that goes bad where nothing has been written, on README.md's chip.
 import rollback { Release }
 import rollback/flash { Flash }
-import rollback/layout { Field, number }
+import rollback/layout { Field, Value, number }
 import rollback/migration { Step }
 import rollback/simulated { SimulatedFlash }
-import rollback/store { Store }
+import rollback/store { Change, Store }
 import ./batch_cuts { records_named, trial_records }
 import ./batches { fall_back, put_all, records_in }
 import ./example { fields_2, open_1, open_2 }
@@ -70,4 +70,40 @@ test "a bad bit after a trial's log doesn't stop it from falling back" {
   started = rollback.boot()
   expect started.version == 3 and started.status == :fell_back_from(4)
   expect records_in(Store.open(3, names)) == Map.of_pairs([(1, [:text("NAIR"), :text("ARJUN")])])
+}
+
+fn store_with_lee() -> Store {
+  var store = open_1()
+  store.put(103, first_bag("LEE/MIN", 20))
+  store
+}
+
+const okafor: List<Value> = first_bag("OKAFOR/EMEKA", 25)
+
+test "after a cut in a batch, a bad bit neither loses the next put nor lets the batch in" {
+  var store = store_with_lee()
+  Flash.cut_power(3, :nothing)
+  expect store.apply([Change.remove(103)] + put_all(201, 400, okafor)) fails :power_lost
+  Flash.restore_power()
+  Flash.flip_bit(34 * 4096 + 2000)
+
+  _ = rollback.boot()
+  store = open_1()
+  expect store.ids() == [103]
+  store.put(103, first_bag("DIAZ/ANA", 9))
+  expect records_in(open_1()) == records_named(103, 103, "DIAZ/ANA", 9)
+}
+
+test "after a torn put, a bad bit doesn't let a stale store scrub another's record away" {
+  var first = store_with_lee()
+  Flash.cut_power(0)
+  expect first.put(104, okafor) fails :power_lost
+  Flash.restore_power()
+  first = open_1()
+  Flash.flip_bit(34 * 4096 + 2000)
+
+  var second = open_1()
+  second.put(105, okafor)
+  expect first.scrub() fails :stale
+  expect open_1().ids() == [103, 105]
 }
