@@ -5,7 +5,7 @@ import random
 import rollback/flash { Flash, FlashFault, Geometry }
 import rollback/simulated { SimulatedFlash }
 import ./kiosk { tears }
-import ./power_cuts { Model, chip_shapes, cut_short, perform, random_action, restart }
+import ./power_cuts { Action, Model, chip_shapes, cut_short, perform, random_action, restart }
 import ./products { Product, Update }
 
 data Bit { address: Int, mask: u8 }
@@ -44,8 +44,8 @@ fn worn(take chip: SimulatedFlash, product: Product, bad_bit: Bit?) -> WornFlash
 
 fn is_blank(bytes: [u8]) -> Bool { bytes.all(byte => byte == 0xff) }
 
-// Where each blank cell of the banks starts, and whether a log might end there. It leaves out the
-// gate of an interrupted batch, where README.md has a bad bit bring that batch in.
+// Where each blank cell of the banks starts, and whether it's at the edge of a log. It leaves out
+// the gate of an interrupted batch, where README.md has a bad bit bring that batch in.
 fn blank_cells(chip: [u8], models: [Model]) -> List<(Int, Bool)> {
   Product { sector_size, bank_sectors, .. } = models[0].product
   first_slot_version: u32 = if models.any(model => model.version >= 3) { 3 } else { 1 }
@@ -68,20 +68,24 @@ fn blank_cells(chip: [u8], models: [Model]) -> List<(Int, Bool)> {
 
       hides_next = (per_sector == 1 or (at + 1) % per_sector > 0) and blanks.get(at + 1) == false
       if follows_notice and hides_next { continue }
-      before = if at % per_sector == 0 { at - per_sector } else { at - 1 }
-      found.push((address, at % (bank_sectors * per_sector) == 0 or not blanks[before]))
+
+      // It starts a bank, or is the first or last blank cell after some that are used.
+      starts_bank = at % (bank_sectors * per_sector) == 0
+      earlier = if at % per_sector == 0 { at - per_sector } else { at - 1 }
+      ends_sector = (at + 1) % per_sector == 0 and not blanks[at + 1 - per_sector]
+      found.push((address, starts_bank or ends_sector or not blanks[earlier]))
     }
   }
 
   found
 }
 
-// A bit in each cell where a log might end, and in a few of the other blank ones.
+// A bit in each cell at the edge of a log, and in a few of the other blank ones.
 fn bits_to_try(edit rng: random.Rng, chip: [u8], models: [Model]) -> List<Bit> {
   cells = blank_cells(chip, models)
   var bits = List<Bit>()
-  for (address, may_end_log) in cells {
-    if may_end_log or rng.below(cells.size) < 3 { bits.push(Bit { address, mask: 1 }) }
+  for (address, is_at_edge) in cells {
+    if is_at_edge or rng.below(cells.size) < 3 { bits.push(Bit { address, mask: 1 }) }
   }
 
   bits
@@ -136,6 +140,25 @@ test "no bad bit in blank flash changes what a start or a fallback finds" (seed:
       with Flash = worn(chip, models[0].product, bit) {
         expect restart(models) == expected
         expect_falls_back(expected)
+      }
+    }
+  })
+}
+
+test "a store that has missed a write is stale, whatever bit went bad in between" (seed: u32) {
+  set_time_limit(120s)
+  at_random_restarts(seed, (edit rng, chip, models) => {
+    var started = copy chip
+    model = with Flash = edit started { restart(models)[0] }
+    put = Action.put(model.bags.keys().first() else 0, 77)
+    for bit in bits_to_try(edit rng, started.bytes, models) {
+      var flash = worn(started, model.product, none)
+      var behind = with Flash = edit flash { model.product.open(model.version) }
+      flash.bad_bit = bit
+      with Flash = take flash {
+        perform(model, put)
+        expect behind.scrub() fails :stale
+        expect model.after(put).is_stored()
       }
     }
   })
