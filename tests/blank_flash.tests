@@ -107,3 +107,49 @@ test "after a torn put, a bad bit doesn't let a stale store scrub another's reco
   expect first.scrub() fails :stale
   expect open_1().ids() == [103, 105]
 }
+
+// Flips the bit back, unless its sector has been erased since.
+fn heal(edit chip: SimulatedFlash, address: Int) {
+  if chip.bytes[address] == 0xfe and chip.bytes[address + 1] == 0xff { chip.flip_bit(address) }
+}
+
+// Saves 201 to 400 past a bad bit, and expects all of the records before and after it heals.
+fn expect_saves_past(take chip: SimulatedFlash, address: Int, is_batch: Bool) {
+  var expected = with Flash = edit chip { records_in(open_1()) }
+  for id in 201..=400 { expected[u64(id)] = okafor }
+  chip.flip_bit(address)
+  with Flash = edit chip {
+    var store = open_1()
+    if is_batch {
+      store.apply(put_all(201, 400, okafor))
+    } else {
+      for id in 201..=400 { store.put(u64(id), okafor) }
+    }
+
+    expect records_in(open_1()) == expected
+  }
+
+  heal(edit chip, address)
+  with Flash = take chip { expect records_in(open_1()) == expected }
+}
+
+test "a bad bit where the first entry would go loses nothing when it heals" {
+  expect_saves_past(example.started_chip(), 34 * 4096, false)
+}
+
+test "a bad bit anywhere in the way of later entries loses nothing, before or after it heals" {
+  set_time_limit(120s)
+  var chip = example.started_chip()
+  with Flash = edit chip {
+    var store = open_1()
+    store.put(101, first_bag("NAIR/ARJUN", 18))
+  }
+
+  // An entry takes 40 bytes, so this tries each one, and each sector's last 16 bytes.
+  is_batch = each(false, true)
+  for sector in 34..37 {
+    for offset in (if sector == 34 { 40 } else { 0 })..4096 by 40 {
+      expect_saves_past(chip, sector * 4096 + offset, is_batch)
+    }
+  }
+}
