@@ -2,10 +2,14 @@
 // the plain map of power_cuts.tests, which knows nothing of them.
 import crc
 import random
+import rollback
 import rollback/flash { Flash, FlashFault, Geometry }
 import rollback/simulated { SimulatedFlash }
+import ./interrupted { any_story, interruptions, rejected_trial, stored_records }
 import ./kiosk { tears }
-import ./power_cuts { Action, Model, chip_shapes, cut_short, perform, random_action, restart }
+import ./power_cuts {
+  Action, Model, chip_shapes, cut_short, perform, perform_on, puts, random_action, restart,
+}
 import ./products { Product, Update }
 
 data Bit { address: Int, mask: u8 }
@@ -80,12 +84,17 @@ fn blank_cells(chip: [u8], models: [Model]) -> List<(Int, Bool)> {
   found
 }
 
-// A bit in each cell at the edge of a log, and in a few of the other blank ones.
+// A bit in each cell at the edge of a log, and in a few of the other blank ones. It's either the
+// first, or the flag that follows a tear, which is read even in a broken cell.
 fn bits_to_try(edit rng: random.Rng, chip: [u8], models: [Model]) -> List<Bit> {
   cells = blank_cells(chip, models)
   var bits = List<Bit>()
   for (address, is_at_edge) in cells {
-    if is_at_edge or rng.below(cells.size) < 3 { bits.push(Bit { address, mask: 1 }) }
+    if not is_at_edge and rng.below(cells.size) >= 3 { continue }
+    is_flag = rng.below(2) == 0
+    bits.push(
+      if is_flag { Bit { address: address + 12, mask: 2 } } else { Bit { address, mask: 1 } }
+    )
   }
 
   bits
@@ -162,4 +171,96 @@ test "a store that has missed a write is stale, whatever bit went bad in between
       }
     }
   })
+}
+
+// A bit may go bad if none is, and one that is may heal.
+fn WornFlash.age(edit self, edit rng: random.Rng, models: [Model]) {
+  if rng.below(3) > 0 { return }
+  if @bad_bit.take() is none {
+    @bad_bit = rng.choice(bits_to_try(edit rng, @chip.bytes, models))
+  }
+}
+
+// Takes random actions with one open store, until the power fails or a restart is due. Another
+// store is opened before each, and has to see if it has missed a put.
+fn serve(edit rng: random.Rng, edit flash: WornFlash, edit models: List<Model>) {
+  started = models[0]
+  var store = with Flash = edit flash { started.product.open(started.version) }
+  loop {
+    action = random_action(edit rng, models[0])
+    if action is :restart { return }
+    if not models[0].allows(action) { continue }
+
+    flash.age(edit rng, models)
+    var other = with Flash = edit flash { started.product.open(started.version) }
+    flash.age(edit rng, models)
+    done = models.map(model => model.after(action))
+    with Flash = edit flash { perform_on(edit store, started, action) } catch :power_lost {
+      models.extend(done)
+      return
+    }
+
+    models = done
+    if action is :install | :reject { return }
+    flash.age(edit rng, models)
+    with Flash = edit flash {
+      expect models[0].is_stored()
+      if action is :put(id, _) { expect other.get(id) fails :stale }
+    }
+  }
+}
+
+test "a long life with power cuts, in which blank bits go bad and heal between calls" (seed: u32) {
+  set_time_limit(120s)
+  var rng = random.new(seed)
+  var models: List<Model> = [random_kiosk(edit rng)]
+  product = models[0].product
+  var flash = worn(product.provisioned_chip(), product, none)
+  for _ in 0..20 {
+    flash.chip.cut_power(rng.below(40), tears[rng.below(tears.size)])
+    serve(edit rng, edit flash, edit models)
+    flash.chip.restore_power()
+    flash.age(edit rng, models)
+    with Flash = edit flash { models = restart(models) }
+  }
+}
+
+// Returns what the old release has once the trial is given up.
+fn records_without_manifest(edit flash: WornFlash, trial: Model) -> interrupted.Records {
+  flash.chip = interrupted.lose_trial_manifest(flash.chip)
+  with Flash = edit flash {
+    expect rollback.boot(:skip).status == :trial_changes_lost
+    stored_records(trial.product, :skip)
+  }
+}
+
+test "wherever a fallback was cut, no bad bit changes what giving the trial up leaves" {
+  set_time_limit(120s)
+  var rng = random.new(1)
+  (rejected, trial) = rejected_trial(any_story())
+  for chip in interruptions(rejected, trial) + [rejected] {
+    var sound = worn(chip, trial.product, none)
+    expected = records_without_manifest(edit sound, trial)
+    for bit in bits_to_try(edit rng, chip.bytes, [trial]) {
+      var flash = worn(chip, trial.product, bit)
+      expect records_without_manifest(edit flash, trial) == expected
+    }
+  }
+}
+
+test "no bad bit makes a scrub rewrite the old log, which giving the trial up would show" {
+  var rng = random.new(1)
+  product = each(products.steady, products.growing, products.shrinking, products.tiny)
+  var chip = product.provisioned_chip()
+  trial = with Flash = edit chip {
+    interrupted.play(Model { product }, puts(0, each(0, 3, 4)) + power_cuts.update + puts(10, 2))
+  }
+
+  var sound = worn(chip, product, none)
+  expected = records_without_manifest(edit sound, trial)
+  for bit in bits_to_try(edit rng, chip.bytes, [trial]) {
+    var flash = worn(chip, product, bit)
+    with Flash = edit flash { perform(trial, :scrub) }
+    expect records_without_manifest(edit flash, trial) == expected
+  }
 }

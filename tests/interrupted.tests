@@ -9,7 +9,7 @@ import ./power_cuts { Action, Model, every_cut, expect_scrubs, perform, puts, re
 import ./products { Product }
 
 // What's done before the switch, and during the trial.
-type Story { before: List<Action>, during: List<Action> }
+pub type Story { before: List<Action>, during: List<Action> }
 
 // In these, a fallback adds to the old log.
 fn adding_story() -> Story {
@@ -32,11 +32,11 @@ fn rewriting_story() -> Story {
   )
 }
 
-fn any_story() -> Story {
+pub fn any_story() -> Story {
   if each(false, true) { rewriting_story() } else { adding_story() }
 }
 
-fn play(take model: Model, actions: [Action]) -> Model {
+pub fn play(take model: Model, actions: [Action]) -> Model {
   for action in actions {
     perform(model, action)
     model = model.after(action)
@@ -46,7 +46,7 @@ fn play(take model: Model, actions: [Action]) -> Model {
 }
 
 // The model is of the trial, just before the reject.
-fn rejected_trial(story: Story) -> (SimulatedFlash, Model) {
+pub fn rejected_trial(story: Story) -> (SimulatedFlash, Model) {
   product = each(products.steady, products.growing, products.shrinking, products.tiny)
   var chip = product.provisioned_chip()
   trial = with Flash = edit chip {
@@ -64,7 +64,7 @@ fn has_fallen_back(chip: SimulatedFlash) -> Bool {
 }
 
 // Every state that one power cut can leave before the old release is selected.
-fn interruptions(chip: SimulatedFlash, trial: Model) -> List<SimulatedFlash> {
+pub fn interruptions(chip: SimulatedFlash, trial: Model) -> List<SimulatedFlash> {
   every_cut(chip, trial, :restart).filter(cut => not has_fallen_back(cut))
 }
 
@@ -157,7 +157,7 @@ test "wherever a fallback is cut, a plain start gives up nothing for a lost mani
 }
 
 // Records in the old release's layout.
-type Records = Map<u64, List<Value>>
+pub type Records = Map<u64, List<Value>>
 
 fn records_after(product: Product, actions: [Action]) -> Records {
   var model = Model { product }
@@ -165,13 +165,13 @@ fn records_after(product: Product, actions: [Action]) -> Records {
   Map.of(model.bags.keys(), id => (id, product.bag(1, model.bags[id])))
 }
 
-fn stored_records(product: Product, on_damage: OnDamage = :stop) -> Records {
+pub fn stored_records(product: Product, on_damage: OnDamage = :stop) -> Records {
   var store = product.open(1, on_damage), records = Records()
   for id in store.ids() { records[id] = store.get(id) else panic("{id} is listed") }
   records
 }
 
-fn lose_trial_manifest(take chip: SimulatedFlash) -> SimulatedFlash {
+pub fn lose_trial_manifest(take chip: SimulatedFlash) -> SimulatedFlash {
   for address in manifest_addresses(chip.bytes, "second image") { chip.flip_bit(address) }
   chip
 }

@@ -113,7 +113,7 @@ pub fn perform(model: Model, action: Action) {
   }
 }
 
-fn perform_on(edit store: Store, model: Model, action: Action) {
+pub fn perform_on(edit store: Store, model: Model, action: Action) {
   match action {
     :put(id, number) => store.put(id, model.product.bag(model.version, number))
     :remove(id) => store.remove(id)
