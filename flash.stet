@@ -53,6 +53,17 @@ internal fn is_erased(bytes: [u8]) -> Bool {
   common == erased
 }
 
+// Says whether the bytes are erased, apart from at most one bad bit.
+internal fn is_nearly_erased(bytes: [u8]) -> Bool {
+  var bad_bits = 0
+  for byte in bytes {
+    bad_bits += (byte ^ erased).count_ones()
+    if bad_bits > 1 { return false }
+  }
+
+  true
+}
+
 // Says whether that part of the chip reads as erased.
 internal fn is_blank(address: Int, size: Size) -> Bool {
   var buffer = [erased; max_write_size]

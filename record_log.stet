@@ -5,6 +5,9 @@
 // never has to be erased all at once. Two sectors after the one that's being filled are always
 // erased first, so that a bad bit in one of them can't join an earlier log to this one.
 //
+// An unused cell may have a bad bit, which may later read well again. So the log is read as if that
+// cell were blank, and nothing is written in it or hidden behind it. A store compacts instead.
+//
 // A batch of changes has to appear all at once, even to a version of the package that knows nothing
 // of batches. So it relies only on how every version reads a log: a blank cell hides the rest of
 // its sector, one at a sector's start hides the rest of the log, and a torn cell is passed over.
@@ -17,7 +20,7 @@
 // are spacers, which read as torn.
 import crc
 import ./failures { Damaged, OnDamage, Refused }
-import ./flash { Flash, Geometry, is_erased }
+import ./flash { Flash, Geometry, is_erased, is_nearly_erased }
 
 // A cell has a CRC-32C of the rest of it, these parts, and then zeros up to the chip's write size.
 const id_offset = 4
@@ -108,6 +111,9 @@ pub type RecordLog {
   // The next two sectors to be started aren't blank, so they have to be erased. An interrupted
   // batch leaves cells there, and earlier versions of the package only erased the first.
   has_leftovers: Bool = false,
+  // The log goes on past a cell that has only one zero bit. If that heals, it may hide what
+  // follows.
+  pub readonly has_weak_cell: Bool = false,
   // The bytes of the cells that were added since the last flush, which are all in one sector.
   unsaved: List<u8> = [],
   // The cell that was read last.
@@ -185,11 +191,7 @@ pub fn RecordLog.is_full(self) -> Bool { @end >= @room_after(0) }
 pub fn RecordLog.capacity(self) -> Int { @bank.sector_count / 2 * @cells_per_sector }
 
 // Says whether the log on the flash still ends where this one does.
-pub fn RecordLog.is_current(edit self) -> Bool {
-  if @is_full() { return true }
-  Flash.read(@address(@end), edit @loaded)
-  is_erased(@loaded)
-}
+pub fn RecordLog.is_current(edit self) -> Bool { @is_full() or @is_unused(@end) }
 
 pub fn RecordLog.used_sectors(self) -> Size {
   claim @end <= result * @cells_per_sector
@@ -207,6 +209,32 @@ fn RecordLog.address(self, cell: Int) -> Int {
   sector * @bank.geometry.sector_size + cell % @cells_per_sector * @cell_size
 }
 
+// Loads a cell, and says whether it counts as blank.
+fn RecordLog.is_unused(edit self, cell: Int) -> Bool {
+  Flash.read(@address(cell), edit @loaded)
+  is_nearly_erased(@loaded) and (is_erased(@loaded) or not @goes_on_after(cell))
+}
+
+// Says whether the log was written on past a cell, as if that were torn. Earlier versions of the
+// package did so for a bad bit, and a tear may clear only one bit of a gate.
+fn RecordLog.goes_on_after(self, cell: Int) -> Bool {
+  var next = cell + 1, bytes = List.filled(@cell_size, u8(0))
+  while next < @room_after(0) {
+    Flash.read(@address(next), edit bytes)
+    if follows_tear(bytes) is some(answer) { return answer }
+    if is_erased(bytes) and next % @cells_per_sector == 0 { return false }
+    next = if is_erased(bytes) { next.round_up(@cells_per_sector) } else { next + 1 }
+  }
+
+  false
+}
+
+// Returns none if the cell's flags were never written, though one of them may have gone bad.
+fn follows_tear(cell: [u8]) -> Bool? {
+  if is_nearly_erased(cell[flags_offset..record_offset]) { return none }
+  (cell[flags_offset] & after_tear_flag) != 0
+}
+
 // Visits the changes from a cell on, oldest first, and finds the end of the log. It passes over a
 // cell that a power cut has torn.
 pub fn RecordLog.scan(edit self, from: Cell, on_damage: OnDamage, visit: fn(Entry)) {
@@ -215,24 +243,26 @@ pub fn RecordLog.scan(edit self, from: Cell, on_damage: OnDamage, visit: fn(Entr
   @unsaved.clear()
   @may_end_torn = false
   @has_leftovers = false
+  @has_weak_cell = false
   while cell < @room_after(0) {
-    Flash.read(@address(cell), edit @loaded)
+    is_unused = @is_unused(cell)
     is_whole = is_sealed(@loaded)
     if not is_whole and cell < @whole_cells and on_damage is :stop { fail Damaged.records }
 
-    if is_erased(@loaded) {
+    if is_unused {
       if cell % @cells_per_sector == 0 { return }
       cell = cell.round_up(@cells_per_sector)  // `restart_at` leaves such a gap.
       continue
     }
 
-    flags = @loaded[flags_offset]
-    follows_damage = @may_end_torn and (flags & after_tear_flag) == 0
+    follows_damage = @may_end_torn and follows_tear(@loaded) == false
     if follows_damage and on_damage is :stop { fail Damaged.records }
 
     if is_whole {
-      is_removal = (flags & removal_flag) != 0
+      is_removal = (@loaded[flags_offset] & removal_flag) != 0
       visit(Entry { cell: Cell(cell), id: @loaded.load_le64(id_offset), is_removal })
+    } else if is_nearly_erased(@loaded) {
+      @has_weak_cell = true
     }
 
     cell += 1
@@ -274,7 +304,7 @@ pub fn RecordLog.last_sector_has_leftovers(edit self) -> Bool {
 }
 
 // Says whether the log's sectors have nothing but removals and the records of that index, with no
-// gap between them.
+// gap between them. A lone bad bit in what a sector has left over doesn't count.
 pub fn RecordLog.has_only(edit self, cells: Map<u64, Cell>) -> Bool {
   sector_size = @bank.geometry.sector_size
   for cell in 0..@end {
@@ -284,9 +314,11 @@ pub fn RecordLog.has_only(edit self, cells: Map<u64, Cell>) -> Bool {
     if not is_sealed(@loaded) or not (is_removal or is_latest) { return false }
 
     used_cells = Int(cell) % @cells_per_sector + 1
-    if used_cells == @cells_per_sector or cell + 1 == @end {
-      unused_size = sector_size - used_cells * @cell_size
-      if not flash.is_blank(@address(cell) + @cell_size, unused_size) { return false }
+    unused_size = sector_size - used_cells * @cell_size
+    if unused_size > 0 and (used_cells == @cells_per_sector or cell + 1 == @end) {
+      var unused = List.filled(unused_size, u8(0))
+      Flash.read(@address(cell) + @cell_size, edit unused)
+      if not is_nearly_erased(unused) { return false }
     }
   }
 
@@ -351,12 +383,11 @@ pub fn RecordLog.trim(edit self, kept_sectors: Size, on_damage: OnDamage) {
 }
 
 // Says whether filling a blank cell of the sector would bring later ones into the log. With
-// `:skip`, a broken one doesn't count, so one bad bit in unused space doesn't cost a sector.
+// `:skip`, a broken one doesn't count, so damage to unused space doesn't cost a sector.
 fn RecordLog.hides_cells(edit self, sector: Int, on_damage: OnDamage) -> Bool {
   var follows_blank = false
   for cell in sector * @cells_per_sector..(sector + 1) * @cells_per_sector {
-    Flash.read(@address(cell), edit @loaded)
-    if is_erased(@loaded) {
+    if @is_unused(cell) {
       follows_blank = true
     } else if follows_blank and (on_damage is :stop or is_sealed(@loaded)) {
       return true
@@ -364,6 +395,29 @@ fn RecordLog.hides_cells(edit self, sector: Int, on_damage: OnDamage) -> Bool {
   }
 
   false
+}
+
+// Says whether there's room for one more cell, with no bad bit in the way.
+pub fn RecordLog.can_add(edit self) -> Bool { not @is_full() and @can_write(@end, 1) }
+
+// The same, for a batch's notice, and for the cells from its gate on.
+pub fn RecordLog.can_save(edit self, changes: Changes) -> Bool {
+  @has_room_for(changes)
+    and @can_write(@end, 1)
+    and @can_write(@gate_for(changes), changes.size + 2)
+}
+
+fn RecordLog.can_write(edit self, first: Int, count: Int) -> Bool {
+  if @has_weak_cell { return false }
+
+  // The write itself clears the sectors from this one on, before it reaches them.
+  first_cleared = @used_sectors() + if @has_leftovers { 0 } else { 2 }
+  for cell in first..min(first + count, first_cleared * @cells_per_sector) {
+    Flash.read(@address(cell), edit @loaded)
+    if not is_erased(@loaded) { return false }
+  }
+
+  true
 }
 
 // Adds a record, or with none its removal. It may not be on the flash until `flush` returns.

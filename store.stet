@@ -192,7 +192,7 @@ pub fn Store.put(edit self, id: u64, values: [Value])
   @encode(values) catch Misfit(misfit) { fail Refused.cannot_carry_back(misfit.field) }
   if @size() >= @capacity() and not @has(id) { fail Refused.full }
 
-  if @log.is_full() { @compact() }
+  if not @log.can_add() { @compact() }
   cell = @log.add(id, @scratch)
   @log.flush()
   @cells[id] = cell
@@ -228,7 +228,7 @@ pub fn Store.remove(edit self, id: u64) -> ignorable Bool fails Damaged | FlashF
   @check_way_back()
   if not @has(id) { return false }
 
-  if @log.is_full() { @compact() }
+  if not @log.can_add() { @compact() }
   @log.add(id, none)
   @log.flush()
   @cells.swap_remove(id)
@@ -334,7 +334,7 @@ fn Store.save(edit self, changes: Changes) {
     (old self).may_change((old @partition).geometry.sector_of(address, bytes.size))
   }
 
-  if @log.has_room_for(changes) { @append(changes) } else { @compact(changes) }
+  if @log.can_save(changes) { @append(changes) } else { @compact(changes) }
   if @is_on_trial() {
     for id, record in changes {
       if record is none { @removed.add(id) }
@@ -410,8 +410,11 @@ pub fn Store.install(edit self, release: Release, starts: Starts = 3)
   @migrate(edit conversion, edit next_log)
 
   // Leave room to carry a whole store's worth of changes back. And a boot loader that gives the
-  // trial up may discard a last sector that has leftovers, taking them for a torn fallback's.
-  if @log.room_after(@log.used_sectors()) < @log.capacity() or @log.last_sector_has_leftovers() {
+  // trial up may discard a last sector that has leftovers, taking them for a torn fallback's. A
+  // weak cell could hide all that a fallback adds.
+  if @log.room_after(@log.used_sectors()) < @log.capacity()
+      or @log.last_sector_has_leftovers()
+      or @log.has_weak_cell {
     @compact()
   }
 

@@ -3,7 +3,7 @@ import rollback { Release }
 import rollback/flash { Flash }
 import rollback/layout { Field, Value, number }
 import rollback/migration { Step }
-import rollback/simulated { SimulatedFlash }
+import rollback/simulated { SimulatedFlash, Usage }
 import rollback/store { Change, Store }
 import ./batch_cuts { records_named, trial_records }
 import ./batches { fall_back, put_all, records_in }
@@ -152,4 +152,106 @@ test "a bad bit anywhere in the way of later entries loses nothing, before or af
       expect_saves_past(chip, sector * 4096 + offset, is_batch)
     }
   }
+}
+
+// Earlier versions took a bad bit for a torn write, and went on after it. So this tears a put,
+// saves 201 to 400, and then leaves one bit of the torn entry.
+fn written_past_bad_bit(address: Int) -> SimulatedFlash {
+  var chip = example.started_chip()
+  var store = with Flash = edit chip { open_1() }
+  with Flash = edit chip {
+    for _ in 0..address % 4096 / 40 { store.put(201, okafor) }
+  }
+
+  chip.cut_power(if address % 4096 == 0 { 1 } else { 0 })
+  with Flash = edit chip { expect store.put(104, okafor) fails :power_lost }
+  chip.restore_power()
+  with Flash = edit chip {
+    store = open_1()
+    for id in 201..=400 { store.put(u64(id), okafor) }
+  }
+
+  var sector = copy chip.bytes.chunk(34, 4096)
+  sector[address % 4096..][..40].fill(0xff)
+  with Flash = edit chip {
+    Flash.erase(34)
+    Flash.program(34 * 4096, sector)
+  }
+
+  chip.flip_bit(address)
+  chip
+}
+
+test "a log that an earlier version wrote past a bad bit opens, and is safe once it's written to" {
+  address = 34 * 4096 + each(0, 1, 101) * 40
+  var chip = written_past_bad_bit(address)
+  all = records_named(201, 400, "OKAFOR/EMEKA", 25)
+  how = each("put", "batch", "scrub", "trial")
+  with Flash = edit chip {
+    expect records_in(open_1()) == all
+    var store = open_1()
+    match how {
+      "put" => store.put(201, okafor)
+      "batch" => store.apply(put_all(201, 202, okafor))
+      "scrub" => store.scrub()
+      else => _ = start_trial()
+    }
+  }
+
+  heal(edit chip, address)
+  with Flash = take chip {
+    expect all == if how == "trial" { fall_back() } else { records_in(open_1()) }
+  }
+}
+
+test "a bad bit that brings in an interrupted batch loses no later put when it heals" {
+  var chip = example.started_chip()
+  var store = with Flash = edit chip { store_with_lee() }
+  chip.cut_power(2, :nothing)
+  with Flash = edit chip {
+    expect store.apply(put_all(201, 202, okafor)) fails :power_lost
+  }
+
+  chip.restore_power()
+
+  gate = 34 * 4096 + 2 * 40
+  chip.flip_bit(gate)
+  with Flash = edit chip {
+    store = open_1()
+    store.put(105, okafor)
+  }
+
+  heal(edit chip, gate)
+  with Flash = take chip { expect open_1().ids() == [103, 105, 201, 202] }
+}
+
+test "a bad bit brings back nothing that a fallback wrote before it was called off" {
+  _ = store_with_lee()
+  var store = start_trial()
+  store.apply(put_all(201, 500, second_bag("OKAFOR", "EMEKA", 25)))
+  rollback.reject()
+  Flash.cut_power(6)
+  expect rollback.boot() fails :power_lost
+  Flash.restore_power()
+  Flash.flip_bit(kiosk.image_address(Flash.bytes, "old code"))
+  expect rollback.boot().status == :on_trial
+
+  store = open_2()
+  store.apply(batches.remove_all(201, 500))
+  for _ in 0..3000 { store.put(104, second_bag("KIM", "SOO", 5)) }  // That compacts the log.
+  Flash.flip_bit(each(35, 36) * 4096)
+  store.scrub()
+  expect not Flash.bytes.contains("OKAFOR") and open_2().ids() == [103, 104]
+}
+
+test "a bad bit costs one compaction, once the log reaches it" {
+  var store = store_with_lee()
+  Flash.flip_bit(34 * 4096 + 10 * 40)
+  Flash.usage = Usage {}
+  for id in 1..10 { store.put(u64(id), okafor) }
+  expect Flash.usage.bytes_programmed == 9 * 40
+  for id in 10..100 { store.put(u64(id), okafor) }
+
+  // That's the puts, the ten records before the bad bit, and the two copies of the boot record.
+  expect Flash.usage.bytes_programmed == 99 * 40 + 10 * 40 + 2 * 256
 }
