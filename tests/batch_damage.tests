@@ -26,7 +26,7 @@ const geometry = Geometry { sector_size: 256, sector_count: 22 }
 const first_bank = 4 * 256
 const banks_end = 12 * 256
 
-fn damage(edit chip: SimulatedFlash, address: Int, bits: u8) {
+pub fn damage(edit chip: SimulatedFlash, address: Int, bits: u8) {
   var contents = copy chip.bytes.chunk(address / 256, 256)
   contents[address % 256] ^= bits
   with Flash = edit chip {

@@ -1,9 +1,14 @@
 // A bit of the old release's log that reads wrong during a trial.
 import rollback
 import rollback/flash { Flash }
+import rollback/simulated { SimulatedFlash }
+import ./batch_damage { damage }
 import ./batches { fall_back }
 import ./example { open_1, open_2 }
+import ./interrupted { play }
 import ./kiosk { first_bag, second_bag }
+import ./power_cuts { Action, Model, puts, removals, update }
+import ./products { Product }
 
 test "a bit of the old log that reads wrong for a while doesn't undo a trial's removal"
     with Flash = example.started_chip() {
@@ -26,4 +31,46 @@ test "a bit of the old log that reads wrong for a while doesn't undo a trial's r
 
   expect fall_back()
     == Map.of_pairs([(102, first_bag("SANTOS/LIZA", 30)), (104, first_bag("KIM/SOO", 5))])
+}
+
+// A sector holds nine records of the first release, and a bank has six sectors.
+const product = Product { update: :split_name, write_size: 1, bank_sectors: 6 }
+const old_bank = 4 * 256
+
+// In each of these, the old release ends with ids 0 to 5, apart from any that it removes.
+fn old_story() -> List<Action> {
+  each(
+    puts(0, 6),
+    puts(1, 5) + puts(0, 1) + puts(5, 1),
+    puts(0, 6) + removals(0, 1),
+    puts(0, 2) + removals(0, 1) + puts(2, 4),
+    puts(1, 4) + [:apply(puts(5, 1) + puts(0, 1))],
+  )
+}
+
+type Timing = heals | stays_bad | goes_bad_later
+
+test "no bad bit in the old log makes a fallback bring back a record that the trial removed" {
+  set_time_limit(120s)
+  var chip = product.provisioned_chip()
+  removing = puts(0, 1) + each(removals(0, 1), [:apply(removals(0, 1) + removals(5, 1))])
+  trial = with Flash = edit chip { play(Model { product }, old_story() + update + removing) }
+  timing = each(Timing.all)
+  for address in old_bank..old_bank + 2 * 256 {
+    if chip.bytes[address] == 0xff { continue }
+    bit = u8(1) << (address % 7)
+    var worn = copy chip
+    if timing is not :goes_bad_later { damage(edit worn, address, bit) }
+    with Flash = edit worn {
+      var store = product.open(2)
+      for _ in 0..40 { store.put(1, product.bag(2, 9)) }  // That compacts the log.
+    }
+
+    if timing is not :stays_bad { damage(edit worn, address, bit) }
+    with Flash = take worn {
+      restored = play(trial.after(:put(1, 9)), [:reject, :restart])
+      expect product.open(1, :skip).ids().all(id => restored.bags.has(id))
+      expect timing is not :heals or restored.is_stored()
+    }
+  }
 }
