@@ -55,6 +55,11 @@ fn Fallback.convert_saved(edit self, record: [u8]) {
 // there is for that release to report, and shouldn't stop the trial.
 pub fn Fallback.old_ids(edit self) -> List<u64> { @old_log.index(:skip).keys() }
 
+// Of the ids that a trial has removed, these are the ones that a fallback has to remove too.
+pub fn Fallback.must_remove(edit self, ids: Set<u64>, trial: Trial) -> Set<u64> {
+  @old_log.may_have(trial.kept_sectors, ids)
+}
+
 // Says whether the old log's kept sectors have no values but those of the trial's records, which
 // are in those cells of its log.
 pub fn Fallback.has_only(
@@ -177,9 +182,8 @@ pub fn give_up_changes(partition: Partition, record: BootRecord, trial: Trial) -
   boot_record.commit(restored).record
 }
 
-// Takes what an unfinished fallback added out of the old log, so that the trial can go on. A
-// compaction reads that log for the records at the switch, and would drop a removal that seemed to
-// be there already.
+// Takes what an unfinished fallback added out of the old log, so that the trial can go on. A scrub
+// reads that log for the records at the switch, and so does an earlier version's compaction.
 pub fn undo(partition: Partition, trial: Trial) {
   require trial.kept_sectors < partition.records_of(trial.previous).sector_count
 

@@ -291,6 +291,30 @@ pub fn RecordLog.removals(edit self, from: Cell, on_damage: OnDamage) -> Set<u64
   ids
 }
 
+// Returns those of the ids that the first sectors may have a record for, whichever bit reads wrong,
+// now or later. So a removal doesn't rule an id out, and a broken cell's may be off by one bit.
+pub fn RecordLog.may_have(edit self, sectors: Size, ids: Set<u64>) -> Set<u64> {
+  var found = Set<u64>()
+  for sector in 0..sectors {
+    for cell in sector * @cells_per_sector..(sector + 1) * @cells_per_sector {
+      if @is_unused(cell) { break }
+      is_whole = is_sealed(@loaded)
+      is_removal = (@loaded[flags_offset] & removal_flag) != 0
+      if (if is_whole { is_removal } else { is_spacer(@loaded) }) { continue }
+
+      id = @loaded.load_le64(id_offset)
+      if ids.has(id) { found.add(id) }
+      if is_whole { continue }
+      for bit in 0..64 {
+        near = id ^ (u64(1) << bit)
+        if ids.has(near) { found.add(near) }
+      }
+    }
+  }
+
+  found
+}
+
 // Makes the log safe to add to after a scan, by keeping clear of whatever is past its end.
 pub fn RecordLog.avoid_leftovers(edit self) {
   if @last_sector_has_leftovers() { @end = Cell(@used_sectors() * @cells_per_sector) }
@@ -335,6 +359,8 @@ pub fn RecordLog.load(edit self, cell: Cell) -> edit [u8] fails flash.FlashFault
 fn checksum(cell: [u8]) -> u32 { crc.crc32c(0, cell[id_offset..]) }
 
 fn is_sealed(cell: [u8]) -> Bool { cell.load_le32(0) == checksum(cell) }
+
+fn is_spacer(cell: [u8]) -> Bool { cell.load_le32(0) == ~checksum(cell) }
 
 // The last cell in these bytes is whole, and has that id with that record, or with none its
 // removal.

@@ -698,13 +698,16 @@ fn Store.copy_with_journal(
   claim never fails Refused.cannot_carry_back(_)
 
   edit way_back = @way_back else panic("a trial has a way back")
-  old_ids: List<u64> = if trial.kept_sectors == 0 { [] } else { way_back.old_ids() }
+  var gone = @removed.filter(id => not @cells.has(id))
+  for id, change in changes {
+    if change is none { gone.add(id) }
+  }
+
+  var removed = way_back.must_remove(gone, trial)
 
   // The store may go on without the changes after a fault, so they don't count here yet.
-  @removed = Set.of(old_ids.filter(id => @removed.has(id) and not @cells.has(id)))
-  removed = old_ids.filter(id => {
-    if changes.get(id) is some(change) { change is none } else { @removed.has(id) }
-  })
+  @removed.retain(id => removed.has(id) and not @cells.has(id))
+  removed.retain(id => changes.get(id) is not some(some(_)))
 
   // Once the removals outnumber the unchanged records, those are the cheaper ones to carry back.
   // This also keeps removals from taking more than a quarter of the bank.

@@ -74,3 +74,33 @@ test "no bad bit in the old log makes a fallback bring back a record that the tr
     }
   }
 }
+
+test "a compaction still drops other removals, even if the old log has a tear and a batch" {
+  var chip = example.started_chip()
+  var store = with Flash = edit chip { open_1() }
+  with Flash = edit chip {
+    store.apply(batches.put_all(5001, 5003, first_bag("LEE/MIN", 20)))
+  }
+
+  chip.cut_power(0)
+  with Flash = edit chip {
+    expect store.put(6000, first_bag("LEE/MIN", 20)) fails :power_lost
+  }
+
+  chip.restore_power()
+
+  with Flash = take chip {
+    store = open_1()
+    store.install(example.release_2())
+    store = open_2()
+    for id in 0..1000 { store.put(u64(id), second_bag("KIM", "SOO", 5)) }
+    for id in 0..1000 { store.remove(u64(id)) }
+    for _ in 0..1000 { store.put(5001, second_bag("KIM", "SOO", 5)) }  // That compacts the log.
+    rollback.reject()
+
+    // That's one entry, and the two copies of the boot record.
+    before = Flash.usage.bytes_programmed
+    _ = rollback.boot()
+    expect Flash.usage.bytes_programmed - before == 40 + 2 * 256
+  }
+}
