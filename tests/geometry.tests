@@ -99,6 +99,31 @@ test "a chip isn't provisioned again, or written to, with another geometry" {
   }
 }
 
+test "a chip whose first copy is torn or damaged isn't provisioned with another sector size"
+    with Flash = example.started_chip() {
+  var store = example.open_1()
+  store.put(101, kiosk.first_bag("NAIR/ARJUN", 18))
+  if each(none, 0, 1) is some(after) {
+    store.install(example.release_2())
+    _ = rollback.boot()
+    store = example.open_2()
+    Flash.cut_power(after)
+    expect store.confirm() fails :power_lost
+    Flash.restore_power()
+  } else {
+    Flash.flip_bit(20)
+  }
+
+  shape = Geometry { sector_size: 8192, sector_count: 128 }
+  mistaken = MistakenFlash { contents: Flash.bytes, shape }
+  with Flash = mistaken {
+    expect rollback.provision(example.release_1(), 128 * 1024) fails :already_provisioned
+  }
+
+  store = if rollback.boot().version == 1 { example.open_1() } else { example.open_2() }
+  expect store.ids() == [101]
+}
+
 test "the second copy is found even if its first byte looks erased"
     with Flash = kiosk.provisioned_chip() {
   var store = kiosk.open_first()
