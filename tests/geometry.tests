@@ -5,6 +5,8 @@ import rollback/simulated { SimulatedFlash }
 import rollback/store { Store }
 import ./example { fields_2 }
 import ./kiosk { tears }
+import ./products
+import ./saved_chip { saved_contents }
 
 // A driver with its own idea of the chip. A write or an erase fails the test.
 type MistakenFlash { contents: List<u8>, shape: Geometry }
@@ -61,6 +63,8 @@ fn chip_to_mend(geometry: Geometry) -> SimulatedFlash {
     }
   }
 
+  // The flash between the two copies may have a bad bit as well.
+  if geometry.sector_size > 256 and each(false, true) { chip.flip_bit(256) }
   chip
 }
 
@@ -72,6 +76,7 @@ test "any other geometry is refused without a write, even if the boot record nee
       for write_size in [1, 8] {
         shape = Geometry { sector_size, sector_count, write_size }
         if shape != right { expect_refusals(chip, shape) }
+        expect_no_provision(chip.bytes, shape)
       }
     }
   }
@@ -92,10 +97,37 @@ fn expect_refusals(chip: SimulatedFlash, shape: Geometry) {
   }
 }
 
+fn expect_no_provision(contents: [u8], shape: Geometry) {
+  with Flash = MistakenFlash { contents, shape } {
+    expect rollback.provision(kiosk.first_release(), kiosk.firmware_size) fails :already_provisioned
+  }
+}
+
 test "a chip isn't provisioned again, or written to, with another geometry" {
   contents = kiosk.provisioned_chip().bytes
-  with Flash = MistakenFlash { contents, shape: Geometry { ..kiosk.geometry, sector_size: 512 } } {
-    expect rollback.provision(kiosk.first_release(), kiosk.firmware_size) fails :already_provisioned
+  expect_no_provision(contents, Geometry { ..kiosk.geometry, sector_size: 512 })
+}
+
+test "a whole copy stops provision wherever it is, even one with no geometry recorded" {
+  page = each(kiosk.provisioned_chip().bytes, saved_contents())[..256]
+  background = each(u8(0), 0xff)
+  for address in 0..=1024 - 256 {
+    var contents = List.filled(1024, background)
+    contents[address..address + 256].copy_from(page)
+    expect_no_provision(contents, Geometry { sector_size: 512, sector_count: 2 })
+  }
+}
+
+test "what only has a copy's checksum doesn't stop provision" {
+  // Eight erased bytes and then zeros pass for one, and so does a log's entry of that size.
+  var chip = products.Product { update: :split_name, write_size: 256 }.provisioned_chip()
+  with Flash = take chip {
+    var store = kiosk.open_first()
+    store.put(1, kiosk.first_bag("NOOR", 7))
+    for sector in 0..3 { Flash.erase(sector) }
+    Flash.program(2 * 256, [0; 256])
+    rollback.provision(kiosk.first_release(), kiosk.firmware_size)
+    expect kiosk.open_first().size() == 0
   }
 }
 

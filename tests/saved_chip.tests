@@ -11,10 +11,14 @@ import ./kiosk { first_bag, second_bag }
 // The first release saved bags 1 and 2. The second is on trial, and has removed 2 and added 3.
 const saved: [u8] = embed "saved_chip.hex"
 
+pub fn saved_contents() -> List<u8> {
+  codec.from_hex(saved.replace("\n", "")) else panic("the file is in hex")
+}
+
 with Flash = SimulatedFlash.new(Geometry { sector_size: 256, sector_count: 14, write_size: 8 })
 
 test "a trial that the package's first version began goes on, and falls back" {
-  contents = codec.from_hex(saved.replace("\n", "")) else panic("the file is in hex")
+  contents = saved_contents()
   for sector in 0..14 { Flash.program(sector * 256, contents.chunk(sector, 256)) }
 
   expect rollback.boot().status == :on_trial
@@ -32,7 +36,7 @@ test "a trial that the package's first version began goes on, and falls back" {
 }
 
 test "a chip that has no geometry recorded isn't held to that of a later caller" {
-  var contents = codec.from_hex(saved.replace("\n", "")) else panic("the file is in hex")
+  var contents = saved_contents()
   for sector_count in [15, 14] {
     with Flash = SimulatedFlash.new(Geometry { sector_size: 256, sector_count, write_size: 8 }) {
       for sector in 0..14 { Flash.program(sector * 256, contents.chunk(sector, 256)) }
