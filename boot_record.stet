@@ -106,27 +106,57 @@ pub fn load() -> Committed? {
 
   pages = [first, second]
   page = try pages.first_where(is_whole)
-  var at = record_offset
-  record = try bytes.try_decode_at<BootRecord>(page, edit at)
+  record = try decode(page)
   _ = mend_copies(pages)
   Committed { record, sequence: page.load_le64(sequence_offset) }
 }
 
 // Says why `load` returned none. If the first copy is broken, a wrong sector size misses the
-// second. The flash between the two is blank, so that's around the next byte that isn't.
+// second.
 pub fn why_missing() -> Refused {
+  if find_copy() is some(page) and has_other_geometry(page) {
+    :wrong_geometry
+  } else {
+    :no_boot_record
+  }
+}
+
+// Unlike `load`, this mends nothing, and doesn't depend on the sector size.
+pub fn is_on_chip() -> Bool {
+  claim never uses Flash.program
+  claim never uses Flash.erase
+
+  find_copy() is not none
+}
+
+// Returns the first whole copy at any address. It has to decode too, since a log's entry has the
+// same kind of checksum.
+fn find_copy() -> Page? {
   chip = Flash.geometry()
-  last = chip.sector_size * chip.sector_count - copy_size
-  for address in copy_size..=last by copy_size {
-    offset = read_page(address).find_where(byte => byte != erased) else continue
-    for start in address + offset - record_offset..=min(address + offset, last) {
-      if has_other_geometry(read_page(start)) { return :wrong_geometry }
+  chip_size = chip.sector_size * chip.sector_count
+  var window = List.filled(copy_size, erased)
+  for address in 0..chip_size by copy_size {
+    // The window has the bytes from the last read, and then those from this one.
+    size = min(copy_size, chip_size - address)
+    window.grow_by(size, erased)
+    Flash.read(address, edit window[copy_size..])
+    if not flash.is_erased(window) {
+      for start in 1..=size {
+        var page: Page = [0; copy_size]
+        page.copy_from(window[start..start + copy_size])
+        if decode(page) is not none and is_whole(page) { return page }
+      }
     }
 
-    break
+    window.remove_range(0, size)
   }
 
-  :no_boot_record
+  none
+}
+
+fn decode(page: Page) -> BootRecord? {
+  var at = record_offset
+  bytes.try_decode_at<BootRecord>(page, edit at)
 }
 
 fn check_geometry(page: Page) {

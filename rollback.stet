@@ -19,9 +19,12 @@ pub type Release = firmware.Release
 // an image and its manifest, and the rest of the chip is for records.
 pub fn provision(release: Release, firmware_size: Size)
     fails Damaged | Refused | FlashFault | BadLayout uses Flash {
+  // The chip isn't touched until it has been searched for a boot record, and none was found.
+  claim before Flash.program { boot_record.is_on_chip returned false }
+  claim before Flash.erase { boot_record.is_on_chip returned false }
+
   layout.check_layout(release.fields)
-  is_provisioned = (boot_record.load() is not none) catch Refused.wrong_geometry { true }
-  if is_provisioned { fail Refused.already_provisioned }
+  if boot_record.is_on_chip() { fail Refused.already_provisioned }
   firmware_sectors = firmware_size.ceil_div(Flash.geometry().sector_size)
   partition = Partition.of_chip(firmware_sectors)
 
