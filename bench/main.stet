@@ -37,6 +37,7 @@ fn measure(take chip: SimulatedFlash, records: u64, writes: u64) {
     Store.open(1, fields_1)
   }
 
+  meter.report("provision")
   with Flash = edit meter.chip {
     for tag in 0..records { bags.put(tag, [:text("AL MANSURI/MARYAM"), :number(23)]) }
   }
