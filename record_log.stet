@@ -212,7 +212,7 @@ fn RecordLog.address(self, cell: Int) -> Int {
 // Loads a cell, and says whether it counts as blank.
 fn RecordLog.is_unused(edit self, cell: Int) -> Bool {
   Flash.read(@address(cell), edit @loaded)
-  is_nearly_erased(@loaded) and (is_erased(@loaded) or not @goes_on_after(cell))
+  is_erased(@loaded) or (is_nearly_erased(@loaded) and not @goes_on_after(cell))
 }
 
 // Says whether the log was written on past a cell, as if that were torn. Earlier versions of the
@@ -300,7 +300,7 @@ pub fn RecordLog.may_have(edit self, sectors: Size, ids: Set<u64>) -> Set<u64> {
       if @is_unused(cell) { break }
       is_whole = is_sealed(@loaded)
       is_removal = (@loaded[flags_offset] & removal_flag) != 0
-      if (if is_whole { is_removal } else { is_spacer(@loaded) }) { continue }
+      if (is_whole and is_removal) or (not is_whole and is_spacer(@loaded)) { continue }
 
       id = @loaded.load_le64(id_offset)
       if ids.has(id) { found.add(id) }
