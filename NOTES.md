@@ -1,12 +1,10 @@
 # Notes
 
 ## Open questions
-- The ticket has no case of `scrub` during a trial, when the old release's log has departed travelers
-  too. Should it be refused there? For now it works, by rewriting that log from the trial's records.
-  So a trial that then loses its manifest leaves the records as of that `scrub`, and not of the
-  switch.
-- Should `scrub` erase the old release's good copy of a record that a trial skipped as damaged? A
-  fallback would bring that back, so for now rule 2 wins, and it's refused as `trial_in_progress`.
+- Should a call read each sector again just before it writes there? Rule 16 is meant to hold whenever
+  a bit goes bad, but a call may only read a few more sectors than it used to. For now it checks or
+  erases each place once. So a bit that goes bad between that and the same call's write damages the
+  entry.
 
 ## Rules that must always hold
 1. Firmware never starts against records in another release's layout.
@@ -17,7 +15,7 @@
 5. Falling back costs only the changes made since the switch, however many records there are.
 6. No power cut leaves the kiosk without a release to start.
 7. Damage to one release's firmware during a trial or an unfinished fallback never stops
-   `boot(:skip)` from starting the other.
+   `boot(:skip)` from starting the other, so long as it reads as wrong bytes and not as a failed read.
 8. A trial's changes are only given up for a lost manifest if the caller passed `:skip`, and the
    caller is told.
 9. A call that's refused for its `Geometry` leaves every byte of the chip as it was.
@@ -30,6 +28,14 @@
     from a write that never took effect, or from an entry that was skipped as damaged.
 14. The store has the same records after `scrub` as before it, wherever the power fails.
 15. A `scrub` that's refused leaves every byte of the chip as it was.
+16. One bad bit in a bank's blank flash never changes what a call does to the records, or which
+    release starts, whether or not it heals. An erase is taken to mend it. There are two exceptions:
+    a store may refuse a call as `stale` if it then works after another `open`, and a bad bit in an
+    interrupted batch's own blank entry may bring that batch in. It needn't hold for an earlier version
+    of the package, or for a log that one wrote.
+17. A bad bit in the old log never makes a fallback bring back a record that the trial removed.
+18. `provision` never changes a chip where it can reach a whole copy of the boot record, whatever the
+    sector size.
 
 ## Other rules
 - A trial fails by `reject`, by using up its starts, or by damaged firmware. A start after a power
@@ -42,6 +48,8 @@
 - An entry that's wiped wholly blank needn't be reported as damage, even in a saved batch.
 - If nothing has changed since the last `scrub`, another writes and erases nothing, even after a
   restart.
+- Getting past a bad bit may cost a compaction. On an undamaged chip, guarding against one costs a
+  call only a few sectors' reads and one or two erases, however many records there are.
 - A record is found by a 64-bit id that the firmware chooses.
 - A batch that's empty, or only removes ids that aren't there, writes nothing.
 - During a trial, the store holds only as many records as both releases have room for.
@@ -58,7 +66,5 @@
 - If both releases are damaged, `boot` fails and gives up neither. One that reads well again starts.
 - A trial whose log ends before its journal starts can't be opened, even with `:skip`. It can fall
   back.
-- A chip that has a boot record can't be provisioned again. That's `already_provisioned`, even with
-  another `Geometry`.
 - A boot loader and its releases may be built with different versions of this package, so a change
   to what's on the flash has to stay readable by both.

@@ -1,4 +1,5 @@
 # Reviews
+Bugs 1 to 6 below have since been fixed. Bug 7 and the gaps remain, and README.md gives each as a limit.
 
 ## 2027-01-08, of 0ab80f6
 I called the package from a program that had added it. These went right:
