@@ -1,0 +1,97 @@
+// Two versions of the package that take turns on one chip. slow/old_package.sh points the two
+// `old_` imports at the other version. Without it, they're this one.
+import random
+import rollback
+import rollback as old_rollback
+import rollback/flash { Flash, Geometry }
+import rollback/layout { Value }
+import rollback/simulated { SimulatedFlash }
+import rollback/store { Store }
+import rollback/store as old_store
+import ./batches { Records, put_all, records_in }
+import ./kiosk { first_bag, first_fields, tears }
+
+fn old_records(version: u32) -> Records {
+  var store = old_store.Store.open(version, first_fields), records = Records()
+  for id in store.ids() { records[id] = store.get(id) else panic("{id} is listed") }
+  records
+}
+
+fn old_write(version: u32, kind: Int, id: u64, bag: [Value]) {
+  var store = old_store.Store.open(version, first_fields)
+  match kind {
+    0 if store.is_on_trial() => old_rollback.reject()
+    0 => store.install(
+      old_rollback.Release { version: 3 - version, image: "", fields: first_fields },
+      99,
+    )
+    1..=3 => store.remove(id)
+    else => store.put(id, bag)
+  }
+}
+
+fn new_write(version: u32, kind: Int, id: u64, bag: [Value]) {
+  var store = Store.open(version, first_fields)
+  match kind {
+    0 if store.is_on_trial() => rollback.reject()
+    0 => store.install(
+      rollback.Release { version: 3 - version, image: "", fields: first_fields },
+      99,
+    )
+    1..=3 => store.remove(id)
+    4..=6 => store.apply(put_all(0, id, bag))
+    7 => store.scrub()
+    else => store.put(id, bag)
+  }
+}
+
+// Flips a bit in the first blank cell of one of the banks' sectors.
+fn spoil(edit rng: random.Rng, edit chip: SimulatedFlash) {
+  start = (rng.below(12) + [4, 18][rng.below(2)]) * 256
+  cell = chip.bytes[start..start + 256].chunks(64).list().find_where(c => c.all(b => b == 0xff))
+  if cell is some(at) { chip.flip_bit(start + 64 * at) }
+}
+
+test "the two versions take turns to write, through cuts and bad bits, and find the same records" (
+  seed: u32,
+) {
+  set_time_limit(120s)
+  var rng = random.new(seed), version: u32 = 1
+  var chip = SimulatedFlash.new(Geometry { ..kiosk.geometry, sector_count: 30 })
+  with Flash = edit chip {
+    rollback.provision(kiosk.first_release(), kiosk.firmware_size)
+  }
+
+  has_bad_bits = rng.below(2) == 0
+  for turn in 0..250 {
+    if has_bad_bits and rng.below(10) == 0 { spoil(edit rng, edit chip) }
+    if rng.below(5) == 0 { chip.cut_power(rng.below(6), tears[rng.below(tears.size)]) }
+    (kind, id, bag) = (rng.below(20), u64(rng.below(10)), first_bag("NOOR", turn))
+    with Flash = edit chip {
+      if turn / 10 % 2 == 0 {
+        old_write(version, kind, id, bag)
+      } else {
+        new_write(version, kind, id, bag)
+      }
+    } catch problem {
+      expect problem is :power_lost or (has_bad_bits and problem is :records)
+    }
+
+    chip.restore_power()
+
+    // The old version may take a bad bit for damage, and then there's nothing to compare.
+    (started, expected) = with Flash = copy chip {
+      found = old_rollback.boot().version
+      (found, old_records(found))
+    } catch :records {
+      if has_bad_bits { return }
+      panic("the old version finds damage on a chip with no bad bit")
+    }
+
+    version = started
+    with Flash = edit chip {
+      expect rollback.boot().version == version
+      expect records_in(Store.open(version, first_fields)) == expected
+    }
+  }
+}
