@@ -11,7 +11,7 @@ fi
 
 work=$(mktemp -d)
 trap 'rm -r "$work"' EXIT
-mkdir "$work/old" "$work/tests"
+mkdir "$work/old" "$work/tests" "$work/tests/helpers"
 cp ./*.stet "$work"
 cp -R proofs "$work"
 
@@ -23,11 +23,11 @@ for file in $(git ls-tree -r --name-only "$1" | grep -E '^(proofs/)?[a-z_]+\.ste
   git show "$1:$file" | sed -E "s#^import \.\.?/($shared)\b#import /\1#" > "$work/old/$file"
 done
 
-# In all of these, `boot` and `reject` are the old ones.
-for name in kiosk example products power_cuts interrupted batches batch_cuts batch_damage \
-    scrub scrub_trial; do
+# In all of these, and in every helper, `boot` and `reject` are the old ones.
+for file in tests/helpers/*.tests tests/power_cuts.tests tests/interrupted.tests tests/batches.tests \
+    tests/batch_cuts.tests tests/batch_damage.tests tests/scrub.tests tests/scrub_trial.tests; do
   sed -E 's#rollback\.(boot|reject)\(#loader.\1(#g; s#^import rollback( |$)#import /old/rollback as loader\n&#' \
-    "tests/$name.tests" > "$work/tests/$name.tests"
+    "$file" > "$work/$file"
 done
 
 # These say which of their calls are the old version's.

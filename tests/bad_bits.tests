@@ -6,11 +6,11 @@ import rollback
 import rollback/flash { Flash, FlashFault, Geometry }
 import rollback/simulated { SimulatedFlash }
 import ./interrupted { any_story, interruptions, rejected_trial, stored_records }
-import ./kiosk { tears }
+import ./helpers/kiosk { tears }
 import ./power_cuts {
   Action, Model, chip_shapes, cut_short, perform, perform_on, puts, random_action, restart,
 }
-import ./products { Product, Update }
+import ./helpers/products { Product, Update }
 
 data Bit { address: Int, mask: u8 }
 

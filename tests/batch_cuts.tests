@@ -4,8 +4,8 @@ import rollback/flash { Flash, FlashFault }
 import rollback/simulated { SimulatedFlash, Tear, Usage }
 import rollback/store { Change }
 import ./batches { Records, fall_back, put_all, records_in, remove_all }
-import ./example { open_1, open_2 }
-import ./kiosk { first_bag, second_bag, tears }
+import ./helpers/example { open_1, open_2 }
+import ./helpers/kiosk { first_bag, second_bag, tears }
 
 pub fn check_in() -> List<Change> {
   [

@@ -6,8 +6,8 @@ import rollback/simulated { SimulatedFlash }
 import rollback/store { Change, Store }
 import ./batch_cuts { check_in }
 import ./batches { Records, put_all, records_in, remove_all }
-import ./kiosk { first_bag, first_fields, open_first, second_bag }
-import ./example
+import ./helpers/kiosk { first_bag, first_fields, open_first, second_bag }
+import ./helpers/example
 
 test "damage to a check-in is reported, and skipping it loses no later write"
     with Flash = example.chip_on_trial() {

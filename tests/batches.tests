@@ -5,8 +5,8 @@ import rollback/flash { Flash, Geometry }
 import rollback/layout { Value }
 import rollback/simulated { SimulatedFlash }
 import rollback/store { Change, Store }
-import ./example { open_1, open_2 }
-import ./kiosk { first_bag, second_bag }
+import ./helpers/example { open_1, open_2 }
+import ./helpers/kiosk { first_bag, second_bag }
 
 with Flash = example.chip_on_trial()
 

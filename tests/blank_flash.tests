@@ -7,8 +7,8 @@ import rollback/simulated { SimulatedFlash, Usage }
 import rollback/store { Change, Store }
 import ./batch_cuts { records_named, trial_records }
 import ./batches { fall_back, put_all, records_in }
-import ./example { fields_2, open_1, open_2 }
-import ./kiosk { first_bag, second_bag }
+import ./helpers/example { fields_2, open_1, open_2 }
+import ./helpers/kiosk { first_bag, second_bag }
 
 with Flash = example.started_chip()
 

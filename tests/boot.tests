@@ -2,7 +2,7 @@ import rollback { Release }
 import rollback/flash { Flash, Geometry }
 import rollback/layout { text }
 import rollback/simulated { SimulatedFlash }
-import ./kiosk { firmware_size, first_release, tears }
+import ./helpers/kiosk { firmware_size, first_release, tears }
 
 with Flash = SimulatedFlash.new(kiosk.geometry)
 

@@ -4,8 +4,8 @@ import rollback/flash { Flash, Geometry }
 import rollback/migration { Step }
 import rollback/simulated { SimulatedFlash }
 import rollback/store { Store }
-import ./example
-import ./kiosk { first_bag, first_fields, open_first, second_bag, start_trial }
+import ./helpers/example
+import ./helpers/kiosk { first_bag, first_fields, open_first, second_bag, start_trial }
 
 with Flash = kiosk.provisioned_chip()
 

@@ -1,8 +1,8 @@
 import rollback
 import rollback/flash { Flash, Geometry }
 import rollback/simulated { SimulatedFlash, Usage }
-import ./kiosk { first_bag, open_first, open_second, second_bag, start_trial }
-import ./products
+import ./helpers/kiosk { first_bag, open_first, open_second, second_bag, start_trial }
+import ./helpers/products
 
 with Flash = kiosk.provisioned_chip()
 

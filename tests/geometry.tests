@@ -3,9 +3,9 @@ import rollback { Release }
 import rollback/flash { Flash, FlashFault, Geometry }
 import rollback/simulated { SimulatedFlash }
 import rollback/store { Store }
-import ./example { fields_2 }
-import ./kiosk { tears }
-import ./products
+import ./helpers/example { fields_2 }
+import ./helpers/kiosk { tears }
+import ./helpers/products
 import ./saved_chip { saved_contents }
 
 // A driver with its own idea of the chip. A write or an erase fails the test.

@@ -3,7 +3,7 @@ import random
 import rollback { Release }
 import rollback/flash { Flash, FlashFault, Geometry }
 import rollback/simulated { SimulatedFlash }
-import ./kiosk { first_bag, first_release, open_first, second_release }
+import ./helpers/kiosk { first_bag, first_release, open_first, second_release }
 
 const roomy = Geometry { sector_size: 2048, sector_count: 80, write_size: 16 }
 const firmware_size = 35 * 2048

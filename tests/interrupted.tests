@@ -4,9 +4,9 @@ import rollback/failures { OnDamage }
 import rollback/flash { Flash, FlashFault, Geometry }
 import rollback/layout { Value }
 import rollback/simulated { SimulatedFlash }
-import ./kiosk { image_address, manifest_addresses }
+import ./helpers/kiosk { image_address, manifest_addresses }
 import ./power_cuts { Action, Model, every_cut, expect_scrubs, perform, puts, removals, update }
-import ./products { Product }
+import ./helpers/products { Product }
 
 // What's done before the switch, and during the trial.
 pub type Story { before: List<Action>, during: List<Action> }

@@ -4,11 +4,11 @@ import rollback/flash { Flash }
 import rollback/simulated { SimulatedFlash }
 import ./batch_damage { damage }
 import ./batches { fall_back }
-import ./example { open_1, open_2 }
+import ./helpers/example { open_1, open_2 }
 import ./interrupted { play }
-import ./kiosk { first_bag, second_bag }
+import ./helpers/kiosk { first_bag, second_bag }
 import ./power_cuts { Action, Model, puts, removals, update }
-import ./products { Product }
+import ./helpers/products { Product }
 
 test "a bit of the old log that reads wrong for a while doesn't undo a trial's removal"
     with Flash = example.started_chip() {

@@ -7,8 +7,8 @@ import rollback/flash { Flash }
 import rollback/simulated { SimulatedFlash }
 import ./batch_cuts { check_in, for_every_cut, trial_records }
 import ./batches { fall_back, put_all }
-import ./example { open_2 }
-import ./kiosk { first_bag, second_bag }
+import ./helpers/example { open_2 }
+import ./helpers/kiosk { first_bag, second_bag }
 
 // The first bank of the second slot, on README.md's chip.
 const first_sector = 160

@@ -6,8 +6,8 @@ import rollback/simulated { SimulatedFlash }
 import rollback/store as old_store
 import ./batch_cuts { check_in, for_every_cut, records_named, trial_records }
 import ./batches { Records, put_all, remove_all }
-import ./example { fields_1, fields_2, open_2 }
-import ./kiosk { first_bag, second_bag }
+import ./helpers/example { fields_1, fields_2, open_2 }
+import ./helpers/kiosk { first_bag, second_bag }
 
 fn old_trial_with(records: Records) -> SimulatedFlash {
   var chip = SimulatedFlash.new(example.geometry)

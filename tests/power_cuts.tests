@@ -5,8 +5,8 @@ import rollback/failures { OnDamage }
 import rollback/flash { Flash, FlashFault, Geometry }
 import rollback/simulated { SimulatedFlash, Tear }
 import rollback/store { Change, Store }
-import ./kiosk { tears }
-import ./products { Product, Update }
+import ./helpers/kiosk { tears }
+import ./helpers/products { Product, Update }
 
 // The model gives each bag just a number, which stands for all of its values.
 pub type Bags = Map<u64, u8>

@@ -6,7 +6,7 @@ import crc
 import rollback
 import rollback/flash { Flash, Geometry }
 import rollback/simulated { SimulatedFlash }
-import ./kiosk { first_bag, second_bag }
+import ./helpers/kiosk { first_bag, second_bag }
 
 // The first release saved bags 1 and 2. The second is on trial, and has removed 2 and added 3.
 const saved: [u8] = embed "saved_chip.hex"

@@ -6,9 +6,9 @@ import rollback/simulated { SimulatedFlash, Usage }
 import rollback/store { Store }
 import ./batch_cuts { records_named }
 import ./batches { put_all, records_in }
-import ./example { fields_1, open_1, open_2 }
-import ./kiosk { first_bag, second_bag, tears }
-import ./products
+import ./helpers/example { fields_1, open_1, open_2 }
+import ./helpers/kiosk { first_bag, second_bag, tears }
+import ./helpers/products
 
 with Flash = example.started_chip()
 

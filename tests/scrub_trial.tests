@@ -5,9 +5,9 @@ import rollback/simulated { Usage }
 import rollback/store { Store }
 import ./batch_cuts { check_in, records_named, trial_records, with_check_in }
 import ./batches { fall_back, records_in }
-import ./example { fields_2, open_1, open_2 }
-import ./kiosk { first_bag, manifest_addresses, second_bag }
-import ./products
+import ./helpers/example { fields_2, open_1, open_2 }
+import ./helpers/kiosk { first_bag, manifest_addresses, second_bag }
+import ./helpers/products
 import ./scrub { address_of, cuts_in, has_none_of, is_read_only }
 
 with Flash = example.chip_on_trial()

@@ -3,7 +3,7 @@ import rollback/flash { Flash, Geometry }
 import rollback/layout { number, text }
 import rollback/simulated { SimulatedFlash }
 import rollback/store { Store }
-import ./kiosk { first_bag, first_fields, open_first }
+import ./helpers/kiosk { first_bag, first_fields, open_first }
 
 with Flash = kiosk.provisioned_chip()
 

@@ -1,8 +1,8 @@
 // A kiosk that has one good release has to start it.
 import rollback
 import rollback/flash { Flash }
-import ./example { open_1, open_2 }
-import ./kiosk { first_bag, image_address, manifest_addresses, second_bag, tears }
+import ./helpers/example { open_1, open_2 }
+import ./helpers/kiosk { first_bag, image_address, manifest_addresses, second_bag, tears }
 
 with Flash = example.chip_on_trial()
 

@@ -9,7 +9,7 @@ import rollback/simulated { SimulatedFlash }
 import rollback/store { Store }
 import rollback/store as old_store
 import ./batches { Records, put_all, records_in }
-import ./kiosk { first_bag, first_fields, tears }
+import ./helpers/kiosk { first_bag, first_fields, tears }
 
 fn old_records(version: u32) -> Records {
   var store = old_store.Store.open(version, first_fields), records = Records()

@@ -3,7 +3,7 @@ import rollback/flash { Flash }
 import rollback/layout { Field, number, text }
 import rollback/migration { Step }
 import rollback/store { Store }
-import ./kiosk {
+import ./helpers/kiosk {
   first_bag, first_release, open_first, open_second, second_bag, second_release, start_trial,
 }
 
