@@ -1,16 +1,16 @@
 // Bits that go bad anywhere in a bank's blank flash, after any history. The kiosk has to agree with
-// the plain map of power_cuts.tests, which knows nothing of them.
+// the model, which knows nothing of them.
 import crc
 import random
 import rollback
 import rollback/flash { Flash, FlashFault, Geometry }
 import rollback/simulated { SimulatedFlash }
-import ./interrupted { any_story, interruptions, rejected_trial, stored_records }
 import ./helpers/kiosk { tears }
-import ./power_cuts {
-  Action, Model, chip_shapes, cut_short, perform, perform_on, puts, random_action, restart,
+import ./helpers/model {
+  Action, Model, cut_short, perform, perform_on, play, puts, random_action, restart, update,
 }
-import ./helpers/products { Product, Update }
+import ./helpers/products { Product, Update, chip_shapes }
+import ./interrupted { any_story, interruptions, rejected_trial, stored_records }
 
 data Bit { address: Int, mask: u8 }
 
@@ -102,8 +102,8 @@ fn bits_to_try(edit rng: random.Rng, chip: [u8], models: [Model]) -> List<Bit> {
 
 fn random_kiosk(edit rng: random.Rng) -> Model {
   (sector_size, write_size) = chip_shapes[rng.below(chip_shapes.size)]
-  update = Update.all[rng.below(Update.all.size)]
-  product = Product { update, sector_size, write_size, bank_sectors: 2 + rng.below(6) }
+  kind = Update.all[rng.below(Update.all.size)]
+  product = Product { update: kind, sector_size, write_size, bank_sectors: 2 + rng.below(6) }
   Model { product, has_scrubs: rng.below(4) == 0 }
 }
 
@@ -183,7 +183,7 @@ fn WornFlash.age(edit self, edit rng: random.Rng, models: [Model]) {
 
 // Takes random actions with one open store, until the power fails or a restart is due. Another
 // store is opened before each, and has to see if it has missed a put.
-fn serve(edit rng: random.Rng, edit flash: WornFlash, edit models: List<Model>) {
+fn serve_with_bad_bits(edit rng: random.Rng, edit flash: WornFlash, edit models: List<Model>) {
   started = models[0]
   var store = with Flash = edit flash { started.product.open(started.version) }
   loop {
@@ -218,7 +218,7 @@ test "a long life with power cuts, in which blank bits go bad and heal between c
   var flash = worn(product.provisioned_chip(), product, none)
   for _ in 0..20 {
     flash.chip.cut_power(rng.below(40), tears[rng.below(tears.size)])
-    serve(edit rng, edit flash, edit models)
+    serve_with_bad_bits(edit rng, edit flash, edit models)
     flash.chip.restore_power()
     flash.age(edit rng, models)
     with Flash = edit flash { models = restart(models) }
@@ -253,7 +253,7 @@ test "no bad bit makes a scrub rewrite the old log, which giving the trial up wo
   product = each(products.steady, products.growing, products.shrinking, products.tiny)
   var chip = product.provisioned_chip()
   trial = with Flash = edit chip {
-    interrupted.play(Model { product }, puts(0, each(0, 3, 4)) + power_cuts.update + puts(10, 2))
+    play(Model { product }, puts(0, each(0, 3, 4)) + update + puts(10, 2))
   }
 
   var sound = worn(chip, product, none)

@@ -1,7 +1,7 @@
 // Batches that the power fails in, and what they cost.
 import rollback
-import rollback/flash { Flash, FlashFault }
-import rollback/simulated { SimulatedFlash, Tear, Usage }
+import rollback/flash { Flash }
+import rollback/simulated { SimulatedFlash, Usage }
 import rollback/store { Change }
 import ./batches { Records, fall_back, put_all, records_in, remove_all }
 import ./helpers/example { open_1, open_2 }

@@ -1,13 +1,13 @@
 // Bits that go bad in a batch.
 import rollback
 import rollback/failures { OnDamage }
-import rollback/flash { Flash, FlashFault, Geometry }
+import rollback/flash { Flash, Geometry }
 import rollback/simulated { SimulatedFlash }
 import rollback/store { Change, Store }
 import ./batch_cuts { check_in }
 import ./batches { Records, put_all, records_in, remove_all }
-import ./helpers/kiosk { first_bag, first_fields, open_first, second_bag }
 import ./helpers/example
+import ./helpers/kiosk { first_bag, first_fields, open_first, second_bag }
 
 test "damage to a check-in is reported, and skipping it loses no later write"
     with Flash = example.chip_on_trial() {

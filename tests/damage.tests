@@ -4,6 +4,7 @@ import rollback/flash { Flash, Geometry }
 import rollback/migration { Step }
 import rollback/simulated { SimulatedFlash }
 import rollback/store { Store }
+import ./batch_damage { damage }
 import ./helpers/example
 import ./helpers/kiosk { first_bag, first_fields, open_first, second_bag, start_trial }
 

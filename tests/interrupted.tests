@@ -5,7 +5,9 @@ import rollback/flash { Flash, FlashFault, Geometry }
 import rollback/layout { Value }
 import rollback/simulated { SimulatedFlash }
 import ./helpers/kiosk { image_address, manifest_addresses }
-import ./power_cuts { Action, Model, every_cut, expect_scrubs, perform, puts, removals, update }
+import ./helpers/model {
+  Action, Model, every_cut, expect_scrubs, play, puts, rejection, removals, update,
+}
 import ./helpers/products { Product }
 
 // What's done before the switch, and during the trial.
@@ -34,15 +36,6 @@ fn rewriting_story() -> Story {
 
 pub fn any_story() -> Story {
   if each(false, true) { rewriting_story() } else { adding_story() }
-}
-
-pub fn play(take model: Model, actions: [Action]) -> Model {
-  for action in actions {
-    perform(model, action)
-    model = model.after(action)
-  }
-
-  model
 }
 
 // The model is of the trial, just before the reject.
@@ -80,7 +73,7 @@ fn expect_trial_goes_on(take chip: SimulatedFlash, trial: Model, weak_bits: [Int
     ids = trial.bags.keys().sorted().reversed()
     later = play(trial, removals(ids[0], 1) + List.filled(33, Action.put(ids[1], 77)))
     Flash.flip_bit(weak_bits[0])
-    expect play(later, [:reject, :restart]).is_stored()
+    expect play(later, rejection).is_stored()
   }
 }
 
@@ -151,7 +144,7 @@ test "wherever a fallback is cut, a plain start gives up nothing for a lost mani
       for address in weak_bits { Flash.flip_bit(address) }
       expect rollback.boot() fails :firmware
       for address in weak_bits { Flash.flip_bit(address) }
-      expect play(trial, [:reject, :restart]).is_stored()
+      expect play(trial, rejection).is_stored()
     }
   }
 }

@@ -1,13 +1,11 @@
 // A bit of the old release's log that reads wrong during a trial.
 import rollback
 import rollback/flash { Flash }
-import rollback/simulated { SimulatedFlash }
 import ./batch_damage { damage }
 import ./batches { fall_back }
 import ./helpers/example { open_1, open_2 }
-import ./interrupted { play }
 import ./helpers/kiosk { first_bag, second_bag }
-import ./power_cuts { Action, Model, puts, removals, update }
+import ./helpers/model { Action, Model, play, puts, rejection, removals, update }
 import ./helpers/products { Product }
 
 test "a bit of the old log that reads wrong for a while doesn't undo a trial's removal"
@@ -68,7 +66,7 @@ test "no bad bit in the old log makes a fallback bring back a record that the tr
 
     if timing is not :stays_bad { damage(edit worn, address, bit) }
     with Flash = take worn {
-      restored = play(trial.after(:put(1, 9)), [:reject, :restart])
+      restored = play(trial.after(:put(1, 9)), rejection)
       expect product.open(1, :skip).ids().all(id => restored.bags.has(id))
       expect timing is not :heals or restored.is_stored()
     }

@@ -2,13 +2,11 @@
 // changes by reading its log, so they have to find a batch whole or not at all. slow/old_package.sh
 // runs the same cases with the whole of that package.
 import crc
-import rollback
 import rollback/flash { Flash }
-import rollback/simulated { SimulatedFlash }
 import ./batch_cuts { check_in, for_every_cut, trial_records }
 import ./batches { fall_back, put_all }
 import ./helpers/example { open_2 }
-import ./helpers/kiosk { first_bag, second_bag }
+import ./helpers/kiosk { second_bag }
 
 // The first bank of the second slot, on README.md's chip.
 const first_sector = 160

@@ -24,6 +24,18 @@ pub const growing = Product { update: :split_name, write_size: 32 }
 pub const shrinking = Product { update: :drop_note, write_size: 32 }
 pub const tiny = Product { update: :widen_grams, write_size: 1, bank_sectors: 2 }
 
+// The sizes of a sector and of a write.
+pub const chip_shapes: List<(Int, Int)> = [
+  (256, 64),
+  (256, 256),
+  (288, 24),
+  (264, 24),
+  (256, 32),
+  (256, 4),
+  (256, 1),
+  (300, 1),
+]
+
 fn Product.fields(self, version: u32) -> List<Field> {
   match (@update, version) {
     (:split_name, 1) => kiosk.first_fields
