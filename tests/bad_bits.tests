@@ -10,7 +10,9 @@ import ./helpers/model {
   Action, Model, cut_short, perform, perform_on, play, puts, random_action, restart, update,
 }
 import ./helpers/products { Product, Update, chip_shapes }
-import ./interrupted { any_story, interruptions, rejected_trial, stored_records }
+import ./helpers/records { Records, records_in }
+import ./helpers/rejected_trials { any_story, interruptions, rejected_trial }
+import ./interrupted { lose_trial_manifest }
 
 data Bit { address: Int, mask: u8 }
 
@@ -226,11 +228,11 @@ test "a long life with power cuts, in which blank bits go bad and heal between c
 }
 
 // Returns what the old release has once the trial is given up.
-fn records_without_manifest(edit flash: WornFlash, trial: Model) -> interrupted.Records {
-  flash.chip = interrupted.lose_trial_manifest(flash.chip)
+fn records_without_manifest(edit flash: WornFlash, trial: Model) -> Records {
+  flash.chip = lose_trial_manifest(flash.chip)
   with Flash = edit flash {
     expect rollback.boot(:skip).status == :trial_changes_lost
-    stored_records(trial.product, :skip)
+    records_in(trial.product.open(1, :skip))
   }
 }
 

@@ -3,38 +3,10 @@ import rollback
 import rollback/flash { Flash }
 import rollback/simulated { SimulatedFlash, Usage }
 import rollback/store { Change }
-import ./batches { Records, fall_back, put_all, records_in, remove_all }
-import ./helpers/example { open_1, open_2 }
+import ./helpers/check_in { check_in, with_check_in, without_check_in }
+import ./helpers/example { fall_back, open_1, open_2, trial_records }
 import ./helpers/kiosk { first_bag, second_bag, tears }
-
-pub fn check_in() -> List<Change> {
-  [
-    :remove(101),
-    :put(102, second_bag("SANTOS", "LIZA", 31)),
-    :put(103, second_bag("LEE", "MIN", 20)),
-    :put(104, second_bag("OKAFOR", "EMEKA", 25)),
-  ]
-}
-
-// These are in release 1's layout.
-pub fn without_check_in() -> Records {
-  Map.of_pairs([(101, first_bag("NAIR/ARJUN", 18)), (102, first_bag("SANTOS/LIZA", 30))])
-}
-
-pub fn with_check_in() -> Records {
-  Map.of_pairs([
-    (102, first_bag("SANTOS/LIZA", 31)),
-    (103, first_bag("LEE/MIN", 20)),
-    (104, first_bag("OKAFOR/EMEKA", 25)),
-  ])
-}
-
-// What release 2 has, put into release 1's layout.
-pub fn trial_records() -> Records {
-  var records = records_in(open_2())
-  for _, edit bag in records { bag = [:text("{bag[0]}/{bag[1]}"), bag[2]] }
-  records
-}
+import ./helpers/records { put_all, records_in, records_named, remove_all }
 
 // Gives the chip as each power cut in release 2's batch leaves it.
 pub fn for_every_cut(chip: SimulatedFlash, batch: [Change], check: fn(take SimulatedFlash)) {
@@ -76,29 +48,9 @@ test "wherever a check-in is cut, it's whole or absent, and stays so" {
   expect saved.size == 2
 }
 
-// Release 2 is on trial, with ids from 1 up to that count.
-pub fn trial_with(count: u64) -> SimulatedFlash {
-  var chip = SimulatedFlash.new(example.geometry)
-  with Flash = edit chip {
-    rollback.provision(example.release_1(), 128 * 1024)
-    var store = open_1()
-    for id in 1..=count { store.put(id, first_bag("A/B", 20)) }
-    store.install(example.release_2())
-    _ = rollback.boot()
-  }
-
-  chip
-}
-
-pub fn records_named(first: u64, last: u64, name: Str, kg: Int) -> Records {
-  var records = Records()
-  for id in first..=last { records[id] = first_bag(name, kg) }
-  records
-}
-
 test "a batch replaces every record of a full store, or none" {
   set_time_limit(120s)
-  chip = trial_with(1403)
+  chip = example.trial_with(1403)
   batch = put_all(2001, 3403, second_bag("C", "D", 21)) + remove_all(1, 1403)
   (earlier, later) = (records_named(1, 1403, "A/B", 20), records_named(2001, 3403, "C/D", 21))
   with Flash = copy chip {
@@ -116,7 +68,7 @@ test "a batch replaces every record of a full store, or none" {
 
 test "what small batches and their fallback cost doesn't depend on the number of records" {
   costs = [u64(100), 1000].map(count => {
-    var chip = trial_with(count)
+    var chip = example.trial_with(count)
     var store = with Flash = edit chip { open_2() }
     chip.usage = Usage {}
     with Flash = edit chip {

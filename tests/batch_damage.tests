@@ -4,10 +4,10 @@ import rollback/failures { OnDamage }
 import rollback/flash { Flash, Geometry }
 import rollback/simulated { SimulatedFlash }
 import rollback/store { Change, Store }
-import ./batch_cuts { check_in }
-import ./batches { Records, put_all, records_in, remove_all }
+import ./helpers/check_in { check_in }
 import ./helpers/example
 import ./helpers/kiosk { first_bag, first_fields, open_first, second_bag }
+import ./helpers/records { Records, put_all, records_in, remove_all }
 
 test "damage to a check-in is reported, and skipping it loses no later write"
     with Flash = example.chip_on_trial() {

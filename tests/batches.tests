@@ -2,36 +2,13 @@
 import rollback
 import rollback/failures { BadChange, Reason }
 import rollback/flash { Flash, Geometry }
-import rollback/layout { Value }
 import rollback/simulated { SimulatedFlash }
 import rollback/store { Change, Store }
-import ./helpers/example { open_1, open_2 }
+import ./helpers/example { fall_back, open_1, open_2 }
 import ./helpers/kiosk { first_bag, second_bag }
+import ./helpers/records { put_all, remove_all }
 
 with Flash = example.chip_on_trial()
-
-pub type Records = Map<u64, List<Value>>
-
-pub fn records_in(take store: Store) -> Records {
-  var records = Records()
-  for id in store.ids() { records[id] = store.get(id) else panic("{id} is listed") }
-  records
-}
-
-// Returns what release 1 has once the trial has failed.
-pub fn fall_back() -> Records {
-  rollback.reject()
-  expect rollback.boot().status == :fell_back_from(2)
-  records_in(open_1())
-}
-
-pub fn put_all(first: u64, last: u64, bag: [Value]) -> List<Change> {
-  List.filled_by(Int(last - first) + 1, at => Change.put(first + u64(at), bag))
-}
-
-pub fn remove_all(first: u64, last: u64) -> List<Change> {
-  List.filled_by(Int(last - first) + 1, at => Change.remove(first + u64(at)))
-}
 
 test "a batch's changes take effect in order, and are carried back" {
   var store = open_2()

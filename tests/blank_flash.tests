@@ -5,22 +5,16 @@ import rollback/layout { Field, Value, number }
 import rollback/migration { Step }
 import rollback/simulated { SimulatedFlash, Usage }
 import rollback/store { Change, Store }
-import ./batch_cuts { records_named, trial_records }
-import ./batches { fall_back, put_all, records_in }
-import ./helpers/example { fields_2, open_1, open_2 }
+import ./helpers/example {
+  fall_back, fields_2, open_1, open_2, start_release_2, switch_to, trial_records,
+}
 import ./helpers/kiosk { first_bag, second_bag }
+import ./helpers/records { put_all, records_in, records_named, remove_all }
 
 with Flash = example.started_chip()
 
-fn start(take store: Store, release: Release) -> Store {
-  store.install(release)
-  Store.open(rollback.boot().version, release.fields)
-}
-
-fn start_trial() -> Store { start(open_1(), example.release_2()) }
-
 test "a bad bit after a trial's log brings back nothing of an earlier trial" {
-  var store = start_trial()
+  var store = start_release_2()
   for _ in 0..100 { store.put(101, second_bag("NAIR", "ARJUN", 18)) }
   store.apply(put_all(201, 400, second_bag("OKAFOR", "EMEKA", 25)))
   store.remove(101)
@@ -28,7 +22,7 @@ test "a bad bit after a trial's log brings back nothing of an earlier trial" {
   store = open_1()
   for id in 201..=400 { store.remove(u64(id)) }
 
-  store = start_trial()
+  store = start_release_2()
   store.put(101, second_bag("DIAZ", "ANA", 9))
   Flash.flip_bit(161 * 4096)
   expect open_2().ids() == [101] and trial_records() == records_named(101, 101, "DIAZ/ANA", 9)
@@ -44,26 +38,32 @@ test "a bad bit after a release's log shows it no record in another's layout"
   for id in 1..=300 { store.put(u64(id), [:number(2), :number(23)]) }
   store.apply(put_all(1, 300, [:number(2), :number(30)]))
 
-  store = start(store, Release { version: 2, image: "new code", fields: kg_first })
+  store = switch_to(store, Release { version: 2, image: "new code", fields: kg_first })
   store.confirm()
   for id in 2..=300 { store.remove(u64(id)) }
-  _ = start(store, Release { version: 3, image: "newer code", fields: kg_first })
+  _ = switch_to(store, Release { version: 3, image: "newer code", fields: kg_first })
   Flash.flip_bit(35 * 4096)
   store = Store.open(3, kg_first)
   expect store.size() == 1 and store.get(1) == [:number(30), :number(2)]
 }
 
 test "a bad bit after a trial's log doesn't stop it from falling back" {
-  var store = start_trial()
+  var store = start_release_2()
   store.confirm()
   for _ in 0..300 { store.put(1, second_bag("NAIR", "ARJUN", 45)) }
 
   names = fields_2[..2]
   drop_kg: List<Step> = [:drop("kg", :number(45))]
-  store = start(store, Release { version: 3, image: "third code", fields: names, steps: drop_kg })
+  store =
+    switch_to(store, Release { version: 3, image: "third code", fields: names, steps: drop_kg })
   store.confirm()
   add_kg: List<Step> = [:add(fields_2[2], :number(0))]
-  _ = start(store, Release { version: 4, image: "fourth code", fields: fields_2, steps: add_kg })
+  _ = switch_to(store, Release {
+    version: 4,
+    image: "fourth code",
+    fields: fields_2,
+    steps: add_kg,
+  })
 
   Flash.flip_bit(161 * 4096)
   rollback.reject()
@@ -194,7 +194,7 @@ test "a log that an earlier version wrote past a bad bit opens, and is safe once
       "put" => store.put(201, okafor)
       "batch" => store.apply(put_all(201, 202, okafor))
       "scrub" => store.scrub()
-      else => _ = start_trial()
+      else => _ = start_release_2()
     }
   }
 
@@ -227,7 +227,7 @@ test "a bad bit that brings in an interrupted batch loses no later put when it h
 
 test "a bad bit brings back nothing that a fallback wrote before it was called off" {
   _ = store_with_lee()
-  var store = start_trial()
+  var store = start_release_2()
   store.apply(put_all(201, 500, second_bag("OKAFOR", "EMEKA", 25)))
   rollback.reject()
   Flash.cut_power(6)
@@ -237,7 +237,7 @@ test "a bad bit brings back nothing that a fallback wrote before it was called o
   expect rollback.boot().status == :on_trial
 
   store = open_2()
-  store.apply(batches.remove_all(201, 500))
+  store.apply(remove_all(201, 500))
   for _ in 0..3000 { store.put(104, second_bag("KIM", "SOO", 5)) }  // That compacts the log.
   Flash.flip_bit(each(35, 36) * 4096)
   store.scrub()

@@ -4,9 +4,9 @@ import rollback/flash { Flash, FlashFault, Geometry }
 import rollback/simulated { SimulatedFlash }
 import rollback/store { Store }
 import ./helpers/example { fields_2 }
+import ./helpers/first_version { saved_contents }
 import ./helpers/kiosk { tears }
 import ./helpers/products
-import ./saved_chip { saved_contents }
 
 // A driver with its own idea of the chip. A write or an erase fails the test.
 type MistakenFlash { contents: List<u8>, shape: Geometry }

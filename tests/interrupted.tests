@@ -2,63 +2,13 @@
 import rollback
 import rollback/failures { OnDamage }
 import rollback/flash { Flash, FlashFault, Geometry }
-import rollback/layout { Value }
 import rollback/simulated { SimulatedFlash }
 import ./helpers/kiosk { image_address, manifest_addresses }
-import ./helpers/model {
-  Action, Model, every_cut, expect_scrubs, play, puts, rejection, removals, update,
-}
+import ./helpers/model { Action, Model, every_cut, expect_scrubs, play, rejection, removals }
 import ./helpers/products { Product }
-
-// What's done before the switch, and during the trial.
-pub type Story { before: List<Action>, during: List<Action> }
-
-// In these, a fallback adds to the old log.
-fn adding_story() -> Story {
-  each(
-    Story { before: puts(0, 5), during: removals(0, 1) + puts(4, 3) },
-    Story { before: puts(0, 8), during: removals(0, 2) + puts(4, 6) },
-  )
-}
-
-// In these, it may write that log from the start. The first has more changes than fit, the second
-// is compacted after many removals, and the third began with no records.
-fn rewriting_story() -> Story {
-  each(
-    Story {
-      before: puts(0, 3) + puts(0, 2),
-      during: puts(10, 5) + removals(0, 2) + removals(10, 1) + puts(20, 3),
-    },
-    Story { before: puts(0, 8), during: removals(0, 8) + puts(10, 8) + puts(10, 7) + puts(10, 2) },
-    Story { before: [], during: puts(0, 7) },
-  )
-}
-
-pub fn any_story() -> Story {
-  if each(false, true) { rewriting_story() } else { adding_story() }
-}
-
-// The model is of the trial, just before the reject.
-pub fn rejected_trial(story: Story) -> (SimulatedFlash, Model) {
-  product = each(products.steady, products.growing, products.shrinking, products.tiny)
-  var chip = product.provisioned_chip()
-  trial = with Flash = edit chip {
-    play(Model { product }, story.before + update + story.during)
-  }
-
-  with Flash = edit chip { rollback.reject() }
-  (chip, trial)
-}
-
-fn has_fallen_back(chip: SimulatedFlash) -> Bool {
-  var spare = copy chip
-  with Flash = edit spare { rollback.reject() } catch :no_trial { return true }
-  false
-}
-
-// Every state that one power cut can leave before the old release is selected.
-pub fn interruptions(chip: SimulatedFlash, trial: Model) -> List<SimulatedFlash> {
-  every_cut(chip, trial, :restart).filter(cut => not has_fallen_back(cut))
+import ./helpers/records { Records, records_in }
+import ./helpers/rejected_trials {
+  adding_story, any_story, interruptions, rejected_trial, rewriting_story,
 }
 
 // The trial has to start with all of its records. It then works until its log has been compacted,
@@ -149,19 +99,11 @@ test "wherever a fallback is cut, a plain start gives up nothing for a lost mani
   }
 }
 
-// Records in the old release's layout.
-pub type Records = Map<u64, List<Value>>
-
+// What those actions leave, in the old release's layout.
 fn records_after(product: Product, actions: [Action]) -> Records {
   var model = Model { product }
   for action in actions { model = model.after(action) }
   Map.of(model.bags.keys(), id => (id, product.bag(1, model.bags[id])))
-}
-
-pub fn stored_records(product: Product, on_damage: OnDamage = :stop) -> Records {
-  var store = product.open(1, on_damage), records = Records()
-  for id in store.ids() { records[id] = store.get(id) else panic("{id} is listed") }
-  records
 }
 
 pub fn lose_trial_manifest(take chip: SimulatedFlash) -> SimulatedFlash {
@@ -174,7 +116,7 @@ test "whatever a trial did, giving it up leaves the records as they were at the 
   (rejected, trial) = rejected_trial(story)
   with Flash = lose_trial_manifest(rejected) {
     expect rollback.boot(:skip).status == :trial_changes_lost
-    expect stored_records(trial.product) == records_after(trial.product, story.before)
+    expect records_in(trial.product.open(1)) == records_after(trial.product, story.before)
   }
 }
 
@@ -184,7 +126,7 @@ test "the old release keeps the changes of a fallback that was cut just before i
   cuts = interruptions(rejected, trial)
   with Flash = lose_trial_manifest(cuts[cuts.size - 1]) {
     expect rollback.boot(:skip).status == :trial_changes_lost
-    expect stored_records(trial.product)
+    expect records_in(trial.product.open(1))
       == records_after(trial.product, story.before + story.during)
   }
 }
@@ -205,12 +147,12 @@ fn cuts_with_lost_manifest(rejected: SimulatedFlash, trial: Model) -> List<Simul
 
 // Fills the old log, and expects no write to be lost, and no other record to change.
 fn expect_old_release_works(product: Product, on_damage: OnDamage) {
-  var expected = stored_records(product, on_damage), store = product.open(1, on_damage)
+  var expected = records_in(product.open(1, on_damage)), store = product.open(1, on_damage)
   id = expected.keys().max() else 0
   for number in 0..33 {
     expected[id] = product.bag(1, u8(number))
     store.put(id, expected[id])
-    expect stored_records(product, on_damage) == expected
+    expect records_in(product.open(1, on_damage)) == expected
   }
 }
 
@@ -223,7 +165,7 @@ test "after any cuts in adding to the old log, each record is from the switch or
   for chip in take cuts_with_lost_manifest(rejected, trial) {
     with Flash = take chip {
       expect rollback.boot(:skip).status == :trial_changes_lost
-      found = stored_records(trial.product)
+      found = records_in(trial.product.open(1))
       for id in found.keys() + earlier.keys() {
         expect found.get(id) == earlier.get(id) or found.get(id) == later.get(id)
       }
@@ -262,7 +204,7 @@ test "wherever a fallback was cut, a release that gave the trial up can scrub wh
     var chip = lose_trial_manifest(interrupted), model = Model { product, on_damage: :skip }
     with Flash = edit chip {
       expect rollback.boot(:skip).status == :trial_changes_lost
-      for id, bag in stored_records(product, :skip) {
+      for id, bag in records_in(product.open(1, :skip)) {
         model.bags[id] = u8(all_bags.find(bag) else panic("{id} was never put"))
       }
     }

@@ -2,11 +2,11 @@
 import rollback
 import rollback/flash { Flash }
 import ./batch_damage { damage }
-import ./batches { fall_back }
-import ./helpers/example { open_1, open_2 }
+import ./helpers/example { fall_back, open_1, open_2 }
 import ./helpers/kiosk { first_bag, second_bag }
 import ./helpers/model { Action, Model, play, puts, rejection, removals, update }
 import ./helpers/products { Product }
+import ./helpers/records { put_all }
 
 test "a bit of the old log that reads wrong for a while doesn't undo a trial's removal"
     with Flash = example.started_chip() {
@@ -76,9 +76,7 @@ test "no bad bit in the old log makes a fallback bring back a record that the tr
 test "a compaction still drops other removals, even if the old log has a tear and a batch" {
   var chip = example.started_chip()
   var store = with Flash = edit chip { open_1() }
-  with Flash = edit chip {
-    store.apply(batches.put_all(5001, 5003, first_bag("LEE/MIN", 20)))
-  }
+  with Flash = edit chip { store.apply(put_all(5001, 5003, first_bag("LEE/MIN", 20))) }
 
   chip.cut_power(0)
   with Flash = edit chip {

@@ -3,10 +3,11 @@
 // runs the same cases with the whole of that package.
 import crc
 import rollback/flash { Flash }
-import ./batch_cuts { check_in, for_every_cut, trial_records }
-import ./batches { fall_back, put_all }
-import ./helpers/example { open_2 }
+import ./batch_cuts { for_every_cut }
+import ./helpers/check_in { check_in }
+import ./helpers/example { fall_back, open_2, trial_records }
 import ./helpers/kiosk { second_bag }
+import ./helpers/records { put_all }
 
 // The first bank of the second slot, on README.md's chip.
 const first_sector = 160

@@ -4,10 +4,11 @@ import rollback as old_rollback
 import rollback/flash { Flash }
 import rollback/simulated { SimulatedFlash }
 import rollback/store as old_store
-import ./batch_cuts { check_in, for_every_cut, records_named, trial_records }
-import ./batches { Records, put_all, remove_all }
-import ./helpers/example { fields_1, fields_2, open_2 }
+import ./batch_cuts { for_every_cut }
+import ./helpers/check_in { check_in, with_check_in, without_check_in }
+import ./helpers/example { fields_1, fields_2, open_2, trial_records }
 import ./helpers/kiosk { first_bag, second_bag }
+import ./helpers/records { Records, put_all, records_named, remove_all }
 
 fn old_trial_with(records: Records) -> SimulatedFlash {
   var chip = SimulatedFlash.new(example.geometry)
@@ -36,11 +37,11 @@ fn old_fall_back() -> Records {
 
 test "an old boot loader and an old release get all of a batch or none" {
   set_time_limit(120s)
-  two = batch_cuts.without_check_in()
+  two = without_check_in()
   var more = copy two
   for id, bag in records_named(201, 400, "LEE/MIN", 20) { more[id] = bag }
   (earlier, batch, later) = each(
-    (two, check_in(), batch_cuts.with_check_in()),
+    (two, check_in(), with_check_in()),
     (two, put_all(201, 400, second_bag("LEE", "MIN", 20)), more),
     (
       records_named(1, 1403, "A/B", 20),

@@ -1,19 +1,12 @@
 // A kiosk's boot loader and its releases are built at different times, so every version of this
 // package has to read what the others wrote. Don't make saved_chip.hex again to pass this test.
 import bytes { Bytes }
-import codec
 import crc
 import rollback
 import rollback/flash { Flash, Geometry }
 import rollback/simulated { SimulatedFlash }
+import ./helpers/first_version { saved_contents }
 import ./helpers/kiosk { first_bag, second_bag }
-
-// The first release saved bags 1 and 2. The second is on trial, and has removed 2 and added 3.
-const saved: [u8] = embed "saved_chip.hex"
-
-pub fn saved_contents() -> List<u8> {
-  codec.from_hex(saved.replace("\n", "")) else panic("the file is in hex")
-}
 
 with Flash = SimulatedFlash.new(Geometry { sector_size: 256, sector_count: 14, write_size: 8 })
 

@@ -4,11 +4,10 @@ import rollback/failures { BadChange, Damaged, Refused }
 import rollback/flash { Flash, FlashFault }
 import rollback/simulated { SimulatedFlash, Usage }
 import rollback/store { Store }
-import ./batch_cuts { records_named }
-import ./batches { put_all, records_in }
-import ./helpers/example { fields_1, open_1, open_2 }
+import ./helpers/example { fall_back, fields_1, open_1, open_2 }
 import ./helpers/kiosk { first_bag, second_bag, tears }
 import ./helpers/products
+import ./helpers/records { put_all, records_in, records_named }
 
 with Flash = example.started_chip()
 
@@ -94,7 +93,7 @@ test "a scrub takes away what an earlier release has left" with Flash = example.
 }
 
 test "a scrub takes away what a failed trial has left" with Flash = example.chip_on_trial() {
-  _ = batches.fall_back()
+  _ = fall_back()
   var store = open_1()
   store.remove(102)
   store.scrub()

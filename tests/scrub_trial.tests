@@ -3,11 +3,11 @@ import rollback
 import rollback/flash { Flash }
 import rollback/simulated { Usage }
 import rollback/store { Store }
-import ./batch_cuts { check_in, records_named, trial_records, with_check_in }
-import ./batches { fall_back, records_in }
-import ./helpers/example { fields_2, open_1, open_2 }
+import ./helpers/check_in { check_in, with_check_in, without_check_in }
+import ./helpers/example { fall_back, fields_2, open_1, open_2, trial_records }
 import ./helpers/kiosk { first_bag, manifest_addresses, second_bag }
 import ./helpers/products
+import ./helpers/records { put_all, records_in, records_named, remove_all }
 import ./scrub { address_of, cuts_in, has_none_of, is_read_only }
 
 with Flash = example.chip_on_trial()
@@ -115,7 +115,7 @@ test "a trial's scrub takes a damaged entry out of the old log" {
   Flash.flip_bit(address_of(Flash.bytes, "NAIR/ARJUN"))
   var store = open_2()
   store.scrub()
-  expect has_none_of(Flash.bytes, ["OAIR"]) and fall_back() == batch_cuts.without_check_in()
+  expect has_none_of(Flash.bytes, ["OAIR"]) and fall_back() == without_check_in()
 }
 
 test "a scrub is refused while a fallback could bring back a record that the trial skipped" {
@@ -124,7 +124,7 @@ test "a scrub is refused while a fallback could bring back a record that the tri
   for _ in 0..each(0, 3000) { store.put(102, second_bag("SANTOS", "LIZA", 30)) }
   before = copy Flash.bytes
   expect store.scrub() fails :trial_in_progress
-  expect Flash.bytes == before and fall_back() == batch_cuts.without_check_in()
+  expect Flash.bytes == before and fall_back() == without_check_in()
 }
 
 test "a record that a trial skipped is scrubbed once it's replaced, or the trial is confirmed" {
@@ -147,7 +147,7 @@ test "a trial's scrub takes away a skipped entry that no fallback needs" {
 
 test "a trial's scrub takes away what a fallback wrote before it was called off" {
   var store = open_2()
-  store.apply(batches.put_all(201, 500, second_bag("OKAFOR", "EMEKA", 25)))
+  store.apply(put_all(201, 500, second_bag("OKAFOR", "EMEKA", 25)))
   rollback.reject()
   Flash.cut_power(6)
   expect rollback.boot() fails :power_lost
@@ -157,16 +157,16 @@ test "a trial's scrub takes away what a fallback wrote before it was called off"
   Flash.flip_bit(weak_bit)
   expect rollback.boot().status == :on_trial and Flash.bytes.contains("OKAFOR/EMEKA")
   store = open_2()
-  store.apply(batches.remove_all(201, 500))
+  store.apply(remove_all(201, 500))
   store.scrub()
   expect has_none_of(Flash.bytes, ["OKAFOR"])
 
   Flash.flip_bit(weak_bit)
-  expect fall_back() == batch_cuts.without_check_in()
+  expect fall_back() == without_check_in()
 }
 
 test "what a fallback costs after a scrub doesn't depend on the number of records" {
-  costs = [u64(100), 1403].map(count => with Flash = batch_cuts.trial_with(count) {
+  costs = [u64(100), 1403].map(count => with Flash = example.trial_with(count) {
     var store = open_2()
     store.remove(1)
     store.scrub()
@@ -211,9 +211,9 @@ test "an overfilled trial is scrubbed, unless its old log would leave a fallback
 }
 
 test "a trial's scrub finds what a wiped sector hides in the old log"
-    with Flash = batch_cuts.trial_with(200) {
+    with Flash = example.trial_with(200) {
   var store = open_2()
-  store.apply(batches.put_all(1, 200, second_bag("C", "D", 21)))
+  store.apply(put_all(1, 200, second_bag("C", "D", 21)))
   Flash.erase(address_of(Flash.bytes, "A/B") / 4096)
   store.scrub()
   expect has_none_of(Flash.bytes, ["A/B"]) and fall_back() == records_named(1, 200, "C/D", 21)

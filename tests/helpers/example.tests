@@ -6,6 +6,7 @@ import rollback/migration { Step }
 import rollback/simulated { SimulatedFlash }
 import rollback/store { Store }
 import ./kiosk { first_bag, second_bag }
+import ./records { Records, records_in }
 
 pub const geometry = Geometry { sector_size: 4096, sector_count: 256 }
 
@@ -26,6 +27,28 @@ pub fn release_2() -> Release {
 pub fn open_1() -> Store { Store.open(1, fields_1) }
 
 pub fn open_2() -> Store { Store.open(2, fields_2) }
+
+// Installs a release, starts it and opens its store.
+pub fn switch_to(take store: Store, release: Release) -> Store {
+  store.install(release)
+  Store.open(rollback.boot().version, release.fields)
+}
+
+pub fn start_release_2() -> Store { switch_to(open_1(), release_2()) }
+
+// What release 2 has, put into release 1's layout.
+pub fn trial_records() -> Records {
+  var records = records_in(open_2())
+  for _, edit bag in records { bag = [:text("{bag[0]}/{bag[1]}"), bag[2]] }
+  records
+}
+
+// Returns what release 1 has once the trial has failed.
+pub fn fall_back() -> Records {
+  rollback.reject()
+  expect rollback.boot().status == :fell_back_from(2)
+  records_in(open_1())
+}
 
 pub fn started_chip() -> SimulatedFlash {
   var chip = SimulatedFlash.new(geometry)
@@ -48,6 +71,20 @@ pub fn chip_on_trial() -> SimulatedFlash {
     _ = rollback.boot()
     bags = open_2()
     bags.put(102, second_bag("SANTOS", "LIZA", 30))
+  }
+
+  chip
+}
+
+// Release 2 is on trial, with ids from 1 up to that count.
+pub fn trial_with(count: u64) -> SimulatedFlash {
+  var chip = SimulatedFlash.new(geometry)
+  with Flash = edit chip {
+    rollback.provision(release_1(), 128 * 1024)
+    var store = open_1()
+    for id in 1..=count { store.put(id, first_bag("A/B", 20)) }
+    store.install(release_2())
+    _ = rollback.boot()
   }
 
   chip
