@@ -5,7 +5,7 @@ import random
 import rollback
 import rollback/flash { Flash, FlashFault, Geometry }
 import rollback/simulated { SimulatedFlash }
-import ./helpers/kiosk { tears }
+import ./helpers/cuts { tears }
 import ./helpers/model {
   Action, Model, cut_short, perform, perform_on, play, puts, random_action, restart, update,
 }

@@ -2,36 +2,15 @@
 import rollback
 import rollback/flash { Flash }
 import rollback/simulated { SimulatedFlash, Usage }
-import rollback/store { Change }
 import ./helpers/check_in { check_in, with_check_in, without_check_in }
-import ./helpers/example { fall_back, open_1, open_2, trial_records }
-import ./helpers/kiosk { first_bag, second_bag, tears }
+import ./helpers/cuts { tears }
+import ./helpers/example { fall_back, for_every_cut_in_batch, open_1, open_2, trial_records }
+import ./helpers/kiosk { first_bag, second_bag }
 import ./helpers/records { put_all, records_in, records_named, remove_all }
-
-// Gives the chip as each power cut in release 2's batch leaves it.
-pub fn for_every_cut(chip: SimulatedFlash, batch: [Change], check: fn(take SimulatedFlash)) {
-  var after = 0
-  loop {
-    for tear in tears {
-      var cut = copy chip
-      cut.cut_power(after, tear)
-      with Flash = edit cut {
-        var store = open_2()
-        store.apply(batch)
-        return
-      } catch :power_lost {}
-
-      cut.restore_power()
-      check(cut)
-    }
-
-    after += 1
-  }
-}
 
 test "wherever a check-in is cut, it's whole or absent, and stays so" {
   var saved = Set<Bool>()
-  for_every_cut(example.chip_on_trial(), check_in(), chip => {
+  for_every_cut_in_batch(example.chip_on_trial(), check_in(), chip => {
     var found = with Flash = copy chip { fall_back() }
     expect found == without_check_in() or found == with_check_in()
     saved.add(found == with_check_in())
@@ -60,7 +39,7 @@ test "a batch replaces every record of a full store, or none" {
     expect fall_back() == later
   }
 
-  for_every_cut(chip, batch, cut => {
+  for_every_cut_in_batch(chip, batch, cut => {
     found = with Flash = take cut { fall_back() }
     expect found == earlier or found == later
   })
@@ -93,7 +72,7 @@ test "what small batches and their fallback cost doesn't depend on the number of
 
 test "after a cut in a batch, a put still writes just its own entry" {
   batch = each(check_in(), put_all(201, 300, second_bag("LEE", "MIN", 20)))
-  for_every_cut(example.chip_on_trial(), batch, chip => {
+  for_every_cut_in_batch(example.chip_on_trial(), batch, chip => {
     var later = chip
     var store = with Flash = edit later { open_2() }
     later.usage = Usage {}

@@ -2,7 +2,8 @@ import rollback { Release }
 import rollback/flash { Flash, Geometry }
 import rollback/layout { text }
 import rollback/simulated { SimulatedFlash }
-import ./helpers/kiosk { firmware_size, first_release, tears }
+import ./helpers/cuts { tears }
+import ./helpers/kiosk { firmware_size, first_release }
 
 with Flash = SimulatedFlash.new(kiosk.geometry)
 

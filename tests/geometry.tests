@@ -3,9 +3,10 @@ import rollback { Release }
 import rollback/flash { Flash, FlashFault, Geometry }
 import rollback/simulated { SimulatedFlash }
 import rollback/store { Store }
+import ./helpers/cuts { tears }
 import ./helpers/example { fields_2 }
 import ./helpers/first_version { saved_contents }
-import ./helpers/kiosk { tears }
+import ./helpers/kiosk
 import ./helpers/products
 
 // A driver with its own idea of the chip. A write or an erase fails the test.

@@ -4,7 +4,7 @@ import rollback/failures { OnDamage }
 import rollback/flash { Flash, FlashFault, Geometry }
 import rollback/simulated { SimulatedFlash }
 import ./helpers/kiosk { image_address, manifest_addresses }
-import ./helpers/model { Action, Model, every_cut, expect_scrubs, play, rejection, removals }
+import ./helpers/model { Action, Model, expect_scrubs, play, rejection, removals, states_after_cut }
 import ./helpers/products { Product }
 import ./helpers/records { Records, records_in }
 import ./helpers/rejected_trials {
@@ -39,7 +39,7 @@ test "wherever a fallback is cut, damage to the old release starts the trial, an
   for interrupted in take interruptions(rejected, trial) {
     var damaged = interrupted
     for address in weak_bits { damaged.flip_bit(address) }
-    for chip in take every_cut(damaged, trial, :restart) + [damaged] {
+    for chip in take states_after_cut(damaged, trial, :restart) + [damaged] {
       expect_trial_goes_on(chip, trial, weak_bits)
     }
   }
@@ -138,7 +138,7 @@ fn cuts_with_lost_manifest(rejected: SimulatedFlash, trial: Model) -> List<Simul
   for once in take interruptions(rejected, trial) {
     for twice in take interruptions(once, trial) { chips.push(lose_trial_manifest(twice)) }
     damaged = lose_trial_manifest(once)
-    chips.append(every_cut(damaged, Model { ..trial, on_damage: :skip }, :restart))
+    chips.append(states_after_cut(damaged, Model { ..trial, on_damage: :skip }, :restart))
     chips.push(damaged)
   }
 

@@ -3,9 +3,10 @@
 // runs the same cases with the whole of that package.
 import crc
 import rollback/flash { Flash }
-import ./batch_cuts { for_every_cut }
 import ./helpers/check_in { check_in }
-import ./helpers/example { fall_back, open_2, trial_records }
+import ./helpers/example {
+  apply_in_trial, fall_back, for_every_cut_in_batch, open_2, trial_records,
+}
 import ./helpers/kiosk { second_bag }
 import ./helpers/records { put_all }
 
@@ -40,14 +41,10 @@ test "wherever a batch is cut, an old boot loader finds all of it or none, as th
   batch = each(check_in(), put_all(201, 400, second_bag("LEE", "MIN", 20)))
   chip = example.chip_on_trial()
   var done = copy chip
-  with Flash = edit done {
-    var store = open_2()
-    store.apply(batch)
-  }
-
+  apply_in_trial(edit done, batch)
   (earlier, later) = (old_scan(chip.bytes), old_scan(done.bytes))
   expect earlier.keys() == [101, 102] and later != earlier
-  for_every_cut(chip, batch, cut => {
+  for_every_cut_in_batch(chip, batch, cut => {
     var found = old_scan(cut.bytes), kiosk_chip = cut
     expect found == earlier or found == later
 

@@ -4,9 +4,8 @@ import rollback as old_rollback
 import rollback/flash { Flash }
 import rollback/simulated { SimulatedFlash }
 import rollback/store as old_store
-import ./batch_cuts { for_every_cut }
 import ./helpers/check_in { check_in, with_check_in, without_check_in }
-import ./helpers/example { fields_1, fields_2, open_2, trial_records }
+import ./helpers/example { fields_1, fields_2, for_every_cut_in_batch, open_2, trial_records }
 import ./helpers/kiosk { first_bag, second_bag }
 import ./helpers/records { Records, put_all, records_named, remove_all }
 
@@ -51,7 +50,7 @@ test "an old boot loader and an old release get all of a batch or none" {
   )
 
   var outcomes = Set<Bool>()
-  for_every_cut(old_trial_with(earlier), batch, chip => {
+  for_every_cut_in_batch(old_trial_with(earlier), batch, chip => {
     var found = with Flash = copy chip { old_fall_back() }
     expect found == earlier or found == later
     outcomes.add(found == later)

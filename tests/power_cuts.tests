@@ -2,10 +2,10 @@
 import random
 import rollback/flash { Flash, FlashFault, Geometry }
 import rollback/simulated { SimulatedFlash, Tear }
-import ./helpers/kiosk { tears }
+import ./helpers/cuts { tears }
 import ./helpers/model {
-  Action, Model, cut_short, every_cut, expect_scrubs, perform, perform_on, puts, random_action,
-  rejection, removals, restart, update,
+  Action, Model, cut_short, expect_scrubs, perform, perform_on, puts, random_action, rejection,
+  removals, restart, states_after_cut, update,
 }
 import ./helpers/products { Product, Update, chip_shapes }
 
@@ -15,8 +15,8 @@ fn try_every_cut(story: [Action]) {
   var chip = product.provisioned_chip(), model = Model { product }
   for action in story {
     either = [model, model.after(action)]
-    for once in take every_cut(chip, model, action) {
-      for twice in take every_cut(once, model, :restart) {
+    for once in take states_after_cut(chip, model, action) {
+      for twice in take states_after_cut(once, model, :restart) {
         with Flash = take twice { _ = restart(either + either.map(one => one.after(:restart))) }
       }
 

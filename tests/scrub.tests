@@ -1,11 +1,11 @@
 // What a scrub takes off the chip, and what it keeps.
 import rollback
-import rollback/failures { BadChange, Damaged, Refused }
-import rollback/flash { Flash, FlashFault }
+import rollback/flash { Flash }
 import rollback/simulated { SimulatedFlash, Usage }
 import rollback/store { Store }
-import ./helpers/example { fall_back, fields_1, open_1, open_2 }
-import ./helpers/kiosk { first_bag, second_bag, tears }
+import ./helpers/cuts { for_every_cut }
+import ./helpers/example { fall_back, fields_1, open_1, open_2, scrub_release_2 }
+import ./helpers/kiosk { first_bag, second_bag }
 import ./helpers/products
 import ./helpers/records { put_all, records_in, records_named }
 
@@ -102,23 +102,10 @@ test "a scrub takes away what a failed trial has left" with Flash = example.chip
   expect rollback.boot().status == :fell_back_from(2)
 }
 
-// Gives the chip as each power cut in a change leaves it.
-pub fn cuts_in(
-  chip: SimulatedFlash,
-  change: fn(edit SimulatedFlash) fails BadChange | Damaged | FlashFault | Refused,
-) -> List<SimulatedFlash> {
-  var cuts = List<SimulatedFlash>()
-  loop {
-    var cut = copy chip
-    cut.cut_power(cuts.size / tears.size, tears[cuts.size % tears.size])
-    change(edit cut) catch :power_lost {
-      cut.restore_power()
-      cuts.push(cut)
-      continue
-    }
-
-    expect not cuts.is_empty()
-    return cuts
+fn save_okafors(edit chip: SimulatedFlash) {
+  with Flash = edit chip {
+    var store = open_1()
+    store.apply(put_all(201, 400, first_bag("OKAFOR/EMEKA", 25)))
   }
 }
 
@@ -131,12 +118,7 @@ test "a scrub takes away a batch that never took effect" {
 
   var all = records_named(201, 400, "OKAFOR/EMEKA", 25)
   all[103] = first_bag("LEE/MIN", 20)
-  cuts = cuts_in(chip, cut => with Flash = edit cut {
-    var store = open_1()
-    store.apply(put_all(201, 400, first_bag("OKAFOR/EMEKA", 25)))
-  })
-
-  for cut in take cuts {
+  for_every_cut(chip, save_okafors, cut => {
     with Flash = take cut {
       _ = rollback.boot()
       var store = open_1()
@@ -147,7 +129,7 @@ test "a scrub takes away a batch that never took effect" {
         == if size == 1 { records_named(103, 103, "LEE/MIN", 20) } else { all }
       expect Flash.bytes.contains("OKAFOR") == (size > 1)
     }
-  }
+  })
 
   expect outcomes == Set.of([1, 201])
 }
@@ -155,19 +137,14 @@ test "a scrub takes away a batch that never took effect" {
 test "wherever a scrub is cut, the records are the same, and another finishes the job" {
   var chip = example.chip_on_trial()
   with Flash = edit chip { _ = confirm_and_remove_nair() }
-  cuts = cuts_in(chip, cut => with Flash = edit cut {
-    var store = open_2()
-    store.scrub()
-  })
-
-  for cut in take cuts {
+  for_every_cut(chip, scrub_release_2, cut => {
     with Flash = take cut {
       expect rollback.boot().version == 2 and has_only_santos(open_2())
       var store = open_2()
       store.scrub()
       expect has_none_of(Flash.bytes, ["NAIR", "ARJUN"]) and has_only_santos(store)
     }
-  }
+  })
 }
 
 test "a scrub takes away an entry that was skipped, unless its store is stale" {

@@ -4,11 +4,14 @@ import rollback/flash { Flash }
 import rollback/simulated { Usage }
 import rollback/store { Store }
 import ./helpers/check_in { check_in, with_check_in, without_check_in }
-import ./helpers/example { fall_back, fields_2, open_1, open_2, trial_records }
+import ./helpers/cuts { for_every_cut }
+import ./helpers/example {
+  apply_in_trial, fall_back, fields_2, open_1, open_2, scrub_release_2, trial_records,
+}
 import ./helpers/kiosk { first_bag, manifest_addresses, second_bag }
 import ./helpers/products
 import ./helpers/records { put_all, records_in, records_named, remove_all }
-import ./scrub { address_of, cuts_in, has_none_of, is_read_only }
+import ./scrub { address_of, has_none_of, is_read_only }
 
 with Flash = example.chip_on_trial()
 
@@ -44,18 +47,9 @@ test "a trial's scrub uses up no start, and only reads until something changes" 
 
 test "wherever a trial's scrub is cut, either release has the same records" {
   var chip = example.chip_on_trial()
-  with Flash = edit chip {
-    var store = open_2()
-    store.apply(check_in())
-  }
-
-  cuts = cuts_in(chip, cut => with Flash = edit cut {
-    var store = open_2()
-    store.scrub()
-  })
-
+  apply_in_trial(edit chip, check_in())
   is_rejected = each(false, true)
-  for cut in take cuts {
+  for_every_cut(chip, scrub_release_2, cut => {
     with Flash = take cut {
       expect rollback.boot().status == :on_trial and trial_records() == with_check_in()
       if is_rejected { expect fall_back() == with_check_in() }
@@ -64,7 +58,7 @@ test "wherever a trial's scrub is cut, either release has the same records" {
       expect has_none_of(Flash.bytes, ["NAIR", "ARJUN"])
       expect with_check_in() == if is_rejected { records_in(open_1()) } else { fall_back() }
     }
-  }
+  })
 }
 
 test "a trial that loses its manifest leaves the records of the last scrub to rewrite the old log" {

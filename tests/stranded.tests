@@ -1,8 +1,9 @@
 // A kiosk that has one good release has to start it.
 import rollback
 import rollback/flash { Flash }
+import ./helpers/cuts { tears }
 import ./helpers/example { open_1, open_2 }
-import ./helpers/kiosk { first_bag, image_address, manifest_addresses, second_bag, tears }
+import ./helpers/kiosk { first_bag, image_address, manifest_addresses, second_bag }
 
 with Flash = example.chip_on_trial()
 

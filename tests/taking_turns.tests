@@ -8,7 +8,8 @@ import rollback/layout { Value }
 import rollback/simulated { SimulatedFlash }
 import rollback/store { Store }
 import rollback/store as old_store
-import ./helpers/kiosk { first_bag, first_fields, tears }
+import ./helpers/cuts { tears }
+import ./helpers/kiosk { first_bag, first_fields }
 import ./helpers/records { Records, put_all, records_in }
 
 fn old_records(version: u32) -> Records {

@@ -4,7 +4,8 @@ import rollback/flash { Flash, Geometry }
 import rollback/layout { Field, number, text }
 import rollback/migration { Step }
 import rollback/simulated { SimulatedFlash }
-import rollback/store { Store }
+import rollback/store { Change, Store }
+import ./cuts { for_every_cut }
 import ./kiosk { first_bag, second_bag }
 import ./records { Records, records_in }
 
@@ -88,4 +89,26 @@ pub fn trial_with(count: u64) -> SimulatedFlash {
   }
 
   chip
+}
+
+pub fn apply_in_trial(edit chip: SimulatedFlash, batch: [Change]) {
+  with Flash = edit chip {
+    var store = open_2()
+    store.apply(batch)
+  }
+}
+
+pub fn for_every_cut_in_batch(
+  chip: SimulatedFlash,
+  batch: [Change],
+  check: fn(take SimulatedFlash),
+) {
+  for_every_cut(chip, cut => apply_in_trial(edit cut, batch), check)
+}
+
+pub fn scrub_release_2(edit chip: SimulatedFlash) {
+  with Flash = edit chip {
+    var store = open_2()
+    store.scrub()
+  }
 }

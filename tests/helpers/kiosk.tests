@@ -3,7 +3,7 @@ import rollback { Release }
 import rollback/flash { Flash, Geometry }
 import rollback/layout { Field, Value, number, text }
 import rollback/migration { Step }
-import rollback/simulated { SimulatedFlash, Tear }
+import rollback/simulated { SimulatedFlash }
 import rollback/store { Store }
 
 // Each slot has two sectors of firmware, and banks of four sectors. A sector holds four records.
@@ -56,8 +56,6 @@ pub fn provisioned_chip() -> SimulatedFlash {
   with Flash = edit chip { rollback.provision(first_release(), firmware_size) }
   chip
 }
-
-pub const tears: List<Tear> = [:nothing, :first_half, :last_half, :random_bits(1), :everything]
 
 pub fn image_address(chip: [u8], image: Str) -> Int {
   chip.find_bytes(image) else panic("{image} isn't on the chip")

@@ -5,7 +5,7 @@ import rollback/failures { OnDamage }
 import rollback/flash { Flash }
 import rollback/simulated { SimulatedFlash, Tear }
 import rollback/store { Change, Store }
-import ./kiosk { tears }
+import ./cuts { cut_once, for_every_cut }
 import ./products { Product }
 
 // The model gives each bag just a number, which stands for all of its values.
@@ -174,25 +174,24 @@ pub fn cut_short(
   after: Size,
   tear: Tear,
 ) -> SimulatedFlash? {
-  chip.cut_power(after, tear)
-  with Flash = edit chip { perform(model, action) } catch :power_lost {
-    chip.restore_power()
-    return chip
-  }
-
-  none
+  cut_once(chip, after, tear, cut => with Flash = edit cut { perform(model, action) })
 }
 
 // Every state that one power cut during the action can leave.
-pub fn every_cut(chip: SimulatedFlash, model: Model, action: Action) -> List<SimulatedFlash> {
-  var chips = List<SimulatedFlash>(), after = 0
-  loop {
-    for tear in tears {
-      chips.push(cut_short(chip, model, action, after, tear) else return chips)
-    }
+pub fn states_after_cut(
+  chip: SimulatedFlash,
+  model: Model,
+  action: Action,
+) -> List<SimulatedFlash> {
+  var states = List<SimulatedFlash>()
+  for_every_cut(
+    chip,
+    cut => with Flash = edit cut { perform(model, action) },
+    cut => states.push(cut),
+    may_write_nothing: true,
+  )
 
-    after += 1
-  }
+  states
 }
 
 // A scrub has to leave the model's bags and nothing else, and another has to find nothing to do.

@@ -2,7 +2,7 @@
 import rollback
 import rollback/flash { Flash }
 import rollback/simulated { SimulatedFlash }
-import ./model { Action, Model, every_cut, play, puts, removals, update }
+import ./model { Action, Model, play, puts, removals, states_after_cut, update }
 import ./products
 
 // What's done before the switch, and during the trial.
@@ -53,5 +53,5 @@ fn has_fallen_back(chip: SimulatedFlash) -> Bool {
 
 // Every state that one power cut can leave before the old release is selected.
 pub fn interruptions(chip: SimulatedFlash, trial: Model) -> List<SimulatedFlash> {
-  every_cut(chip, trial, :restart).filter(cut => not has_fallen_back(cut))
+  states_after_cut(chip, trial, :restart).filter(cut => not has_fallen_back(cut))
 }
