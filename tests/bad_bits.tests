@@ -11,8 +11,7 @@ import ./helpers/model {
 }
 import ./helpers/products { Product, Update, chip_shapes }
 import ./helpers/records { Records, records_in }
-import ./helpers/rejected_trials { any_story, interruptions, rejected_trial }
-import ./interrupted { lose_trial_manifest }
+import ./helpers/rejected_trials { any_story, interruptions, lose_trial_manifest, rejected_trial }
 
 data Bit { address: Int, mask: u8 }
 

@@ -7,6 +7,7 @@ import ./helpers/cuts { tears }
 import ./helpers/example { fall_back, for_every_cut_in_batch, open_1, open_2, trial_records }
 import ./helpers/kiosk { first_bag, second_bag }
 import ./helpers/records { put_all, records_in, records_named, remove_all }
+import ./helpers/tampering { manifest_addresses }
 
 test "wherever a check-in is cut, it's whole or absent, and stays so" {
   var saved = Set<Bool>()
@@ -114,7 +115,7 @@ test "giving up a trial's changes loses nothing to a batch that was cut before t
   // This is too long for the log, and leaves a trial that would rewrite the old one.
   store = open_2()
   store.apply(put_all(1, 3000, second_bag("C", "D", 21)) + remove_all(1, 3000))
-  for address in kiosk.manifest_addresses(Flash.bytes, "new code") { Flash.flip_bit(address) }
+  for address in manifest_addresses(Flash.bytes, "new code") { Flash.flip_bit(address) }
   expect rollback.boot(:skip).status == :trial_changes_lost
   expect records_in(open_1()) == at_switch
 }

@@ -8,6 +8,7 @@ import ./helpers/check_in { check_in }
 import ./helpers/example
 import ./helpers/kiosk { first_bag, first_fields, open_first, second_bag }
 import ./helpers/records { Records, put_all, records_in, remove_all }
+import ./helpers/tampering { flip_bits }
 
 test "damage to a check-in is reported, and skipping it loses no later write"
     with Flash = example.chip_on_trial() {
@@ -25,15 +26,6 @@ test "damage to a check-in is reported, and skipping it loses no later write"
 const geometry = Geometry { sector_size: 256, sector_count: 22 }
 const first_bank = 4 * 256
 const banks_end = 12 * 256
-
-pub fn damage(edit chip: SimulatedFlash, address: Int, bits: u8) {
-  var contents = copy chip.bytes.chunk(address / 256, 256)
-  contents[address % 256] ^= bits
-  with Flash = edit chip {
-    Flash.erase(address / 256)
-    Flash.program(address / 256 * 256, contents)
-  }
-}
 
 // Some of these begin with the flag that excuses a broken cell before them.
 type LaterWrite = put | batch | put_after_tear | fallback
@@ -104,7 +96,7 @@ test "a bad bit anywhere in a batch that has a later write is harmless, or is re
   for address in written {
     for bit in 0..8 {
       var damaged = copy chip
-      damage(edit damaged, address, u8(1) << bit)
+      flip_bits(edit damaged, address, u8(1) << bit)
       found = found_on(damaged, :stop) catch :records {
         kept = found_on(damaged, :skip)
         expect expected.all((id, record) => kept.get(id) == record or has_change(batch, id))

@@ -7,6 +7,7 @@ import rollback/store { Change, Store }
 import ./helpers/example { fall_back, open_1, open_2 }
 import ./helpers/kiosk { first_bag, second_bag }
 import ./helpers/records { put_all, remove_all }
+import ./helpers/tampering { address_of, manifest_addresses }
 
 with Flash = example.chip_on_trial()
 
@@ -66,7 +67,7 @@ test "a stale store, or a trial whose old manifest is lost, refuses any batch" {
   batch: List<Change> = each([], [:remove(101)], [:put(103, [])])
   var store = open_2(), other = open_2()
   other.remove(102)
-  for address in kiosk.manifest_addresses(Flash.bytes, "old code") { Flash.flip_bit(address) }
+  for address in manifest_addresses(Flash.bytes, "old code") { Flash.flip_bit(address) }
 
   before = copy Flash.bytes
   expect store.apply(batch) fails :stale
@@ -118,7 +119,7 @@ test "an overfilled store takes a batch that leaves it no new id, or no longer o
 }
 
 test "a batch that adds and removes a record that the trial skipped removes it for good" {
-  Flash.flip_bit(Flash.bytes.find_bytes("NAIR\0") else panic("101 was migrated"))
+  Flash.flip_bit(address_of(Flash.bytes, "NAIR\0"))
   var store = Store.open(2, example.fields_2, :skip)
   store.apply([:put(101, second_bag("LEE", "MIN", 20)), :remove(101)])
   expect fall_back().keys() == [102]

@@ -10,6 +10,7 @@ import ./helpers/example {
 }
 import ./helpers/kiosk { first_bag, second_bag }
 import ./helpers/records { put_all, records_in, records_named, remove_all }
+import ./helpers/tampering { address_of, wipe }
 
 with Flash = example.started_chip()
 
@@ -171,13 +172,7 @@ fn written_past_bad_bit(address: Int) -> SimulatedFlash {
     for id in 201..=400 { store.put(u64(id), okafor) }
   }
 
-  var sector = copy chip.bytes.chunk(34, 4096)
-  sector[address % 4096..][..40].fill(0xff)
-  with Flash = edit chip {
-    Flash.erase(34)
-    Flash.program(34 * 4096, sector)
-  }
-
+  wipe(edit chip, address, 40)
   chip.flip_bit(address)
   chip
 }
@@ -233,7 +228,7 @@ test "a bad bit brings back nothing that a fallback wrote before it was called o
   Flash.cut_power(6)
   expect rollback.boot() fails :power_lost
   Flash.restore_power()
-  Flash.flip_bit(kiosk.image_address(Flash.bytes, "old code"))
+  Flash.flip_bit(address_of(Flash.bytes, "old code"))
   expect rollback.boot().status == :on_trial
 
   store = open_2()

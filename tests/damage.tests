@@ -4,21 +4,17 @@ import rollback/flash { Flash, Geometry }
 import rollback/migration { Step }
 import rollback/simulated { SimulatedFlash }
 import rollback/store { Store }
-import ./batch_damage { damage }
 import ./helpers/example
 import ./helpers/kiosk { first_bag, first_fields, open_first, second_bag, start_trial }
+import ./helpers/tampering { address_of, manifest_addresses, wipe }
 
 with Flash = kiosk.provisioned_chip()
-
-fn address_of(text: Str) -> Int {
-  Flash.bytes.find_bytes(text) else panic("{text} isn't on the chip")
-}
 
 test "a damaged record isn't taken for a torn write, and is only skipped on request" {
   var store = open_first()
   store.put(1, first_bag("NOOR", 1))
   store.put(2, first_bag("OMAR", 2))
-  Flash.flip_bit(address_of("NOOR"))
+  Flash.flip_bit(address_of(Flash.bytes, "NOOR"))
   expect store.get(1) fails :records
   expect store.install(kiosk.second_release()) fails :records
   expect open_first() fails :records
@@ -29,7 +25,7 @@ test "a fallback only leaves out a damaged change on request" {
   var store = start_trial(1)
   store.put(1, second_bag("NOOR", "", 1))
   store.put(2, second_bag("OMAR", "", 2))
-  Flash.flip_bit(address_of("NOOR"))
+  Flash.flip_bit(address_of(Flash.bytes, "NOOR"))
   rollback.reject()
   expect rollback.boot() fails :records
   expect rollback.boot(:skip).version == 1
@@ -41,7 +37,7 @@ test "a fallback recovers a record whose migrated copy is damaged" {
   store.put(1, first_bag("A/B", 1))
   store.put(2, first_bag("OMAR", 2))
   store.install(kiosk.second_release())
-  Flash.flip_bit(address_of("\u{1}\0A\0\0"))
+  Flash.flip_bit(address_of(Flash.bytes, "\u{1}\0A\0\0"))
   expect kiosk.open_second() fails :records
 
   rollback.reject()
@@ -56,7 +52,7 @@ test "a store that a lost removal has overfilled isn't updated until there's roo
   store.put(7, first_bag("NOOR", 1))
   store.remove(0)
   store.put(8, first_bag("OMAR", 1))
-  Flash.flip_bit(address_of("NOOR") + 64)  // The removal is in the next cell.
+  Flash.flip_bit(address_of(Flash.bytes, "NOOR") + 64)  // The removal is in the next cell.
 
   store = Store.open(1, first_fields, :skip)
   expect store.install(kiosk.second_release()) fails :full
@@ -85,7 +81,7 @@ test "an overfilled store isn't updated even to a release that has room for it"
 
 test "a trial runs and falls back with one copy of either manifest damaged" {
   _ = start_trial(1)
-  Flash.flip_bit(address_of(each("name", "family")))
+  Flash.flip_bit(address_of(Flash.bytes, each("name", "family")))
   var store = kiosk.open_second()
   store.put(1, second_bag("NOOR", "", 1))
   rollback.reject()
@@ -94,14 +90,14 @@ test "a trial runs and falls back with one copy of either manifest damaged" {
 }
 
 test "a release that has lost both copies of its manifest isn't started" {
-  for _ in 0..2 { Flash.flip_bit(address_of("name")) }
+  for _ in 0..2 { Flash.flip_bit(address_of(Flash.bytes, "name")) }
   expect rollback.boot() fails :firmware
   expect open_first() fails :firmware
 }
 
 test "a trial isn't given up for a release that has lost both copies of its manifest" {
   var store = start_trial(1)
-  for _ in 0..2 { Flash.flip_bit(address_of("name")) }
+  for _ in 0..2 { Flash.flip_bit(address_of(Flash.bytes, "name")) }
   expect rollback.reject() fails :firmware
   store.confirm()
   expect rollback.boot().version == 2 and kiosk.open_second().ids() == [0]
@@ -109,7 +105,7 @@ test "a trial isn't given up for a release that has lost both copies of its mani
 
 test "damage to the old release's records doesn't stop a trial" {
   var store = start_trial(2)
-  Flash.flip_bit(address_of("KHAN/SARA"))
+  Flash.flip_bit(address_of(Flash.bytes, "KHAN/SARA"))
   for weight in 0..40 { store.put(2, second_bag("NOOR", "", weight)) }
   expect kiosk.open_second().ids() == [0, 1, 2]
 }
@@ -118,7 +114,7 @@ test "a fallback that has to write every record only leaves out a damaged one on
   var store = start_trial(5)
   for id in 2..5 { store.remove(u64(id)) }
   for id in 10..16 { store.put(u64(id), second_bag("NOOR", "", 1)) }
-  Flash.flip_bit(address_of("KHAN\0"))  // This is the migrated copy of record 0.
+  Flash.flip_bit(address_of(Flash.bytes, "KHAN\0"))  // This is the migrated copy of record 0.
   rollback.reject()
   if each(false, true) { expect rollback.boot() fails :records }
   expect rollback.boot(:skip).version == 1
@@ -128,27 +124,27 @@ test "a fallback that has to write every record only leaves out a damaged one on
 test "damage to every record isn't taken for a row of torn writes" {
   var store = open_first()
   for id in 0..8 { store.put(u64(id), first_bag("NOOR", 1)) }
-  for _ in 0..8 { Flash.flip_bit(address_of("NOOR")) }
+  for _ in 0..8 { Flash.flip_bit(address_of(Flash.bytes, "NOOR")) }
   expect open_first() fails :records
 }
 
 test "a fallback doesn't quietly leave out a journal's last few changes" {
   var store = start_trial(1)
   for id in 1..4 { store.put(u64(id), second_bag("NOOR", "", 1)) }
-  for _ in 1..4 { Flash.flip_bit(address_of("NOOR")) }
+  for _ in 1..4 { Flash.flip_bit(address_of(Flash.bytes, "NOOR")) }
   rollback.reject()
   expect rollback.boot() fails :records
 }
 
 test "damage to the last migrated record isn't taken for a torn write" {
   _ = start_trial(1)
-  Flash.flip_bit(address_of("KHAN\0"))
+  Flash.flip_bit(address_of(Flash.bytes, "KHAN\0"))
   expect kiosk.open_second() fails :records
 }
 
 test "a trial whose log has been wiped takes no write that a fallback would miss" {
   _ = start_trial(2)
-  Flash.erase(address_of("KHAN\0") / 256)
+  Flash.erase(address_of(Flash.bytes, "KHAN\0") / 256)
   expect Store.open(2, kiosk.second_fields, each(:stop, :skip)) fails :records
 
   rollback.reject()
@@ -174,15 +170,8 @@ fn chip_on_trial(bags: Int) -> SimulatedFlash {
 
 // Spoils one bit of a cell of the trial's log, or leaves that cell blank.
 fn damage_trial_cell(edit chip: SimulatedFlash, cell: Int) {
-  (sector, offset) = (14 + cell / 4, cell % 4 * 64)
-  if each(false, true) { return chip.flip_bit(sector * 256 + offset) }
-
-  var contents = copy chip.bytes.chunk(sector, 256)
-  contents[offset..offset + 64].fill(0xff)
-  with Flash = edit chip {
-    Flash.erase(sector)
-    Flash.program(sector * 256, contents)
-  }
+  address = 14 * 256 + cell * 64
+  if each(false, true) { chip.flip_bit(address) } else { wipe(edit chip, address, 64) }
 }
 
 test "damage to any migrated record stops the trial from opening, but not from falling back" {
@@ -219,7 +208,7 @@ test "damage to any migrated record stops a fallback that has to write every rec
 
 test "a fallback doesn't remove a record that the trial only skipped" {
   _ = start_trial(3)
-  Flash.flip_bit(address_of("KHAN\0"))
+  Flash.flip_bit(address_of(Flash.bytes, "KHAN\0"))
   var store = Store.open(2, kiosk.second_fields, :skip)
   for _ in 0..20 { store.put(9, second_bag("NOOR", "", 1)) }  // That compacts the log.
   rollback.reject()
@@ -244,7 +233,7 @@ test "a fallback removes just what the trial removed, whatever it skipped and co
 
 test "a trial whose old release has lost its manifest can be read, and written once confirmed" {
   _ = start_trial(1)
-  for _ in 0..2 { Flash.flip_bit(address_of("name")) }
+  for _ in 0..2 { Flash.flip_bit(address_of(Flash.bytes, "name")) }
   expect rollback.boot().status == :on_trial
   var store = kiosk.open_second()
   expect store.is_on_trial() and store.get(0) == second_bag("KHAN", "SARA", 0)
@@ -262,24 +251,18 @@ test "a trial whose old release has lost its manifest can be read, and written o
 
 type FirmwareDamage = nothing | image | one_manifest | both_manifests
 
-// The two copies of the manifest follow the image.
-fn damage_firmware(
-  edit chip: SimulatedFlash,
-  damage: FirmwareDamage,
-  image: Str,
-  manifest_size: Int,
-) {
-  address = chip.bytes.find_bytes(image) else panic("{image} isn't on the chip")
-  if damage is :image { chip.flip_bit(address) }
-  if damage is :one_manifest | :both_manifests { chip.flip_bit(address + image.size) }
-  if damage is :both_manifests { chip.flip_bit(address + image.size + manifest_size) }
+fn damage_firmware(edit chip: SimulatedFlash, damage: FirmwareDamage, image: Str) {
+  manifests = manifest_addresses(chip.bytes, image)
+  if damage is :image { chip.flip_bit(address_of(chip.bytes, image)) }
+  if damage is :one_manifest | :both_manifests { chip.flip_bit(manifests[0]) }
+  if damage is :both_manifests { chip.flip_bit(manifests[1]) }
 }
 
 test "however the two releases are damaged, the one that starts can get to work" {
   (old_damage, new_damage) = (each(FirmwareDamage.all), each(FirmwareDamage.all))
   var chip = chip_on_trial(1)
-  damage_firmware(edit chip, old_damage, "first image", 33)
-  damage_firmware(edit chip, new_damage, "second image", 126)
+  damage_firmware(edit chip, old_damage, "first image")
+  damage_firmware(edit chip, new_damage, "second image")
   with Flash = edit chip {
     if old_damage is :nothing | :one_manifest and new_damage is not :both_manifests {
       for _ in 0..3 { _ = rollback.boot() }
@@ -309,8 +292,8 @@ test "however the two releases are damaged, a start that may skip finds a good o
     if is_rejected { rollback.reject() }
   }
 
-  damage_firmware(edit chip, old_damage, "first image", 33)
-  damage_firmware(edit chip, new_damage, "second image", 126)
+  damage_firmware(edit chip, old_damage, "first image")
+  damage_firmware(edit chip, new_damage, "second image")
   is_old_good = old_damage is :nothing | :one_manifest
   is_new_good = new_damage is :nothing | :one_manifest
   with Flash = edit chip {
@@ -334,7 +317,7 @@ test "giving up a trial's changes neither hides nor adds to damage in the old lo
     for _ in 0..20 { store.put(9, second_bag("NOOR", "", 1)) }  // That compacts the log.
   }
 
-  damage_firmware(edit chip, :both_manifests, "second image", 126)
+  damage_firmware(edit chip, :both_manifests, "second image")
   chip.flip_bit(4 * 256)                                    // This is the old release's record 0.
   if each(false, true) { chip.flip_bit(5 * 256 + 3 * 64) }  // This is past its log's end.
   with Flash = edit chip {

@@ -3,13 +3,13 @@ import rollback
 import rollback/failures { OnDamage }
 import rollback/flash { Flash, FlashFault, Geometry }
 import rollback/simulated { SimulatedFlash }
-import ./helpers/kiosk { image_address, manifest_addresses }
 import ./helpers/model { Action, Model, expect_scrubs, play, rejection, removals, states_after_cut }
 import ./helpers/products { Product }
 import ./helpers/records { Records, records_in }
 import ./helpers/rejected_trials {
-  adding_story, any_story, interruptions, rejected_trial, rewriting_story,
+  adding_story, any_story, interruptions, lose_trial_manifest, rejected_trial, rewriting_story,
 }
+import ./helpers/tampering { address_of, manifest_addresses }
 
 // The trial has to start with all of its records. It then works until its log has been compacted,
 // the weak bits read well again, and the old release has to get every change.
@@ -33,7 +33,7 @@ test "wherever a fallback is cut, damage to the old release starts the trial, an
   weak_bits: List<Int> = if each(false, true) {
     manifest_addresses(rejected.bytes, "first image")[..]
   } else {
-    [image_address(rejected.bytes, "first image")]
+    [address_of(rejected.bytes, "first image")]
   }
 
   for interrupted in take interruptions(rejected, trial) {
@@ -74,7 +74,7 @@ WeakFlash is Flash {
 
 test "if the old image goes bad while changes are carried back, that very start is the trial's" {
   (chip, trial) = rejected_trial(any_story())
-  weak_bit = image_address(chip.bytes, "first image")
+  weak_bit = address_of(chip.bytes, "first image")
   shape = trial.product.geometry()
   var weak = WeakFlash { chip, shape, weak_bit, writes_left: each(1..=5) }
   start = with Flash = edit weak { rollback.boot(each(OnDamage.all)) }
@@ -104,11 +104,6 @@ fn records_after(product: Product, actions: [Action]) -> Records {
   var model = Model { product }
   for action in actions { model = model.after(action) }
   Map.of(model.bags.keys(), id => (id, product.bag(1, model.bags[id])))
-}
-
-pub fn lose_trial_manifest(take chip: SimulatedFlash) -> SimulatedFlash {
-  for address in manifest_addresses(chip.bytes, "second image") { chip.flip_bit(address) }
-  chip
 }
 
 test "whatever a trial did, giving it up leaves the records as they were at the switch" {
@@ -190,7 +185,7 @@ test "wherever a fallback was cut, a trial that goes on can scrub what it left" 
   (rejected, trial) = rejected_trial(any_story())
   for interrupted in take interruptions(rejected, trial) {
     var chip = interrupted
-    chip.flip_bit(image_address(chip.bytes, "first image"))
+    chip.flip_bit(address_of(chip.bytes, "first image"))
     with Flash = edit chip { expect rollback.boot().status == :on_trial }
     expect_scrubs(chip, trial)
   }

@@ -1,12 +1,12 @@
 // A bit of the old release's log that reads wrong during a trial.
 import rollback
 import rollback/flash { Flash }
-import ./batch_damage { damage }
 import ./helpers/example { fall_back, open_1, open_2 }
 import ./helpers/kiosk { first_bag, second_bag }
 import ./helpers/model { Action, Model, play, puts, rejection, removals, update }
 import ./helpers/products { Product }
 import ./helpers/records { put_all }
+import ./helpers/tampering { flip_bits }
 
 test "a bit of the old log that reads wrong for a while doesn't undo a trial's removal"
     with Flash = example.started_chip() {
@@ -58,13 +58,13 @@ test "no bad bit in the old log makes a fallback bring back a record that the tr
     if chip.bytes[address] == 0xff { continue }
     bit = u8(1) << (address % 7)
     var worn = copy chip
-    if timing is not :goes_bad_later { damage(edit worn, address, bit) }
+    if timing is not :goes_bad_later { flip_bits(edit worn, address, bit) }
     with Flash = edit worn {
       var store = product.open(2)
       for _ in 0..40 { store.put(1, product.bag(2, 9)) }  // That compacts the log.
     }
 
-    if timing is not :stays_bad { damage(edit worn, address, bit) }
+    if timing is not :stays_bad { flip_bits(edit worn, address, bit) }
     with Flash = take worn {
       restored = play(trial.after(:put(1, 9)), rejection)
       expect product.open(1, :skip).ids().all(id => restored.bags.has(id))

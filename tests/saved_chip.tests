@@ -7,6 +7,7 @@ import rollback/flash { Flash, Geometry }
 import rollback/simulated { SimulatedFlash }
 import ./helpers/first_version { saved_contents }
 import ./helpers/kiosk { first_bag, second_bag }
+import ./helpers/tampering { manifest_addresses }
 
 with Flash = SimulatedFlash.new(Geometry { sector_size: 256, sector_count: 14, write_size: 8 })
 
@@ -61,7 +62,7 @@ test "the package's first version can read each boot record that this one writes
   expect phase_for_first_version() is some(:on_trial(_))
   rollback.reject()
   expect phase_for_first_version() is some(:falling_back(_))
-  for address in kiosk.manifest_addresses(Flash.bytes, "second image") { Flash.flip_bit(address) }
+  for address in manifest_addresses(Flash.bytes, "second image") { Flash.flip_bit(address) }
   expect rollback.boot(:skip).status == :trial_changes_lost
   expect phase_for_first_version() is some(:fell_back(_))
 }

@@ -8,12 +8,9 @@ import ./helpers/example { fall_back, fields_1, open_1, open_2, scrub_release_2 
 import ./helpers/kiosk { first_bag, second_bag }
 import ./helpers/products
 import ./helpers/records { put_all, records_in, records_named }
+import ./helpers/tampering { address_of }
 
 with Flash = example.started_chip()
-
-pub fn address_of(chip: [u8], word: Str) -> Int {
-  chip.find_bytes(word) else panic("{word} isn't on the chip")
-}
 
 pub fn has_none_of(chip: [u8], words: [Str]) -> Bool { not words.any(word => chip.contains(word)) }
 

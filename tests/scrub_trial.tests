@@ -8,10 +8,11 @@ import ./helpers/cuts { for_every_cut }
 import ./helpers/example {
   apply_in_trial, fall_back, fields_2, open_1, open_2, scrub_release_2, trial_records,
 }
-import ./helpers/kiosk { first_bag, manifest_addresses, second_bag }
+import ./helpers/kiosk { first_bag, second_bag }
 import ./helpers/products
 import ./helpers/records { put_all, records_in, records_named, remove_all }
-import ./scrub { address_of, has_none_of, is_read_only }
+import ./helpers/tampering { address_of, manifest_addresses }
+import ./scrub { has_none_of, is_read_only }
 
 with Flash = example.chip_on_trial()
 

@@ -3,13 +3,14 @@ import rollback
 import rollback/flash { Flash }
 import ./helpers/cuts { tears }
 import ./helpers/example { open_1, open_2 }
-import ./helpers/kiosk { first_bag, image_address, manifest_addresses, second_bag }
+import ./helpers/kiosk { first_bag, second_bag }
+import ./helpers/tampering { address_of, manifest_addresses }
 
 with Flash = example.chip_on_trial()
 
 test "a trial whose image is damaged isn't confirmed, and falls back with its changes" {
   var bags = open_2()
-  Flash.flip_bit(image_address(Flash.bytes, "new code"))
+  Flash.flip_bit(address_of(Flash.bytes, "new code"))
   before = copy Flash.bytes
   expect bags.confirm() fails :firmware
   expect Flash.bytes == before
@@ -38,7 +39,7 @@ test "a trial isn't confirmed with both copies of its manifest damaged" {
 test "with no trial, confirm does nothing even if the image is damaged" {
   var bags = open_2()
   bags.confirm()
-  Flash.flip_bit(image_address(Flash.bytes, "new code"))
+  Flash.flip_bit(address_of(Flash.bytes, "new code"))
   before = copy Flash.bytes
   expect bags.confirm() succeeds
   expect Flash.bytes == before
@@ -47,7 +48,7 @@ test "with no trial, confirm does nothing even if the image is damaged" {
 test "whichever byte of its firmware is damaged, a trial is confirmed just if it would start" {
   var chip = kiosk.provisioned_chip()
   var bags = with Flash = edit chip { kiosk.start_trial(1) }
-  image = image_address(chip.bytes, "second image")
+  image = address_of(chip.bytes, "second image")
   if each(false, true) {
     chip.flip_bit(manifest_addresses(chip.bytes, "second image")[0])
   }
@@ -73,7 +74,7 @@ test "whichever byte of its firmware is damaged, a trial is confirmed just if it
 
 test "a rejected trial goes on if the old image is then damaged" {
   rollback.reject()
-  Flash.flip_bit(image_address(Flash.bytes, "old code"))
+  Flash.flip_bit(address_of(Flash.bytes, "old code"))
   for _ in 0..6 {
     start = rollback.boot()
     expect start.version == 2 and start.status == :on_trial
@@ -97,7 +98,7 @@ test "a trial goes on after an interrupted fallback, and a later one keeps every
   expect rollback.boot() fails :power_lost
   Flash.restore_power()
 
-  weak_bit = image_address(Flash.bytes, "old code")
+  weak_bit = address_of(Flash.bytes, "old code")
   Flash.flip_bit(weak_bit)
   start = rollback.boot()
   expect start.version == 2 and start.status == :on_trial
@@ -113,7 +114,7 @@ test "a trial goes on after an interrupted fallback, and a later one keeps every
 }
 
 test "a trial that goes on has as many starts left as if it hadn't been rejected" {
-  weak_bit = image_address(Flash.bytes, "old code")
+  weak_bit = address_of(Flash.bytes, "old code")
   if each(false, true) { rollback.reject() }
   Flash.flip_bit(weak_bit)
   expect rollback.boot().status == :on_trial
@@ -123,7 +124,7 @@ test "a trial that goes on has as many starts left as if it hadn't been rejected
 }
 
 test "with both images damaged, whichever reads well again starts with every change" {
-  images = [image_address(Flash.bytes, "old code"), image_address(Flash.bytes, "new code")]
+  images = [address_of(Flash.bytes, "old code"), address_of(Flash.bytes, "new code")]
   if each(false, true) { rollback.reject() }
   for address in images { Flash.flip_bit(address) }
   expect rollback.boot(each(:stop, :skip)) fails :firmware

@@ -56,14 +56,3 @@ pub fn provisioned_chip() -> SimulatedFlash {
   with Flash = edit chip { rollback.provision(first_release(), firmware_size) }
   chip
 }
-
-pub fn image_address(chip: [u8], image: Str) -> Int {
-  chip.find_bytes(image) else panic("{image} isn't on the chip")
-}
-
-// Where the two copies of a manifest start. They follow their image, and begin alike.
-pub fn manifest_addresses(chip: [u8], image: Str) -> [Int; 2] {
-  first = image_address(chip, image) + image.size
-  gap = chip[first + 1..].find_bytes(chip[first..first + 8]) else panic("a copy is damaged")
-  [first, first + 1 + gap]
-}

@@ -4,6 +4,7 @@ import rollback/flash { Flash }
 import rollback/simulated { SimulatedFlash }
 import ./model { Action, Model, play, puts, removals, states_after_cut, update }
 import ./products
+import ./tampering { manifest_addresses }
 
 // What's done before the switch, and during the trial.
 pub data Story { before: List<Action>, during: List<Action> }
@@ -54,4 +55,9 @@ fn has_fallen_back(chip: SimulatedFlash) -> Bool {
 // Every state that one power cut can leave before the old release is selected.
 pub fn interruptions(chip: SimulatedFlash, trial: Model) -> List<SimulatedFlash> {
   states_after_cut(chip, trial, :restart).filter(cut => not has_fallen_back(cut))
+}
+
+pub fn lose_trial_manifest(take chip: SimulatedFlash) -> SimulatedFlash {
+  for address in manifest_addresses(chip.bytes, "second image") { chip.flip_bit(address) }
+  chip
 }
