@@ -55,13 +55,11 @@ fn blank_cells(chip: [u8], models: [Model]) -> List<(Int, Bool)> {
   Product { sector_size, bank_sectors, .. } = models[0].product
   first_slot_version: u32 = if models.any(model => model.version >= 3) { 3 } else { 1 }
   var found = List<(Int, Bool)>()
-  for (first_sector, version) in [(4, first_slot_version), (6 + 2 * bank_sectors, u32(2))] {
-    size = models[0].product.cell_size(version)
+  for version in [first_slot_version, 2] {
+    log = models[0].product.log(version)
+    size = log.cell_size
     per_sector = sector_size / size
-    addresses = List.filled_by(2 * bank_sectors * per_sector, at => {
-      (first_sector + at / per_sector) * sector_size + at % per_sector * size
-    })
-
+    addresses = List.filled_by(2 * bank_sectors * per_sector, at => log.cell_address(at))
     blanks = addresses.map(address => is_blank(chip[address..address + size]))
     var follows_notice = false
     for at, address in addresses {

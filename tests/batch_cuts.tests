@@ -78,7 +78,7 @@ test "after a cut in a batch, a put still writes just its own entry" {
     var store = with Flash = edit later { open_2() }
     later.usage = Usage {}
     with Flash = edit later { store.put(105, second_bag("DIAZ", "ANA", 9)) }
-    expect later.usage.bytes_programmed == 67
+    expect later.usage.bytes_programmed == example.log_2.cell_size
   })
 }
 
@@ -101,7 +101,7 @@ test "once a batch has written anything, every store that was open is stale"
 
 test "giving up a trial's changes loses nothing to a batch that was cut before the switch"
     with Flash = SimulatedFlash.new(example.geometry) {
-  rollback.provision(example.release_1(), 128 * 1024)
+  rollback.provision(example.release_1(), example.firmware_size)
   var store = open_1()
   store.put(1, first_bag("A/B", 20))
   Flash.cut_power(each(0..6), tears[each(0..tears.size)])

@@ -23,9 +23,11 @@ test "damage to a check-in is reported, and skipping it loses no later write"
 }
 
 // A sector holds nine of the first release's records, and a bank has four sectors.
-const geometry = Geometry { sector_size: 256, sector_count: 22 }
-const first_bank = 4 * 256
-const banks_end = 12 * 256
+const geometry = Geometry { ..kiosk.geometry, write_size: 1 }
+
+// The first slot's two banks are between these addresses.
+const banks_start = kiosk.first_log.sector_address(0)
+const banks_end = kiosk.first_log.sector_address(2 * 4)
 
 // Some of these begin with the flag that excuses a broken cell before them.
 type LaterWrite = put | batch | put_after_tear | fallback
@@ -87,7 +89,7 @@ test "a bad bit anywhere in a batch that has a later write is harmless, or is re
   before = copy chip.bytes
   with Flash = edit chip { store.apply(batch) }
   written = List
-    .filled_by(banks_end - first_bank, at => first_bank + at)
+    .filled_by(banks_end - banks_start, at => banks_start + at)
     .filter(at => chip.bytes[at] != before[at])
   write_later(edit chip, each(LaterWrite.all))
   expected = found_on(chip, :stop)

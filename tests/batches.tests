@@ -1,12 +1,13 @@
 // What a batch does, and when it's refused.
 import rollback
 import rollback/failures { BadChange, Reason }
-import rollback/flash { Flash, Geometry }
+import rollback/flash { Flash }
 import rollback/simulated { SimulatedFlash }
 import rollback/store { Change, Store }
 import ./helpers/example { fall_back, open_1, open_2 }
 import ./helpers/kiosk { first_bag, second_bag }
 import ./helpers/records { put_all, remove_all }
+import ./helpers/small_chip { full_store_of_six }
 import ./helpers/tampering { address_of, manifest_addresses }
 
 with Flash = example.chip_on_trial()
@@ -76,17 +77,7 @@ test "a stale store, or a trial whose old manifest is lost, refuses any batch" {
   expect Flash.bytes == before
 }
 
-fn full_store_of_six() -> Store {
-  rollback.provision(example.release_1(), 256)
-  var store = open_1()
-  expect store.capacity() == 6
-  for id in 1..=6 { store.put(u64(id), first_bag("A/B", 20)) }
-  store
-}
-
-const small_chip = Geometry { sector_size: 256, sector_count: 12 }
-
-test "only a batch's result has to fit" with Flash = SimulatedFlash.new(small_chip) {
+test "only a batch's result has to fit" with Flash = SimulatedFlash.new(small_chip.geometry) {
   var store = full_store_of_six()
   bag = first_bag("A/B", 20)
   store.apply([:put(7, bag), :remove(1)])
@@ -103,12 +94,12 @@ test "only a batch's result has to fit" with Flash = SimulatedFlash.new(small_ch
 }
 
 test "an overfilled store takes a batch that leaves it no new id, or no longer overfilled"
-    with Flash = SimulatedFlash.new(small_chip) {
+    with Flash = SimulatedFlash.new(small_chip.geometry) {
   var store = full_store_of_six()
   bag = first_bag("C/D", 21)
   store.remove(1)
   store.put(7, bag)
-  Flash.flip_bit(1024)  // This is in the removal.
+  Flash.flip_bit(small_chip.log_1.cell_address(6))  // This is the removal.
 
   store = Store.open(1, example.fields_1, :skip)
   expect store.apply([:remove(1), :put(8, bag)]) fails :full

@@ -5,8 +5,9 @@ import rollback/layout { Field, Value, number }
 import rollback/migration { Step }
 import rollback/simulated { SimulatedFlash, Usage }
 import rollback/store { Change, Store }
+import ./helpers/addresses { commit_size }
 import ./helpers/example {
-  fall_back, fields_2, open_1, open_2, start_release_2, switch_to, trial_records,
+  fall_back, fields_2, log_1, log_2, open_1, open_2, start_release_2, switch_to, trial_records,
 }
 import ./helpers/kiosk { first_bag, second_bag }
 import ./helpers/records { put_all, records_in, records_named, remove_all }
@@ -25,7 +26,7 @@ test "a bad bit after a trial's log brings back nothing of an earlier trial" {
 
   store = start_release_2()
   store.put(101, second_bag("DIAZ", "ANA", 9))
-  Flash.flip_bit(161 * 4096)
+  Flash.flip_bit(log_2.sector_address(1))  // The log ends in the sector before.
   expect open_2().ids() == [101] and trial_records() == records_named(101, 101, "DIAZ/ANA", 9)
   expect fall_back() == records_named(101, 101, "DIAZ/ANA", 9)
 }
@@ -34,7 +35,10 @@ test "a bad bit after a release's log shows it no record in another's layout"
     with Flash = SimulatedFlash.new(example.geometry) {
   bags_first: List<Field> = [number("bags", 0, 200), number("kg", 0, 200)]
   kg_first = bags_first.reversed()
-  rollback.provision(Release { version: 1, image: "old code", fields: bags_first }, 128 * 1024)
+  rollback.provision(
+    Release { version: 1, image: "old code", fields: bags_first },
+    example.firmware_size,
+  )
   var store = Store.open(rollback.boot().version, bags_first)
   for id in 1..=300 { store.put(u64(id), [:number(2), :number(23)]) }
   store.apply(put_all(1, 300, [:number(2), :number(30)]))
@@ -43,7 +47,7 @@ test "a bad bit after a release's log shows it no record in another's layout"
   store.confirm()
   for id in 2..=300 { store.remove(u64(id)) }
   _ = switch_to(store, Release { version: 3, image: "newer code", fields: kg_first })
-  Flash.flip_bit(35 * 4096)
+  Flash.flip_bit(log_1.sector_address(1))  // The log ends in the sector before.
   store = Store.open(3, kg_first)
   expect store.size() == 1 and store.get(1) == [:number(30), :number(2)]
 }
@@ -66,7 +70,7 @@ test "a bad bit after a trial's log doesn't stop it from falling back" {
     steps: add_kg,
   })
 
-  Flash.flip_bit(161 * 4096)
+  Flash.flip_bit(log_2.sector_address(1))  // The log ends in the sector before.
   rollback.reject()
   started = rollback.boot()
   expect started.version == 3 and started.status == :fell_back_from(4)
@@ -86,7 +90,7 @@ test "after a cut in a batch, a bad bit neither loses the next put nor lets the 
   Flash.cut_power(3, :nothing)
   expect store.apply([Change.remove(103)] + put_all(201, 400, okafor)) fails :power_lost
   Flash.restore_power()
-  Flash.flip_bit(34 * 4096 + 2000)
+  Flash.flip_bit(log_1.cell_address(50))  // This is far past the log's end, in its last sector.
 
   _ = rollback.boot()
   store = open_1()
@@ -101,7 +105,7 @@ test "after a torn put, a bad bit doesn't let a stale store scrub another's reco
   expect first.put(104, okafor) fails :power_lost
   Flash.restore_power()
   first = open_1()
-  Flash.flip_bit(34 * 4096 + 2000)
+  Flash.flip_bit(log_1.cell_address(50))  // This is far past the log's end, in its last sector.
 
   var second = open_1()
   second.put(105, okafor)
@@ -135,7 +139,7 @@ fn expect_saves_past(take chip: SimulatedFlash, address: Int, is_batch: Bool) {
 }
 
 test "a bad bit where the first entry would go loses nothing when it heals" {
-  expect_saves_past(example.started_chip(), 34 * 4096, false)
+  expect_saves_past(example.started_chip(), log_1.cell_address(0), false)
 }
 
 test "a bad bit anywhere in the way of later entries loses nothing, before or after it heals" {
@@ -146,25 +150,26 @@ test "a bad bit anywhere in the way of later entries loses nothing, before or af
     store.put(101, first_bag("NAIR/ARJUN", 18))
   }
 
-  // An entry takes 40 bytes, so this tries each one, and each sector's last 16 bytes.
+  // This tries each blank entry of three sectors, and the 16 bytes that each has left over.
   is_batch = each(false, true)
-  for sector in 34..37 {
-    for offset in (if sector == 34 { 40 } else { 0 })..4096 by 40 {
-      expect_saves_past(chip, sector * 4096 + offset, is_batch)
+  for sector in 0..3 {
+    start = if sector == 0 { log_1.cell_address(1) } else { log_1.sector_address(sector) }
+    for address in start..log_1.sector_address(sector + 1) by log_1.cell_size {
+      expect_saves_past(chip, address, is_batch)
     }
   }
 }
 
 // Earlier versions took a bad bit for a torn write, and went on after it. So this tears a put,
 // saves 201 to 400, and then leaves one bit of the torn entry.
-fn written_past_bad_bit(address: Int) -> SimulatedFlash {
+fn written_past_bad_bit(cell: Int) -> SimulatedFlash {
   var chip = example.started_chip()
   var store = with Flash = edit chip { open_1() }
   with Flash = edit chip {
-    for _ in 0..address % 4096 / 40 { store.put(201, okafor) }
+    for _ in 0..cell { store.put(201, okafor) }
   }
 
-  chip.cut_power(if address % 4096 == 0 { 1 } else { 0 })
+  chip.cut_power(if cell == 0 { 1 } else { 0 })  // A sector's first write follows an erase.
   with Flash = edit chip { expect store.put(104, okafor) fails :power_lost }
   chip.restore_power()
   with Flash = edit chip {
@@ -172,14 +177,14 @@ fn written_past_bad_bit(address: Int) -> SimulatedFlash {
     for id in 201..=400 { store.put(u64(id), okafor) }
   }
 
-  wipe(edit chip, address, 40)
-  chip.flip_bit(address)
+  wipe(edit chip, log_1.cell_address(cell), log_1.cell_size)
+  chip.flip_bit(log_1.cell_address(cell))
   chip
 }
 
 test "a log that an earlier version wrote past a bad bit opens, and is safe once it's written to" {
-  address = 34 * 4096 + each(0, 1, 101) * 40
-  var chip = written_past_bad_bit(address)
+  cell = each(0, 1, 101)  // A sector has 102.
+  var chip = written_past_bad_bit(cell)
   all = records_named(201, 400, "OKAFOR/EMEKA", 25)
   how = each("put", "batch", "scrub", "trial")
   with Flash = edit chip {
@@ -193,7 +198,7 @@ test "a log that an earlier version wrote past a bad bit opens, and is safe once
     }
   }
 
-  heal(edit chip, address)
+  heal(edit chip, log_1.cell_address(cell))
   with Flash = take chip {
     expect all == if how == "trial" { fall_back() } else { records_in(open_1()) }
   }
@@ -209,7 +214,7 @@ test "a bad bit that brings in an interrupted batch loses no later put when it h
 
   chip.restore_power()
 
-  gate = 34 * 4096 + 2 * 40
+  gate = log_1.cell_address(2)  // It follows the put and the batch's notice.
   chip.flip_bit(gate)
   with Flash = edit chip {
     store = open_1()
@@ -234,19 +239,19 @@ test "a bad bit brings back nothing that a fallback wrote before it was called o
   store = open_2()
   store.apply(remove_all(201, 500))
   for _ in 0..3000 { store.put(104, second_bag("KIM", "SOO", 5)) }  // That compacts the log.
-  Flash.flip_bit(each(35, 36) * 4096)
+  Flash.flip_bit(log_1.sector_address(each(1, 2)))  // These are the two after the old log.
   store.scrub()
   expect not Flash.bytes.contains("OKAFOR") and open_2().ids() == [103, 104]
 }
 
 test "a bad bit costs one compaction, once the log reaches it" {
   var store = store_with_lee()
-  Flash.flip_bit(34 * 4096 + 10 * 40)
+  Flash.flip_bit(log_1.cell_address(10))
   Flash.usage = Usage {}
   for id in 1..10 { store.put(u64(id), okafor) }
-  expect Flash.usage.bytes_programmed == 9 * 40
+  expect Flash.usage.bytes_programmed == 9 * log_1.cell_size
   for id in 10..100 { store.put(u64(id), okafor) }
 
   // That's the puts, the ten records before the bad bit, and the two copies of the boot record.
-  expect Flash.usage.bytes_programmed == 99 * 40 + 10 * 40 + 2 * 256
+  expect Flash.usage.bytes_programmed == (99 + 10) * log_1.cell_size + commit_size
 }

@@ -1,11 +1,14 @@
 // Bits that go bad long after they were written.
 import rollback { Release }
-import rollback/flash { Flash, Geometry }
+import rollback/flash { Flash }
 import rollback/migration { Step }
 import rollback/simulated { SimulatedFlash }
 import rollback/store { Store }
 import ./helpers/example
-import ./helpers/kiosk { first_bag, first_fields, open_first, second_bag, start_trial }
+import ./helpers/kiosk {
+  first_bag, first_fields, first_log, open_first, second_bag, second_log, start_trial,
+}
+import ./helpers/small_chip { full_store_of_six }
 import ./helpers/tampering { address_of, manifest_addresses, wipe }
 
 with Flash = kiosk.provisioned_chip()
@@ -52,7 +55,9 @@ test "a store that a lost removal has overfilled isn't updated until there's roo
   store.put(7, first_bag("NOOR", 1))
   store.remove(0)
   store.put(8, first_bag("OMAR", 1))
-  Flash.flip_bit(address_of(Flash.bytes, "NOOR") + 64)  // The removal is in the next cell.
+
+  // The removal is in the next cell.
+  Flash.flip_bit(address_of(Flash.bytes, "NOOR") + first_log.cell_size)
 
   store = Store.open(1, first_fields, :skip)
   expect store.install(kiosk.second_release()) fails :full
@@ -61,14 +66,11 @@ test "a store that a lost removal has overfilled isn't updated until there's roo
 }
 
 test "an overfilled store isn't updated even to a release that has room for it"
-    with Flash = SimulatedFlash.new(Geometry { sector_size: 256, sector_count: 12 }) {
-  rollback.provision(example.release_1(), 256)
-  var store = example.open_1()
-  expect store.capacity() == 6
-  for id in 1..=6 { store.put(u64(id), first_bag("A/B", 20)) }
+    with Flash = SimulatedFlash.new(small_chip.geometry) {
+  var store = full_store_of_six()
   store.remove(1)
   store.put(7, first_bag("A/B", 20))
-  Flash.flip_bit(1024)  // This is in the removal.
+  Flash.flip_bit(small_chip.log_1.cell_address(6))  // This is the removal.
 
   store = Store.open(1, example.fields_1, :skip)
   expect store.size() == 7
@@ -144,7 +146,7 @@ test "damage to the last migrated record isn't taken for a torn write" {
 
 test "a trial whose log has been wiped takes no write that a fallback would miss" {
   _ = start_trial(2)
-  Flash.erase(address_of(Flash.bytes, "KHAN\0") / 256)
+  Flash.erase(address_of(Flash.bytes, "KHAN\0") / kiosk.geometry.sector_size)
   expect Store.open(2, kiosk.second_fields, each(:stop, :skip)) fails :records
 
   rollback.reject()
@@ -170,8 +172,9 @@ fn chip_on_trial(bags: Int) -> SimulatedFlash {
 
 // Spoils one bit of a cell of the trial's log, or leaves that cell blank.
 fn damage_trial_cell(edit chip: SimulatedFlash, cell: Int) {
-  address = 14 * 256 + cell * 64
-  if each(false, true) { chip.flip_bit(address) } else { wipe(edit chip, address, 64) }
+  address = second_log.cell_address(cell)
+  if each(false, true) { return chip.flip_bit(address) }
+  wipe(edit chip, address, second_log.cell_size)
 }
 
 test "damage to any migrated record stops the trial from opening, but not from falling back" {
@@ -217,7 +220,7 @@ test "a fallback doesn't remove a record that the trial only skipped" {
 
 test "a fallback removes just what the trial removed, whatever it skipped and compacted" {
   var chip = chip_on_trial(6)
-  chip.flip_bit(14 * 256 + each(0..6) * 64)
+  chip.flip_bit(second_log.cell_address(each(0..6)))
   with Flash = edit chip {
     var expected: List<u64> = [0, 1, 2, 3, 4, 5, 9]
     for id in [u64(1), 4] {
@@ -318,8 +321,8 @@ test "giving up a trial's changes neither hides nor adds to damage in the old lo
   }
 
   damage_firmware(edit chip, :both_manifests, "second image")
-  chip.flip_bit(4 * 256)                                    // This is the old release's record 0.
-  if each(false, true) { chip.flip_bit(5 * 256 + 3 * 64) }  // This is past its log's end.
+  chip.flip_bit(first_log.cell_address(0))  // This is the old release's record 0.
+  if each(false, true) { chip.flip_bit(first_log.cell_address(7)) }  // This is past its log's end.
   with Flash = edit chip {
     expect rollback.boot(:skip).status == :trial_changes_lost
     expect open_first() fails :records

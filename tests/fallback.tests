@@ -1,6 +1,7 @@
 import rollback
 import rollback/flash { Flash, Geometry }
 import rollback/simulated { SimulatedFlash, Usage }
+import ./helpers/addresses { boot_sectors, commit_size }
 import ./helpers/kiosk { first_bag, open_first, open_second, second_bag, start_trial }
 import ./helpers/products
 
@@ -101,7 +102,7 @@ test "a trial that has been compacted still only carries its changes back" {
 
   // Five compactions have left three cells of the journal, and twelve writes have followed. That
   // log ends with its sector, so one less blank cell is read to find the end.
-  expect long.bytes_read == cost_of_fallback(200, 15).bytes_read - 64
+  expect long.bytes_read == cost_of_fallback(200, 15).bytes_read - kiosk.second_log.cell_size
 }
 
 test "an old log that was nearly full at the switch still only gets the changes" {
@@ -116,7 +117,7 @@ test "an old log that was nearly full at the switch still only gets the changes"
   _ = rollback.boot()
 
   // That's a cell for each change, and the two copies of the boot record.
-  expect Flash.usage.bytes_programmed - before == changes * 64 + 2 * 256
+  expect Flash.usage.bytes_programmed - before == changes * kiosk.first_log.cell_size + commit_size
 }
 
 test "an install leaves room for more changes than a trial with larger records holds" {
@@ -138,7 +139,7 @@ test "an install leaves room for more changes than a trial with larger records h
   with Flash = edit chip { expect rollback.boot().version == 1 }
 
   // That's nine cells, and the two copies of the boot record.
-  expect chip.usage.bytes_programmed == 9 * product.cell_size(1) + 2 * 256
+  expect chip.usage.bytes_programmed == 9 * product.cell_size(1) + commit_size
 }
 
 test "an install doesn't compact an old log that has room for a full store" {
@@ -149,7 +150,10 @@ test "an install doesn't compact an old log that has room for a full store" {
     for id in 0..8 { store.put(u64(id), product.bag(1, 1)) }
   }
 
-  old_slot = copy chip.bytes[2 * 256..12 * 256]
+  // That's from the start of its firmware to the end of its second bank.
+  start = boot_sectors * product.sector_size
+  end = product.log(1).sector_address(2 * product.bank_sectors)
+  old_slot = copy chip.bytes[start..end]
   with Flash = edit chip { product.install(edit store, 2) }
-  expect chip.bytes[2 * 256..12 * 256] == old_slot
+  expect chip.bytes[start..end] == old_slot
 }

@@ -57,6 +57,7 @@ fn chip_to_mend(geometry: Geometry) -> SimulatedFlash {
 
   match each(0..3) {
     0 => {}
+    // That's a copy's checksum, its record or its geometry.
     1 => chip.flip_bit(each(0, geometry.sector_size) + each(0, 20, 240))
     else => {
       chip.cut_power(each(0..4), tears[each(0..tears.size)])
@@ -126,7 +127,7 @@ test "what only has a copy's checksum doesn't stop provision" {
     var store = kiosk.open_first()
     store.put(1, kiosk.first_bag("NOOR", 7))
     for sector in 0..3 { Flash.erase(sector) }
-    Flash.program(2 * 256, [0; 256])
+    Flash.program(2 * 256, [0; 256])  // That's the last of the sectors that were erased.
     rollback.provision(kiosk.first_release(), kiosk.firmware_size)
     expect kiosk.open_first().size() == 0
   }
@@ -144,13 +145,13 @@ test "a chip whose first copy is torn or damaged isn't provisioned with another 
     expect store.confirm() fails :power_lost
     Flash.restore_power()
   } else {
-    Flash.flip_bit(20)
+    Flash.flip_bit(20)  // This is in the first copy's record.
   }
 
   shape = Geometry { sector_size: 8192, sector_count: 128 }
   mistaken = MistakenFlash { contents: Flash.bytes, shape }
   with Flash = mistaken {
-    expect rollback.provision(example.release_1(), 128 * 1024) fails :already_provisioned
+    expect rollback.provision(example.release_1(), example.firmware_size) fails :already_provisioned
   }
 
   store = if rollback.boot().version == 1 { example.open_1() } else { example.open_2() }
@@ -174,7 +175,7 @@ test "the second copy is found even if its first byte looks erased"
 test "damage to a copy's geometry is mended, and doesn't shut out the right one" {
   var chip = kiosk.provisioned_chip()
   before = copy chip.bytes
-  chip.flip_bit(each(0, 256) + each(232..256))
+  chip.flip_bit(each(0, 256) + each(232..256))  // A copy ends with the geometry.
   with Flash = edit chip { expect rollback.boot().version == 1 }
   expect chip.bytes == before
 }

@@ -1,12 +1,13 @@
 // A bit of the old release's log that reads wrong during a trial.
 import rollback
 import rollback/flash { Flash }
+import ./helpers/addresses { commit_size }
 import ./helpers/example { fall_back, open_1, open_2 }
 import ./helpers/kiosk { first_bag, second_bag }
 import ./helpers/model { Action, Model, play, puts, rejection, removals, update }
 import ./helpers/products { Product }
 import ./helpers/records { put_all }
-import ./helpers/tampering { flip_bits }
+import ./helpers/tampering { address_of, flip_bits }
 
 test "a bit of the old log that reads wrong for a while doesn't undo a trial's removal"
     with Flash = example.started_chip() {
@@ -18,9 +19,10 @@ test "a bit of the old log that reads wrong for a while doesn't undo a trial's r
   store = open_2()
   store.remove(101)
 
-  Flash.flip_bit(34 * 4096 + 15)
+  weak_bit = address_of(Flash.bytes, "NAIR/ARJUN")
+  Flash.flip_bit(weak_bit)
   for _ in 0..3000 { store.put(104, second_bag("KIM", "SOO", 5)) }  // That compacts the log.
-  Flash.flip_bit(34 * 4096 + 15)
+  Flash.flip_bit(weak_bit)
 
   if each(false, true) {
     store.scrub()
@@ -33,7 +35,6 @@ test "a bit of the old log that reads wrong for a while doesn't undo a trial's r
 
 // A sector holds nine records of the first release, and a bank has six sectors.
 const product = Product { update: :split_name, write_size: 1, bank_sectors: 6 }
-const old_bank = 4 * 256
 
 // In each of these, the old release ends with ids 0 to 5, apart from any that it removes.
 fn old_story() -> List<Action> {
@@ -54,7 +55,7 @@ test "no bad bit in the old log makes a fallback bring back a record that the tr
   removing = puts(0, 1) + each(removals(0, 1), [:apply(removals(0, 1) + removals(5, 1))])
   trial = with Flash = edit chip { play(Model { product }, old_story() + update + removing) }
   timing = each(Timing.all)
-  for address in old_bank..old_bank + 2 * 256 {
+  for address in product.log(1).sector_address(0)..product.log(1).sector_address(2) {
     if chip.bytes[address] == 0xff { continue }
     bit = u8(1) << (address % 7)
     var worn = copy chip
@@ -97,6 +98,6 @@ test "a compaction still drops other removals, even if the old log has a tear an
     // That's one entry, and the two copies of the boot record.
     before = Flash.usage.bytes_programmed
     _ = rollback.boot()
-    expect Flash.usage.bytes_programmed - before == 40 + 2 * 256
+    expect Flash.usage.bytes_programmed - before == example.log_1.cell_size + commit_size
   }
 }

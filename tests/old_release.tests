@@ -14,7 +14,7 @@ fn old_trial_with(records: Records) -> SimulatedFlash {
   with Flash = edit chip {
     old_rollback.provision(
       old_rollback.Release { version: 1, image: "old code", fields: fields_1 },
-      128 * 1024,
+      example.firmware_size,
     )
     var store = old_store.Store.open(1, fields_1)
     for id, bag in records { store.put(id, bag) }

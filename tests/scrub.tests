@@ -175,8 +175,8 @@ test "a scrub finds a name wherever it is in a bank" with Flash = products.tiny.
   store.confirm()
   store.scrub()
 
-  // These are the last bytes of each bank's two sectors. No cell reaches that far.
-  address = (each(4, 6, 10, 12) + each(1, 2)) * 256 - 1
+  // This is the last byte of any of a slot's four bank sectors. No cell reaches that far.
+  address = product.log(each(1, 2)).sector_address(each(1..=4)) - 1
   Flash.program(address, "N")
   store.scrub()
   expect Flash.bytes[address] == 0xff and product.open(2).ids() == store.ids()

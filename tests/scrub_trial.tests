@@ -3,6 +3,7 @@ import rollback
 import rollback/flash { Flash }
 import rollback/simulated { Usage }
 import rollback/store { Store }
+import ./helpers/addresses { boot_sectors }
 import ./helpers/check_in { check_in, with_check_in, without_check_in }
 import ./helpers/cuts { for_every_cut }
 import ./helpers/example {
@@ -187,7 +188,7 @@ test "an overfilled trial is scrubbed, unless its old log would leave a fallback
     for id in 0..size {
       store.put(u64(id), product.bag(2, 2))
       store.remove(u64(id))
-      Flash.flip_bit(14 * 256 + (2 * id + 2) * product.cell_size(2))  // This is in the removal.
+      Flash.flip_bit(product.log(2).cell_address(2 * id + 2))  // This is the removal.
     }
 
     store = product.open(2, :skip)
@@ -209,7 +210,7 @@ test "a trial's scrub finds what a wiped sector hides in the old log"
     with Flash = example.trial_with(200) {
   var store = open_2()
   store.apply(put_all(1, 200, second_bag("C", "D", 21)))
-  Flash.erase(address_of(Flash.bytes, "A/B") / 4096)
+  Flash.erase(address_of(Flash.bytes, "A/B") / example.geometry.sector_size)
   store.scrub()
   expect has_none_of(Flash.bytes, ["A/B"]) and fall_back() == records_named(1, 200, "C/D", 21)
 }
@@ -219,6 +220,7 @@ test "a fallback doesn't carry back again what a scrub has" {
   store.apply(check_in())
   store.put(101, second_bag("DIAZ", "ANA", 9))
   store.scrub()
-  slots = copy Flash.bytes[2 * 4096..]
-  expect fall_back().size == 4 and Flash.bytes[2 * 4096..] == slots
+  slots_start = boot_sectors * example.geometry.sector_size
+  slots = copy Flash.bytes[slots_start..]
+  expect fall_back().size == 4 and Flash.bytes[slots_start..] == slots
 }

@@ -3,14 +3,18 @@
 import random
 import rollback
 import rollback as old_rollback
-import rollback/flash { Flash, Geometry }
+import rollback/flash { Flash }
 import rollback/layout { Value }
 import rollback/simulated { SimulatedFlash }
 import rollback/store { Store }
 import rollback/store as old_store
 import ./helpers/cuts { tears }
 import ./helpers/kiosk { first_bag, first_fields }
+import ./helpers/products { Product }
 import ./helpers/records { Records, put_all, records_in }
+
+// This only gives the chip, since every release here has the first one's layout.
+const product = Product { ..products.steady, bank_sectors: 6 }
 
 fn old_records(version: u32) -> Records {
   var store = old_store.Store.open(version, first_fields), records = Records()
@@ -48,9 +52,12 @@ fn new_write(version: u32, kind: Int, id: u64, bag: [Value]) {
 
 // Flips a bit in the first blank cell of one of the banks' sectors.
 fn spoil(edit rng: random.Rng, edit chip: SimulatedFlash) {
-  start = (rng.below(12) + [4, 18][rng.below(2)]) * 256
-  cell = chip.bytes[start..start + 256].chunks(64).list().find_where(c => c.all(b => b == 0xff))
-  if cell is some(at) { chip.flip_bit(start + 64 * at) }
+  sector = rng.below(2 * product.bank_sectors)
+  log = product.log(u32(1 + rng.below(2)))
+  cells = chip.bytes.chunk(log.first_sector + sector, log.sector_size).chunks(log.cell_size).list()
+  if cells.find_where(cell => cell.all(byte => byte == 0xff)) is some(at) {
+    chip.flip_bit(log.sector_address(sector) + at * log.cell_size)
+  }
 }
 
 test "the two versions take turns to write, through cuts and bad bits, and find the same records" (
@@ -58,7 +65,7 @@ test "the two versions take turns to write, through cuts and bad bits, and find 
 ) {
   set_time_limit(120s)
   var rng = random.new(seed), version: u32 = 1
-  var chip = SimulatedFlash.new(Geometry { ..kiosk.geometry, sector_count: 30 })
+  var chip = SimulatedFlash.new(product.geometry())
   with Flash = edit chip {
     rollback.provision(kiosk.first_release(), kiosk.firmware_size)
   }

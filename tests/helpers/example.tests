@@ -5,11 +5,18 @@ import rollback/layout { Field, number, text }
 import rollback/migration { Step }
 import rollback/simulated { SimulatedFlash }
 import rollback/store { Change, Store }
+import ./addresses { LogPlace }
 import ./cuts { for_every_cut }
 import ./kiosk { first_bag, second_bag }
 import ./records { Records, records_in }
 
+// Each slot has 32 sectors of firmware, and banks of 47 sectors.
 pub const geometry = Geometry { sector_size: 4096, sector_count: 256 }
+pub const firmware_size = 128 * 1024
+
+// Release 1's log is in slot A, and release 2's in slot B. Later releases reuse those sectors.
+pub const log_1 = LogPlace { first_sector: 34, sector_size: 4096, cell_size: 40 }
+pub const log_2 = LogPlace { first_sector: 160, sector_size: 4096, cell_size: 67 }
 
 pub const fields_1: List<Field> = [text("name", 24), number("kg", 0, 32)]
 pub const fields_2: List<Field> = [text("family", 24), text("given", 24), number("kg", 0, 500)]
@@ -54,7 +61,7 @@ pub fn fall_back() -> Records {
 pub fn started_chip() -> SimulatedFlash {
   var chip = SimulatedFlash.new(geometry)
   with Flash = edit chip {
-    rollback.provision(release_1(), 128 * 1024)
+    rollback.provision(release_1(), firmware_size)
     _ = rollback.boot()
   }
 
@@ -81,7 +88,7 @@ pub fn chip_on_trial() -> SimulatedFlash {
 pub fn trial_with(count: u64) -> SimulatedFlash {
   var chip = SimulatedFlash.new(geometry)
   with Flash = edit chip {
-    rollback.provision(release_1(), 128 * 1024)
+    rollback.provision(release_1(), firmware_size)
     var store = open_1()
     for id in 1..=count { store.put(id, first_bag("A/B", 20)) }
     store.install(release_2())

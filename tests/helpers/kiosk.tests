@@ -5,10 +5,14 @@ import rollback/layout { Field, Value, number, text }
 import rollback/migration { Step }
 import rollback/simulated { SimulatedFlash }
 import rollback/store { Store }
+import ./addresses { LogPlace }
 
 // Each slot has two sectors of firmware, and banks of four sectors. A sector holds four records.
 pub const geometry = Geometry { sector_size: 256, sector_count: 22, write_size: 64 }
 pub const firmware_size = 512
+
+pub const first_log = LogPlace { first_sector: 4, sector_size: 256, cell_size: 64 }
+pub const second_log = LogPlace { ..first_log, first_sector: 14 }
 
 pub const first_fields: List<Field> = [text("name", 12), number("kg", 0, 255)]
 

@@ -5,6 +5,7 @@ import rollback/failures { OnDamage }
 import rollback/flash { Flash }
 import rollback/simulated { SimulatedFlash, Tear }
 import rollback/store { Change, Store }
+import ./addresses { header_size }
 import ./cuts { cut_once, for_every_cut }
 import ./products { Product }
 
@@ -52,14 +53,16 @@ pub fn Model.is_stored(self) -> Bool {
 pub fn Model.is_all_on(self, chip: [u8]) -> Bool {
   banks = 2 * @product.bank_sectors
   for version in [@version - 1, @version] {
-    first_sector = if version % 2 == 1 { 4 } else { 6 + banks }
+    first_sector = @product.log(version).first_sector
     is_in_use = version == @version or @starts_left is not none
     for sector in first_sector..first_sector + banks {
       for cell in chip.chunk(sector, @product.sector_size).chunks(@product.cell_size(version)) {
         if cell.all(byte => byte == 0xff) { continue }
         if not is_in_use or cell.size < @product.cell_size(version) { return false }
         allowed = [none, @bags.get(cell.load_le64(4))]
-        if allowed.all(bag => cell[13..] != @product.cell_contents(version, bag)) { return false }
+        if allowed.all(bag => cell[header_size..] != @product.cell_contents(version, bag)) {
+          return false
+        }
       }
     }
   }

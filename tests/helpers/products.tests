@@ -6,6 +6,7 @@ import rollback/layout { Field, Value, number, text }
 import rollback/migration { Step }
 import rollback/simulated { SimulatedFlash }
 import rollback/store { Store }
+import ./addresses { LogPlace, boot_sectors, header_size }
 import ./kiosk { first_bag, second_bag }
 
 // The columns are the bytes in a record before and after it.
@@ -69,7 +70,9 @@ pub fn Product.bag(self, version: u32, n: u8) -> List<Value> {
 
 // A record and its header take this many bytes of flash.
 pub fn Product.cell_size(self, version: u32) -> Int {
-  (13 + if version == 1 { @update.old_size } else { @update.new_size }).round_up(@write_size)
+  (header_size + if version == 1 { @update.old_size } else { @update.new_size }).round_up(
+    @write_size
+  )
 }
 
 // What follows the header in that bag's cell, or with none in a removal's.
@@ -90,7 +93,7 @@ pub fn Product.cell_contents(self, version: u32, bag: u8?) -> List<u8> {
     }
   }
 
-  contents.grow_to(@cell_size(version) - 13, 0)
+  contents.grow_to(@cell_size(version) - header_size, 0)
   contents
 }
 
@@ -98,8 +101,14 @@ pub fn Product.capacity(self, version: u32) -> Int {
   @bank_sectors / 2 * (@sector_size / @cell_size(version))
 }
 
+// Each slot has two sectors of firmware. Slot A has the odd versions, and slot B the even ones.
+pub fn Product.log(self, version: u32) -> LogPlace {
+  first_sector = boot_sectors + 2 + if version % 2 == 1 { 0 } else { 2 * @bank_sectors + 2 }
+  LogPlace { first_sector, sector_size: @sector_size, cell_size: @cell_size(version) }
+}
+
 pub fn Product.geometry(self) -> Geometry {
-  sector_count = 6 + 4 * @bank_sectors
+  sector_count = boot_sectors + 2 * (2 + 2 * @bank_sectors)
   Geometry { sector_size: @sector_size, sector_count, write_size: @write_size }
 }
 
