@@ -14,6 +14,7 @@ trap 'rm -r "$work"' EXIT
 mkdir "$work/old" "$work/tests" "$work/tests/helpers"
 cp ./*.stet "$work"
 cp -R proofs "$work"
+cp tests/saved_chip.hex "$work/tests"
 
 # The two versions share the flash port, and the types that callers pass and get.
 shared='flash|failures|layout|migration'
@@ -24,10 +25,12 @@ for file in $(git ls-tree -r --name-only "$1" | grep -E '^(proofs/)?[a-z_]+\.ste
 done
 
 # In all of these, and in every helper, `boot` and `reject` are the old ones.
-for file in tests/helpers/*.tests tests/power_cuts.tests tests/interrupted.tests tests/batches.tests \
-    tests/batch_cuts.tests tests/batch_damage.tests tests/scrub.tests tests/scrub_trial.tests; do
-  sed -E 's#rollback\.(boot|reject)\(#loader.\1(#g; s#^import rollback( |$)#import /old/rollback as loader\n&#' \
-    "$file" > "$work/$file"
+for name in 'helpers/*' power_cuts interrupted_fallback batches batch_cuts damaged_batches \
+    scrub scrub_trial; do
+  for file in tests/$name.tests; do
+    sed -E -e 's#rollback\.(boot|reject)\(#old_rollback.\1(#g' \
+      -e 's#^import rollback( |$)#import /old/rollback as old_rollback\n&#' "$file" > "$work/$file"
+  done
 done
 
 # These say which of their calls are the old version's.

@@ -74,9 +74,9 @@ test "the largest image that a slot takes leaves room for both copies of its man
 }
 
 // A chip that reports success for every write, though one of its bytes doesn't take it.
-type WornFlash { chip: SimulatedFlash, bad_address: Int }
+type BadByteFlash { chip: SimulatedFlash, bad_address: Int }
 
-WornFlash is Flash {
+BadByteFlash is Flash {
   fn geometry(self) -> Geometry { roomy }
 
   fn read(edit self, address: Int, edit into: [u8]) fails FlashFault {
@@ -94,17 +94,17 @@ WornFlash is Flash {
 }
 
 // Each slot has 35 sectors of firmware and 4 of records, after the 2 of the boot record.
-fn worn_in_slot(slot: Int) -> WornFlash {
-  WornFlash { chip: SimulatedFlash.new(roomy), bad_address: (2 + 39 * slot) * 2048 + 5000 }
+fn bad_byte_in_slot(slot: Int) -> BadByteFlash {
+  BadByteFlash { chip: SimulatedFlash.new(roomy), bad_address: (2 + 39 * slot) * 2048 + 5000 }
 }
 
-test "a first image that doesn't read back isn't selected" with Flash = worn_in_slot(0) {
+test "a first image that doesn't read back isn't selected" with Flash = bad_byte_in_slot(0) {
   image = image_of(9000)
   expect rollback.provision(Release { ..first_release(), image }, firmware_size) fails :firmware
   expect rollback.boot() fails :no_boot_record
 }
 
-test "an update that doesn't read back isn't selected" with Flash = worn_in_slot(1) {
+test "an update that doesn't read back isn't selected" with Flash = bad_byte_in_slot(1) {
   rollback.provision(first_release(), firmware_size)
   var store = open_first()
   expect store.install(Release { ..second_release(), image: image_of(9000) }) fails :firmware

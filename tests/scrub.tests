@@ -9,12 +9,9 @@ import ./helpers/kiosk { first_bag, second_bag }
 import ./helpers/products
 import ./helpers/records { put_all, records_in, records_named }
 import ./helpers/tampering { address_of }
+import ./helpers/traces { has_none_of, is_read_only }
 
 with Flash = example.started_chip()
-
-pub fn has_none_of(chip: [u8], words: [Str]) -> Bool { not words.any(word => chip.contains(word)) }
-
-pub fn is_read_only(usage: Usage) -> Bool { usage == Usage { bytes_read: usage.bytes_read } }
 
 // NAIR has been removed, and SANTOS has been replaced.
 fn store_after_departures() -> Store {

@@ -13,7 +13,7 @@ import ./helpers/kiosk { first_bag, second_bag }
 import ./helpers/products
 import ./helpers/records { put_all, records_in, records_named, remove_all }
 import ./helpers/tampering { address_of, manifest_addresses }
-import ./scrub { has_none_of, is_read_only }
+import ./helpers/traces { has_none_of, is_read_only }
 
 with Flash = example.chip_on_trial()
 

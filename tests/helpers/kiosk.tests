@@ -60,3 +60,20 @@ pub fn provisioned_chip() -> SimulatedFlash {
   with Flash = edit chip { rollback.provision(first_release(), firmware_size) }
   chip
 }
+
+// A chip on trial with that many bags. The trial's first write may be torn, which is the best
+// excuse that damage just before it can have.
+pub fn trial_maybe_torn(bags: Int) -> SimulatedFlash {
+  var chip = provisioned_chip()
+  var store = with Flash = edit chip { start_trial(bags) }
+  if each(false, true) {
+    chip.cut_power(if bags % 4 == 0 { 1 } else { 0 }, :last_half)
+    with Flash = edit chip {
+      expect store.put(99, second_bag("OMAR", "", 1)) fails :power_lost
+    }
+
+    chip.restore_power()
+  }
+
+  chip
+}

@@ -1,4 +1,4 @@
-// Bits that go bad long after they were written.
+// Records that go bad long after they were written.
 import rollback { Release }
 import rollback/flash { Flash }
 import rollback/migration { Step }
@@ -7,9 +7,10 @@ import rollback/store { Store }
 import ./helpers/example
 import ./helpers/kiosk {
   first_bag, first_fields, first_log, open_first, second_bag, second_log, start_trial,
+  trial_maybe_torn,
 }
 import ./helpers/small_chip { full_store_of_six }
-import ./helpers/tampering { address_of, manifest_addresses, wipe }
+import ./helpers/tampering { address_of, wipe }
 
 with Flash = kiosk.provisioned_chip()
 
@@ -81,30 +82,6 @@ test "an overfilled store isn't updated even to a release that has room for it"
   expect store.install(smaller) succeeds
 }
 
-test "a trial runs and falls back with one copy of either manifest damaged" {
-  _ = start_trial(1)
-  Flash.flip_bit(address_of(Flash.bytes, each("name", "family")))
-  var store = kiosk.open_second()
-  store.put(1, second_bag("NOOR", "", 1))
-  rollback.reject()
-  expect rollback.boot().version == 1
-  expect open_first().ids() == [0, 1]
-}
-
-test "a release that has lost both copies of its manifest isn't started" {
-  for _ in 0..2 { Flash.flip_bit(address_of(Flash.bytes, "name")) }
-  expect rollback.boot() fails :firmware
-  expect open_first() fails :firmware
-}
-
-test "a trial isn't given up for a release that has lost both copies of its manifest" {
-  var store = start_trial(1)
-  for _ in 0..2 { Flash.flip_bit(address_of(Flash.bytes, "name")) }
-  expect rollback.reject() fails :firmware
-  store.confirm()
-  expect rollback.boot().version == 2 and kiosk.open_second().ids() == [0]
-}
-
 test "damage to the old release's records doesn't stop a trial" {
   var store = start_trial(2)
   Flash.flip_bit(address_of(Flash.bytes, "KHAN/SARA"))
@@ -153,23 +130,6 @@ test "a trial whose log has been wiped takes no write that a fallback would miss
   expect rollback.boot().version == 1 and open_first().ids() == [0, 1]
 }
 
-// The trial's first write may be torn, which is the best excuse that damage just before it can
-// have.
-fn chip_on_trial(bags: Int) -> SimulatedFlash {
-  var chip = kiosk.provisioned_chip()
-  var store = with Flash = edit chip { start_trial(bags) }
-  if each(false, true) {
-    chip.cut_power(if bags % 4 == 0 { 1 } else { 0 }, :last_half)
-    with Flash = edit chip {
-      expect store.put(99, second_bag("OMAR", "", 1)) fails :power_lost
-    }
-
-    chip.restore_power()
-  }
-
-  chip
-}
-
 // Spoils one bit of a cell of the trial's log, or leaves that cell blank.
 fn damage_trial_cell(edit chip: SimulatedFlash, cell: Int) {
   address = second_log.cell_address(cell)
@@ -179,7 +139,7 @@ fn damage_trial_cell(edit chip: SimulatedFlash, cell: Int) {
 
 test "damage to any migrated record stops the trial from opening, but not from falling back" {
   bags = each(1..=7)
-  var chip = chip_on_trial(bags)
+  var chip = trial_maybe_torn(bags)
   ids = with Flash = edit chip {
     var store = kiosk.open_second()
     for _ in 0..each(0, 1, 5) { store.put(10, second_bag("NOOR", "", 1)) }
@@ -195,7 +155,7 @@ test "damage to any migrated record stops the trial from opening, but not from f
 }
 
 test "damage to any migrated record stops a fallback that has to write every record" {
-  var chip = chip_on_trial(5)
+  var chip = trial_maybe_torn(5)
   with Flash = edit chip {
     var store = kiosk.open_second()
     for id in 0..3 { store.remove(u64(id)) }
@@ -219,7 +179,7 @@ test "a fallback doesn't remove a record that the trial only skipped" {
 }
 
 test "a fallback removes just what the trial removed, whatever it skipped and compacted" {
-  var chip = chip_on_trial(6)
+  var chip = trial_maybe_torn(6)
   chip.flip_bit(second_log.cell_address(each(0..6)))
   with Flash = edit chip {
     var expected: List<u64> = [0, 1, 2, 3, 4, 5, 9]
@@ -231,101 +191,5 @@ test "a fallback removes just what the trial removed, whatever it skipped and co
 
     rollback.reject()
     expect rollback.boot().version == 1 and open_first().ids() == expected
-  }
-}
-
-test "a trial whose old release has lost its manifest can be read, and written once confirmed" {
-  _ = start_trial(1)
-  for _ in 0..2 { Flash.flip_bit(address_of(Flash.bytes, "name")) }
-  expect rollback.boot().status == :on_trial
-  var store = kiosk.open_second()
-  expect store.is_on_trial() and store.get(0) == second_bag("KHAN", "SARA", 0)
-
-  before = copy Flash.bytes
-  expect store.put(1, second_bag("NOOR", "", 9999)) fails :firmware
-  expect store.remove(0) fails :firmware
-  expect store.install(kiosk.first_release()) fails :trial_in_progress
-  expect Flash.bytes == before
-
-  store.confirm()
-  store.put(1, second_bag("NOOR", "", 9999))
-  expect rollback.boot().status == :confirmed and kiosk.open_second().ids() == [0, 1]
-}
-
-type FirmwareDamage = nothing | image | one_manifest | both_manifests
-
-fn damage_firmware(edit chip: SimulatedFlash, damage: FirmwareDamage, image: Str) {
-  manifests = manifest_addresses(chip.bytes, image)
-  if damage is :image { chip.flip_bit(address_of(chip.bytes, image)) }
-  if damage is :one_manifest | :both_manifests { chip.flip_bit(manifests[0]) }
-  if damage is :both_manifests { chip.flip_bit(manifests[1]) }
-}
-
-test "however the two releases are damaged, the one that starts can get to work" {
-  (old_damage, new_damage) = (each(FirmwareDamage.all), each(FirmwareDamage.all))
-  var chip = chip_on_trial(1)
-  damage_firmware(edit chip, old_damage, "first image")
-  damage_firmware(edit chip, new_damage, "second image")
-  with Flash = edit chip {
-    if old_damage is :nothing | :one_manifest and new_damage is not :both_manifests {
-      for _ in 0..3 { _ = rollback.boot() }
-      var store = open_first()
-      store.put(1, first_bag("NOOR", 1))
-      expect store.ids() == [0, 1]
-    } else if new_damage is :nothing | :one_manifest {
-      for _ in 0..3 { expect rollback.boot().status == :on_trial }
-      var store = kiosk.open_second()
-      store.confirm()
-      store.put(1, second_bag("NOOR", "", 1))
-      expect store.ids() == [0, 1]
-    } else {
-      // Either neither release is intact, or the steps that would carry changes back are lost.
-      expect rollback.boot() fails :firmware
-    }
-  }
-}
-
-test "however the two releases are damaged, a start that may skip finds a good one" {
-  (old_damage, new_damage) = (each(FirmwareDamage.all), each(FirmwareDamage.all))
-  is_rejected = each(false, true)
-  var chip = chip_on_trial(1)
-  with Flash = edit chip {
-    var store = kiosk.open_second()
-    store.put(1, second_bag("NOOR", "", 1))
-    if is_rejected { rollback.reject() }
-  }
-
-  damage_firmware(edit chip, old_damage, "first image")
-  damage_firmware(edit chip, new_damage, "second image")
-  is_old_good = old_damage is :nothing | :one_manifest
-  is_new_good = new_damage is :nothing | :one_manifest
-  with Flash = edit chip {
-    if is_new_good and not (is_rejected and is_old_good) {
-      expect rollback.boot(:skip).status == :on_trial and kiosk.open_second().ids() == [0, 1]
-    } else if not is_old_good {
-      expect rollback.boot(:skip) fails :firmware
-    } else if new_damage is :both_manifests {
-      expect rollback.boot(:skip).status == :trial_changes_lost and open_first().ids() == [0]
-    } else {
-      expect rollback.boot(:skip).status == :fell_back_from(2) and open_first().ids() == [0, 1]
-    }
-  }
-}
-
-test "giving up a trial's changes neither hides nor adds to damage in the old log" {
-  var chip = chip_on_trial(6)
-  with Flash = edit chip {
-    var store = kiosk.open_second()
-    for id in 0..each(0, 6) { store.remove(u64(id)) }
-    for _ in 0..20 { store.put(9, second_bag("NOOR", "", 1)) }  // That compacts the log.
-  }
-
-  damage_firmware(edit chip, :both_manifests, "second image")
-  chip.flip_bit(first_log.cell_address(0))  // This is the old release's record 0.
-  if each(false, true) { chip.flip_bit(first_log.cell_address(7)) }  // This is past its log's end.
-  with Flash = edit chip {
-    expect rollback.boot(:skip).status == :trial_changes_lost
-    expect open_first() fails :records
-    expect Store.open(1, first_fields, :skip).ids() == [1, 2, 3, 4, 5]
   }
 }

@@ -16,14 +16,14 @@ import ./helpers/rejected_trials { any_story, interruptions, lose_trial_manifest
 data Bit { address: Int, mask: u8 }
 
 // A chip with a blank bit that reads as zero, until its sector is erased.
-type WornFlash { chip: SimulatedFlash, shape: Geometry, bad_bit: Bit? }
+type BadBitFlash { chip: SimulatedFlash, shape: Geometry, bad_bit: Bit? }
 
-fn WornFlash.bad_bit_in(self, address: Int, size: Int) -> Bit? {
+fn BadBitFlash.bad_bit_in(self, address: Int, size: Int) -> Bit? {
   bit = try @bad_bit
   if 0 <= bit.address - address < size { bit } else { none }
 }
 
-WornFlash is Flash {
+BadBitFlash is Flash {
   fn geometry(self) -> Geometry { @shape }
 
   fn read(edit self, address: Int, edit into: [u8]) fails FlashFault {
@@ -43,8 +43,8 @@ WornFlash is Flash {
   }
 }
 
-fn worn(take chip: SimulatedFlash, product: Product, bad_bit: Bit?) -> WornFlash {
-  WornFlash { chip, shape: product.geometry(), bad_bit }
+fn with_bad_bit(take chip: SimulatedFlash, product: Product, bad_bit: Bit?) -> BadBitFlash {
+  BadBitFlash { chip, shape: product.geometry(), bad_bit }
 }
 
 fn is_blank(bytes: [u8]) -> Bool { bytes.all(byte => byte == 0xff) }
@@ -145,7 +145,7 @@ test "no bad bit in blank flash changes what a start or a fallback finds" (seed:
   at_random_restarts(seed, (edit rng, chip, models) => {
     expected = with Flash = copy chip { restart(models) }
     for bit in bits_to_try(edit rng, chip.bytes, models) {
-      with Flash = worn(chip, models[0].product, bit) {
+      with Flash = with_bad_bit(chip, models[0].product, bit) {
         expect restart(models) == expected
         expect_falls_back(expected)
       }
@@ -160,7 +160,7 @@ test "a store that has missed a write is stale, whatever bit went bad in between
     model = with Flash = edit started { restart(models)[0] }
     put = Action.put(model.bags.keys().first() else 0, 77)
     for bit in bits_to_try(edit rng, started.bytes, models) {
-      var flash = worn(started, model.product, none)
+      var flash = with_bad_bit(started, model.product, none)
       var behind = with Flash = edit flash { model.product.open(model.version) }
       flash.bad_bit = bit
       with Flash = take flash {
@@ -173,7 +173,7 @@ test "a store that has missed a write is stale, whatever bit went bad in between
 }
 
 // A bit may go bad if none is, and one that is may heal.
-fn WornFlash.age(edit self, edit rng: random.Rng, models: [Model]) {
+fn BadBitFlash.age(edit self, edit rng: random.Rng, models: [Model]) {
   if rng.below(3) > 0 { return }
   if @bad_bit.take() is none {
     @bad_bit = rng.choice(bits_to_try(edit rng, @chip.bytes, models))
@@ -182,7 +182,7 @@ fn WornFlash.age(edit self, edit rng: random.Rng, models: [Model]) {
 
 // Takes random actions with one open store, until the power fails or a restart is due. Another
 // store is opened before each, and has to see if it has missed a put.
-fn serve_with_bad_bits(edit rng: random.Rng, edit flash: WornFlash, edit models: List<Model>) {
+fn serve_with_bad_bits(edit rng: random.Rng, edit flash: BadBitFlash, edit models: List<Model>) {
   started = models[0]
   var store = with Flash = edit flash { started.product.open(started.version) }
   loop {
@@ -214,7 +214,7 @@ test "a long life with power cuts, in which blank bits go bad and heal between c
   var rng = random.new(seed)
   var models: List<Model> = [random_kiosk(edit rng)]
   product = models[0].product
-  var flash = worn(product.provisioned_chip(), product, none)
+  var flash = with_bad_bit(product.provisioned_chip(), product, none)
   for _ in 0..20 {
     flash.chip.cut_power(rng.below(40), tears[rng.below(tears.size)])
     serve_with_bad_bits(edit rng, edit flash, edit models)
@@ -225,7 +225,7 @@ test "a long life with power cuts, in which blank bits go bad and heal between c
 }
 
 // Returns what the old release has once the trial is given up.
-fn records_without_manifest(edit flash: WornFlash, trial: Model) -> Records {
+fn records_without_manifest(edit flash: BadBitFlash, trial: Model) -> Records {
   flash.chip = lose_trial_manifest(flash.chip)
   with Flash = edit flash {
     expect rollback.boot(:skip).status == :trial_changes_lost
@@ -238,10 +238,10 @@ test "wherever a fallback was cut, no bad bit changes what giving the trial up l
   var rng = random.new(1)
   (rejected, trial) = rejected_trial(any_story())
   for chip in interruptions(rejected, trial) + [rejected] {
-    var sound = worn(chip, trial.product, none)
+    var sound = with_bad_bit(chip, trial.product, none)
     expected = records_without_manifest(edit sound, trial)
     for bit in bits_to_try(edit rng, chip.bytes, [trial]) {
-      var flash = worn(chip, trial.product, bit)
+      var flash = with_bad_bit(chip, trial.product, bit)
       expect records_without_manifest(edit flash, trial) == expected
     }
   }
@@ -255,10 +255,10 @@ test "no bad bit makes a scrub rewrite the old log, which giving the trial up wo
     play(Model { product }, puts(0, each(0, 3, 4)) + update + puts(10, 2))
   }
 
-  var sound = worn(chip, product, none)
+  var sound = with_bad_bit(chip, product, none)
   expected = records_without_manifest(edit sound, trial)
   for bit in bits_to_try(edit rng, chip.bytes, [trial]) {
-    var flash = worn(chip, product, bit)
+    var flash = with_bad_bit(chip, product, bit)
     with Flash = edit flash { perform(trial, :scrub) }
     expect records_without_manifest(edit flash, trial) == expected
   }

@@ -1,4 +1,4 @@
-// One bit that goes bad where nothing has been written, on README.md's chip.
+// One bit that goes bad where nothing has been written, in chosen places on README.md's chip.
 import rollback { Release }
 import rollback/flash { Flash }
 import rollback/layout { Field, Value, number }

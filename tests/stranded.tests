@@ -1,157 +1,0 @@
-// A kiosk that has one good release has to start it.
-import rollback
-import rollback/flash { Flash }
-import ./helpers/cuts { tears }
-import ./helpers/example { open_1, open_2 }
-import ./helpers/kiosk { first_bag, second_bag }
-import ./helpers/tampering { address_of, manifest_addresses }
-
-with Flash = example.chip_on_trial()
-
-test "a trial whose image is damaged isn't confirmed, and falls back with its changes" {
-  var bags = open_2()
-  Flash.flip_bit(address_of(Flash.bytes, "new code"))
-  before = copy Flash.bytes
-  expect bags.confirm() fails :firmware
-  expect Flash.bytes == before
-
-  start = rollback.boot()
-  expect start.version == 1 and start.status == :fell_back_from(2)
-  bags = open_1()
-  expect bags.get(101) == first_bag("NAIR/ARJUN", 18)
-  expect bags.get(102) == first_bag("SANTOS/LIZA", 30)
-}
-
-test "a trial is confirmed with one copy of its manifest damaged" {
-  var bags = open_2()
-  Flash.flip_bit(manifest_addresses(Flash.bytes, "new code")[each(0, 1)])
-  bags.confirm()
-  start = rollback.boot()
-  expect start.version == 2 and start.status == :confirmed
-}
-
-test "a trial isn't confirmed with both copies of its manifest damaged" {
-  var bags = open_2()
-  for address in manifest_addresses(Flash.bytes, "new code") { Flash.flip_bit(address) }
-  expect bags.confirm() fails :firmware
-}
-
-test "with no trial, confirm does nothing even if the image is damaged" {
-  var bags = open_2()
-  bags.confirm()
-  Flash.flip_bit(address_of(Flash.bytes, "new code"))
-  before = copy Flash.bytes
-  expect bags.confirm() succeeds
-  expect Flash.bytes == before
-}
-
-test "whichever byte of its firmware is damaged, a trial is confirmed just if it would start" {
-  var chip = kiosk.provisioned_chip()
-  var bags = with Flash = edit chip { kiosk.start_trial(1) }
-  image = address_of(chip.bytes, "second image")
-  if each(false, true) {
-    chip.flip_bit(manifest_addresses(chip.bytes, "second image")[0])
-  }
-
-  chip.flip_bit(image + each(0..kiosk.firmware_size))
-
-  var restarted = copy chip
-  would_start = with Flash = edit restarted { rollback.boot().version == 2 } catch :firmware {
-    false
-  }
-
-  with Flash = take chip {
-    if would_start {
-      bags.confirm()
-      expect rollback.boot().status == :confirmed
-    } else {
-      before = copy Flash.bytes
-      expect bags.confirm() fails :firmware
-      expect Flash.bytes == before and bags.is_on_trial()
-    }
-  }
-}
-
-test "a rejected trial goes on if the old image is then damaged" {
-  rollback.reject()
-  Flash.flip_bit(address_of(Flash.bytes, "old code"))
-  for _ in 0..6 {
-    start = rollback.boot()
-    expect start.version == 2 and start.status == :on_trial
-  }
-
-  var bags = open_2()
-  expect bags.ids() == [101, 102]
-  bags.put(103, second_bag("NOOR", "", 7))
-  bags.confirm()
-  expect rollback.boot().status == :confirmed and open_2().ids() == [101, 102, 103]
-}
-
-test "a trial goes on after an interrupted fallback, and a later one keeps every change" {
-  set_time_limit(120s)
-  var bags = open_2()
-  bags.remove(101)
-  rollback.reject()
-
-  // The fallback erases two sectors and writes one before its commit.
-  Flash.cut_power(each(0..3), tears[each(0..tears.size)])
-  expect rollback.boot() fails :power_lost
-  Flash.restore_power()
-
-  weak_bit = address_of(Flash.bytes, "old code")
-  Flash.flip_bit(weak_bit)
-  start = rollback.boot()
-  expect start.version == 2 and start.status == :on_trial
-  bags = open_2()
-  expect bags.ids() == [102]
-  for _ in 0..10_000 { bags.put(102, second_bag("SANTOS", "LIZA", 31)) }
-
-  Flash.flip_bit(weak_bit)
-  rollback.reject()
-  expect rollback.boot().version == 1
-  bags = open_1()
-  expect bags.ids() == [102] and bags.get(102) == first_bag("SANTOS/LIZA", 31)
-}
-
-test "a trial that goes on has as many starts left as if it hadn't been rejected" {
-  weak_bit = address_of(Flash.bytes, "old code")
-  if each(false, true) { rollback.reject() }
-  Flash.flip_bit(weak_bit)
-  expect rollback.boot().status == :on_trial
-  Flash.flip_bit(weak_bit)
-  expect rollback.boot().status == :on_trial
-  expect rollback.boot().status == :fell_back_from(2)
-}
-
-test "with both images damaged, whichever reads well again starts with every change" {
-  images = [address_of(Flash.bytes, "old code"), address_of(Flash.bytes, "new code")]
-  if each(false, true) { rollback.reject() }
-  for address in images { Flash.flip_bit(address) }
-  expect rollback.boot(each(:stop, :skip)) fails :firmware
-
-  version = each(1, 2)
-  Flash.flip_bit(images[version - 1])
-  expect rollback.boot().version == version
-  bags = if version == 1 { open_1() } else { open_2() }
-  expect bags.ids() == [101, 102]
-}
-
-test "a trial that has lost its manifest is given up on request, and every start says so" {
-  for address in manifest_addresses(Flash.bytes, "new code") { Flash.flip_bit(address) }
-  if each(true, false) { expect rollback.boot() fails :firmware }
-  start = rollback.boot(:skip)
-  expect start.version == 1 and start.status == :trial_changes_lost
-  var bags = open_1()
-  expect bags.ids() == [101] and bags.get(101) == first_bag("NAIR/ARJUN", 18)
-  expect rollback.boot() == start
-
-  for _ in 0..10_000 { bags.put(101, first_bag("NAIR/ARJUN", 19)) }  // That compacts the log.
-  bags.confirm()
-  expect rollback.reject() fails :no_trial
-  expect rollback.boot() == start
-
-  bags.install(example.release_2())
-  expect rollback.boot().status == :on_trial and open_2().ids() == [101]
-  rollback.reject()
-  expect rollback.boot(:skip).status == :fell_back_from(2)
-}
