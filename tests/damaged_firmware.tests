@@ -1,10 +1,10 @@
 // Images and manifests that go bad. A kiosk that has one good release has to start it.
 import rollback
-import rollback/flash { Flash }
+import rollback/flash { Flash, FlashFault, Geometry }
 import rollback/simulated { SimulatedFlash }
 import rollback/store { Store }
 import ./helpers/cuts { tears }
-import ./helpers/example { open_1, open_2 }
+import ./helpers/example { fall_back, open_1, open_2 }
 import ./helpers/kiosk {
   first_bag, first_fields, first_log, open_first, second_bag, start_trial, trial_maybe_torn,
 }
@@ -281,5 +281,35 @@ test "giving up a trial's changes neither hides nor adds to damage in the old lo
     expect rollback.boot(:skip).status == :trial_changes_lost
     expect open_first() fails :records
     expect Store.open(1, first_fields, :skip).ids() == [1, 2, 3, 4, 5]
+  }
+}
+
+// A chip that fails every read of one byte.
+type UnreadableFlash { chip: SimulatedFlash, bad_address: Int }
+
+UnreadableFlash is Flash {
+  fn geometry(self) -> Geometry { example.geometry }
+
+  fn read(edit self, address: Int, edit into: [u8]) fails FlashFault {
+    if address <= @bad_address < address + into.size { fail :device_error }
+    with Flash = edit @chip { Flash.read(address, edit into) }
+  }
+
+  fn program(edit self, address: Int, bytes: [u8]) fails FlashFault {
+    with Flash = edit @chip { Flash.program(address, bytes) }
+  }
+
+  fn erase(edit self, sector: Int) fails FlashFault {
+    with Flash = edit @chip { Flash.erase(sector) }
+  }
+}
+
+test "a trial whose image can't be read stops every start until it's rejected" {
+  chip = example.chip_on_trial()
+  with Flash = UnreadableFlash { bad_address: address_of(chip.bytes, "new code"), chip } {
+    expect rollback.boot() fails :device_error
+    expect rollback.boot(:skip) fails :device_error
+    expect fall_back()
+      == Map.of_pairs([(101, first_bag("NAIR/ARJUN", 18)), (102, first_bag("SANTOS/LIZA", 30))])
   }
 }

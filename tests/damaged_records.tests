@@ -4,11 +4,13 @@ import rollback/flash { Flash }
 import rollback/migration { Step }
 import rollback/simulated { SimulatedFlash }
 import rollback/store { Store }
-import ./helpers/example
+import ./helpers/addresses { LogPlace, header_size }
+import ./helpers/example { open_1, switch_to }
 import ./helpers/kiosk {
   first_bag, first_fields, first_log, open_first, second_bag, second_log, start_trial,
   trial_maybe_torn,
 }
+import ./helpers/records { records_in, records_named }
 import ./helpers/small_chip { full_store_of_six }
 import ./helpers/tampering { address_of, wipe }
 
@@ -192,4 +194,44 @@ test "a fallback removes just what the trial removed, whatever it skipped and co
     rollback.reject()
     expect rollback.boot().version == 1 and open_first().ids() == expected
   }
+}
+
+test "damage to a record just before a batch isn't excused by the batch's notice"
+    with Flash = example.started_chip() {
+  var store = open_1()
+  store.put(101, first_bag("NAIR/ARJUN", 18))
+  store.apply([:put(102, first_bag("SANTOS/LIZA", 30)), :put(103, first_bag("LEE/MIN", 20))])
+  Flash.flip_bit(address_of(Flash.bytes, "NAIR"))
+  expect open_1() fails :records
+  expect Store.open(1, example.fields_1, :skip).ids() == [102, 103]
+}
+
+test "a trial that skipped removals have overfilled falls back once it has removed them again"
+    with Flash = SimulatedFlash.new(small_chip.geometry) {
+  rollback.provision(example.release_1(), small_chip.firmware_size)
+  var store = open_1()
+  store.put(1, first_bag("A/B", 20))
+  only_kg = example.fields_1[1..]
+  steps: List<Step> = [:drop("name", :text("A/B"))]
+  store = switch_to(store, Release { version: 2, image: "new code", fields: only_kg, steps })
+  for id in u64(2)..=8 {
+    store.put(id, [:number(20)])
+    store.remove(id)
+  }
+
+  for id in [u64(9), 10, 11, 12, 13, 1] { store.put(id, [:number(20)]) }
+
+  // After the migrated record, every second cell of the trial's log is one of the seven removals.
+  trial_log = LogPlace { ..small_chip.log_1, first_sector: 8, cell_size: header_size + 1 }
+  for removal in 1..=7 { Flash.flip_bit(trial_log.cell_address(2 * removal)) }
+  store = Store.open(2, only_kg, :skip)
+  expect store.size() == 13 and store.capacity() == 6
+
+  for id in u64(2)..=8 { store.remove(id) }
+  rollback.reject()
+  start = rollback.boot(:skip)
+  expect start.version == 1 and start.status == :fell_back_from(2)
+  var expected = records_named(9, 13, "A/B", 20)
+  expected[1] = first_bag("A/B", 20)
+  expect records_in(open_1()) == expected
 }

@@ -1,9 +1,12 @@
-import rollback
+import rollback { Release }
 import rollback/flash { Flash, Geometry }
 import rollback/simulated { SimulatedFlash, Usage }
+import rollback/store { Store }
 import ./helpers/addresses { boot_sectors, commit_size }
+import ./helpers/example { open_1, open_2, switch_to }
 import ./helpers/kiosk { first_bag, open_first, open_second, second_bag, start_trial }
 import ./helpers/products
+import ./helpers/records { records_in, records_named, remove_all }
 
 with Flash = kiosk.provisioned_chip()
 
@@ -156,4 +159,44 @@ test "an install doesn't compact an old log that has room for a full store" {
   old_slot = copy chip.bytes[start..end]
   with Flash = edit chip { product.install(edit store, 2) }
   expect chip.bytes[start..end] == old_slot
+}
+
+test "once a trial's removals outnumber its unchanged records, a fallback writes just the records"
+    with Flash = example.started_chip() {
+  var store = open_1()
+  for id in u64(1)..=100 { store.put(id, first_bag("NAIR/ARJUN", 18)) }
+  store = switch_to(store, example.release_2())
+  for _ in 0..2767 { store.put(100, second_bag("LEE", "MIN", 20)) }  // That fills the log.
+  store.apply(remove_all(1, 60))
+  rollback.reject()
+
+  before = Flash.usage.bytes_programmed
+  _ = rollback.boot()
+  expect Flash.usage.bytes_programmed - before == 40 * example.log_1.cell_size + commit_size
+  var expected = records_named(61, 99, "NAIR/ARJUN", 18)
+  expected[100] = first_bag("LEE/MIN", 20)
+  expect records_in(open_1()) == expected
+}
+
+test "a trial may have an earlier release's version, and falls back as any other does"
+    with Flash = example.started_chip() {
+  var store = open_1()
+  store.put(101, first_bag("NAIR/ARJUN", 18))
+  store = switch_to(store, example.release_2())
+  store.confirm()
+  store.install(Release { version: 1, image: "third code", fields: example.fields_2 })
+
+  trial = rollback.boot()
+  expect trial.version == 1 and trial.status == :on_trial
+  expect open_1() fails :wrong_release
+  store = Store.open(1, example.fields_2)
+  store.put(102, second_bag("SANTOS", "LIZA", 30))
+  rollback.reject()
+
+  restored = rollback.boot()
+  expect restored.version == 2 and restored.status == :fell_back_from(1)
+  expect records_in(open_2()) == Map.of_pairs([
+    (101, second_bag("NAIR", "ARJUN", 18)),
+    (102, second_bag("SANTOS", "LIZA", 30)),
+  ])
 }

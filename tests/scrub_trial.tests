@@ -3,11 +3,11 @@ import rollback
 import rollback/flash { Flash }
 import rollback/simulated { Usage }
 import rollback/store { Store }
-import ./helpers/addresses { boot_sectors }
+import ./helpers/addresses { boot_sectors, commit_size }
 import ./helpers/check_in { check_in, with_check_in, without_check_in }
 import ./helpers/cuts { for_every_cut }
 import ./helpers/example {
-  apply_in_trial, fall_back, fields_2, open_1, open_2, scrub_release_2, trial_records,
+  apply_in_trial, fall_back, fields_2, open_1, open_2, scrub_release_2, switch_to, trial_records,
 }
 import ./helpers/kiosk { first_bag, second_bag }
 import ./helpers/products
@@ -223,4 +223,38 @@ test "a fallback doesn't carry back again what a scrub has" {
   slots_start = boot_sectors * example.geometry.sector_size
   slots = copy Flash.bytes[slots_start..]
   expect fall_back().size == 4 and Flash.bytes[slots_start..] == slots
+}
+
+test "a bad bit in the old log's removal stops a scrub, until the trial puts and removes that id"
+    with Flash = example.started_chip() {
+  var store = open_1()
+  store.put(101, first_bag("NAIR/ARJUN", 18))
+  store.remove(101)
+  store.put(102, first_bag("SANTOS/LIZA", 30))
+  store = switch_to(store, example.release_2())
+  Flash.flip_bit(example.log_1.cell_address(1))  // This is the removal.
+  expect store.scrub() fails :trial_in_progress
+
+  store.put(101, second_bag("LEE", "MIN", 20))
+  store.remove(101)
+  store.scrub()
+  expect has_none_of(Flash.bytes, ["NAIR", "LEE"])
+  expect fall_back() == records_named(102, 102, "SANTOS/LIZA", 30)
+}
+
+test "a removal that a scrub has carried back is forgotten, whether or not the store is reopened" {
+  var store = open_2()
+  store.put(100, second_bag("LEE", "MIN", 20))
+  store.remove(101)
+  store.scrub()
+  if each(false, true) { store = open_2() }
+
+  // The old log's 100 is now broken and one bit from 101, so a compaction would keep that removal.
+  Flash.flip_bit(address_of(Flash.bytes, "LEE/MIN"))
+  for _ in 0..3000 { store.put(102, second_bag("DIAZ", "ANA", 9)) }  // That compacts the log.
+  rollback.reject()
+
+  before = Flash.usage.bytes_programmed
+  _ = rollback.boot()
+  expect Flash.usage.bytes_programmed - before == example.log_1.cell_size + commit_size
 }

@@ -3,6 +3,7 @@ import rollback/flash { Flash, Geometry }
 import rollback/layout { number, text }
 import rollback/simulated { SimulatedFlash }
 import rollback/store { Store }
+import ./helpers/example { open_1 }
 import ./helpers/kiosk { first_bag, first_fields, open_first }
 
 with Flash = kiosk.provisioned_chip()
@@ -84,4 +85,20 @@ test "a torn write of a tiny record at its lowest leaves the other records alone
   store = Store.open(1, fields)
   expect store.ids() == [0xffff_ffff]
   expect store.get(0xffff_ffff) == [:number(23_000)]
+}
+
+test "a stale store lists what it last knew, without reading the flash"
+    with Flash = example.started_chip() {
+  var first = open_1()
+  first.put(101, first_bag("NAIR/ARJUN", 18))
+  var second = open_1()
+  second.remove(101)
+  second.put(102, first_bag("SANTOS/LIZA", 30))
+  second.put(103, first_bag("LEE/MIN", 20))
+
+  before = Flash.usage
+  expect first.size() == 1 and first.ids() == [101] and not first.has(102)
+  expect first.capacity() == 2346 and not first.is_on_trial()
+  expect Flash.usage == before
+  expect first.get(101) fails :stale
 }
