@@ -1,4 +1,5 @@
 // The way back from a trial to the release before it.
+import ./bank { Bank }
 import ./boot_record { BootRecord, Trial }
 import ./columns { Codec }
 import ./conversion { Conversion, Misfit }
@@ -6,7 +7,7 @@ import ./failures { OnDamage, Refused }
 import ./firmware { Manifest }
 import ./flash { Flash, chip_has }
 import ./partition { Partition }
-import ./record_log { Bank, Cell, RecordLog }
+import ./record_log { Cell, RecordLog }
 
 pub type Fallback {
   pub readonly conversion: Conversion,

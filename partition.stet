@@ -1,9 +1,9 @@
 // How a chip is divided. After the two copies of the boot record come the two slots, and each slot
 // has its firmware and then two banks for its records.
+import ./bank { Bank }
 import ./boot_record { Selection, Side, boot_sectors }
 import ./failures { Refused }
 import ./flash { Flash, Geometry }
-import ./record_log { Bank }
 
 // Records may fill half of a bank's sectors, so with fewer it would hold none.
 const min_bank_sectors = 2

@@ -1,9 +1,8 @@
 // An append-only log of changes to records, in one bank of flash.
 //
 // Each change is a cell, and each sector holds a whole number of cells. The log ends at the first
-// sector that starts with a blank cell. What's beyond that is left from earlier logs, so a bank
-// never has to be erased all at once. Two sectors after the one that's being filled are always
-// erased first, so that a bad bit in one of them can't join an earlier log to this one.
+// sector that starts with a blank cell. The bank's margin is always erased ahead of the sector
+// that's being filled.
 //
 // An unused cell may have a bad bit, which may later read well again. So the log is read as if that
 // cell were blank, and nothing is written in it or hidden behind it. A store compacts instead.
@@ -19,8 +18,9 @@
 // of them in. It starts the next sector unless they all fit in the notice's. Both of those cells
 // are spacers, which read as torn.
 import crc
+import ./bank { Bank, margin_sectors }
 import ./failures { Damaged, OnDamage, Refused }
-import ./flash { Flash, Geometry, is_erased, is_nearly_erased }
+import ./flash { Flash, is_erased, is_nearly_erased }
 
 // A cell has a CRC-32C of the rest of it, these parts, and then zeros up to the chip's write size.
 const id_offset = 4
@@ -40,57 +40,6 @@ const after_tear_flag: u8 = 2
 // a tear left out its first eight. Reading doesn't need the flag, since older cells don't have it.
 const nonzero_flag: u8 = 4
 
-pub data Bank { geometry: Geometry, first_sector: Size, sector_count: Size }
-
-pub spec fn Bank.has(self, sector: Int) -> Bool { 0 <= sector - @first_sector < @sector_count }
-
-pub spec fn Bank.has_in_first(self, sectors: Int, sector: Int) -> Bool {
-  @has(sector) and sector < @first_sector + sectors
-}
-
-// Leaves the bank blank after that many sectors, and doesn't wear any that's blank already.
-pub fn Bank.clear_after(self, kept_sectors: Size) {
-  claim before Flash.erase(sector) {
-    @has(sector)
-      and sector >= @first_sector + kept_sectors
-      and flash.is_blank(sector * @geometry.sector_size, @geometry.sector_size) returned false
-  }
-
-  claim if succeeds {
-    every sector in @first_sector + kept_sectors..@first_sector + @sector_count {
-      @geometry.was_cleared(sector)
-    }
-  }
-
-  size = @geometry.sector_size
-  for sector in @first_sector + kept_sectors..@first_sector + @sector_count {
-    if not flash.is_blank(sector * size, size) { Flash.erase(sector) }
-  }
-}
-
-// Ends the bank's log after that many sectors, by leaving the next two blank. The further one goes
-// first, since what's in it may only be hidden by the nearer one.
-pub fn Bank.cut_off(self, kept_sectors: Size) {
-  claim before Flash.erase(sector) { @has(sector) and sector >= @first_sector + kept_sectors }
-
-  if not @is_blank(kept_sectors + 1) { @erase(kept_sectors + 1) }
-  @erase(kept_sectors)
-}
-
-fn Bank.is_cut_off(self, kept_sectors: Size) -> Bool {
-  @is_blank(kept_sectors) and @is_blank(kept_sectors + 1)
-}
-
-// In these two, a sector past the bank's end counts as blank, and is left alone.
-fn Bank.is_blank(self, sector: Size) -> Bool {
-  size = @geometry.sector_size
-  sector >= @sector_count or flash.is_blank((@first_sector + sector) * size, size)
-}
-
-fn Bank.erase(self, sector: Size) {
-  if sector < @sector_count { Flash.erase(@first_sector + sector) }
-}
-
 // A cell's position in its log.
 pub type Cell = u32
 
@@ -108,9 +57,9 @@ pub type RecordLog {
   whole_cells: Cell,
   pub readonly end: Cell = 0,
   may_end_torn: Bool = false,
-  // The next two sectors to be started aren't blank, so they have to be erased. An interrupted
-  // batch leaves cells there, and earlier versions of the package only erased the first.
-  has_leftovers: Bool = false,
+  // The margin isn't blank, so the next write has to erase it. An interrupted batch leaves cells
+  // there, and versions from before the bad-bit fixes only kept its first sector blank.
+  must_erase_margin: Bool = false,
   // The log goes on past a cell that has only one zero bit. If that heals, it may hide what
   // follows.
   pub readonly has_weak_cell: Bool = false,
@@ -242,7 +191,7 @@ pub fn RecordLog.scan(edit self, from: Cell, on_damage: OnDamage, visit: fn(Entr
   @end = from
   @unsaved.clear()
   @may_end_torn = false
-  @has_leftovers = false
+  @must_erase_margin = false
   @has_weak_cell = false
   while cell < @room_after(0) {
     is_unused = @is_unused(cell)
@@ -295,8 +244,8 @@ pub fn RecordLog.removals(edit self, from: Cell, on_damage: OnDamage) -> Set<u64
 // now or later. So a removal doesn't rule an id out, and a broken cell's may be off by one bit.
 pub fn RecordLog.may_have(edit self, sectors: Size, ids: Set<u64>) -> Set<u64> {
   var found = Set<u64>()
-  for sector in 0..sectors {
-    for cell in sector * @cells_per_sector..(sector + 1) * @cells_per_sector {
+  for done in 0..sectors {
+    for cell in done * @cells_per_sector..(done + 1) * @cells_per_sector {
       if @is_unused(cell) { break }
       is_whole = is_sealed(@loaded)
       is_removal = (@loaded[flags_offset] & removal_flag) != 0
@@ -316,15 +265,15 @@ pub fn RecordLog.may_have(edit self, sectors: Size, ids: Set<u64>) -> Set<u64> {
 }
 
 // Makes the log safe to add to after a scan, by keeping clear of whatever is past its end.
-pub fn RecordLog.avoid_leftovers(edit self) {
-  if @last_sector_has_leftovers() { @end = Cell(@used_sectors() * @cells_per_sector) }
-  @has_leftovers = not @bank.is_cut_off(@used_sectors())
+pub fn RecordLog.prepare_to_add(edit self) {
+  if @ends_in_hidden_cells() { @end = Cell(@used_sectors() * @cells_per_sector) }
+  @must_erase_margin = not @bank.is_cut_off(@used_sectors())
 }
 
 // An interrupted batch leaves these behind its gate, and its notice is then the last cell. They
 // can't be erased, since their sector has saved cells too.
-pub fn RecordLog.last_sector_has_leftovers(edit self) -> Bool {
-  @may_end_torn and @hides_cells(@used_sectors() - 1, :stop)
+pub fn RecordLog.ends_in_hidden_cells(edit self) -> Bool {
+  @may_end_torn and @last_sector_hides_cells(@used_sectors(), :stop)
 }
 
 // Says whether the log's sectors have nothing but removals and the records of that index, with no
@@ -375,17 +324,17 @@ pub spec fn RecordLog.is_last_in(self, cells: [u8], id: u64, record: [u8]?) -> B
 }
 
 // Keeps that many sectors of the log, and discards whatever follows them.
-pub fn RecordLog.restart_at(edit self, sector: Size) {
-  require sector < @bank.sector_count
+pub fn RecordLog.restart_at(edit self, kept_sectors: Size) {
+  require kept_sectors < @bank.sector_count
 
-  claim before Flash.erase(erased) { 0 <= erased - (old @bank).first_sector - sector <= 1 }
-  claim if succeeds { @open_sector() == @bank.first_sector + sector }
+  claim before Flash.erase(sector) { 0 <= sector - (old @bank).first_sector - kept_sectors <= 1 }
+  claim if succeeds { @open_sector() == @bank.first_sector + kept_sectors }
 
-  @bank.cut_off(sector)
-  @end = Cell(sector * @cells_per_sector)
+  @bank.cut_off(kept_sectors)
+  @end = Cell(kept_sectors * @cells_per_sector)
   @unsaved.clear()
-  @may_end_torn = sector > 0
-  @has_leftovers = false
+  @may_end_torn = kept_sectors > 0
+  @must_erase_margin = false
 }
 
 // Makes the log safe to add to, after a power cut may have torn an erase or a write of many cells
@@ -404,15 +353,15 @@ pub fn RecordLog.trim(edit self, kept_sectors: Size, on_damage: OnDamage) {
     @used_sectors() - 1
   }
 
-  while sectors > kept_sectors and @hides_cells(sectors - 1, on_damage) { sectors -= 1 }
+  while sectors > kept_sectors and @last_sector_hides_cells(sectors, on_damage) { sectors -= 1 }
   if sectors < @bank.sector_count { @restart_at(sectors) }
 }
 
-// Says whether filling a blank cell of the sector would bring later ones into the log. With
-// `:skip`, a broken one doesn't count, so damage to unused space doesn't cost a sector.
-fn RecordLog.hides_cells(edit self, sector: Int, on_damage: OnDamage) -> Bool {
+// Says whether filling a blank cell in the last of that many sectors would bring later ones into
+// the log. With `:skip`, a broken one doesn't count, so damage to unused space costs no sector.
+fn RecordLog.last_sector_hides_cells(edit self, sectors: Int, on_damage: OnDamage) -> Bool {
   var follows_blank = false
-  for cell in sector * @cells_per_sector..(sector + 1) * @cells_per_sector {
+  for cell in (sectors - 1) * @cells_per_sector..sectors * @cells_per_sector {
     if @is_unused(cell) {
       follows_blank = true
     } else if follows_blank and (on_damage is :stop or is_sealed(@loaded)) {
@@ -437,7 +386,7 @@ fn RecordLog.can_write(edit self, first: Int, count: Int) -> Bool {
   if @has_weak_cell { return false }
 
   // The write itself clears the sectors from this one on, before it reaches them.
-  first_cleared = @used_sectors() + if @has_leftovers { 0 } else { 2 }
+  first_cleared = @used_sectors() + if @must_erase_margin { 0 } else { margin_sectors }
   for cell in first..min(first + count, first_cleared * @cells_per_sector) {
     Flash.read(@address(cell), edit @loaded)
     if not is_erased(@loaded) { return false }
@@ -505,18 +454,18 @@ pub fn RecordLog.flush(edit self) {
 
   @unsaved.clear()
   @may_end_torn = false
-  @has_leftovers = false
+  @must_erase_margin = false
 }
 
 // Writes cells at the end of what's been saved.
 fn RecordLog.append(self, first: Int, cells: [u8]) {
-  if @has_leftovers { @bank.cut_off(first.ceil_div(@cells_per_sector)) }
+  if @must_erase_margin { @bank.cut_off(first.ceil_div(@cells_per_sector)) }
   @erase_ahead_of(first)
   Flash.program(@address(first), cells)
 }
 
 fn RecordLog.erase_ahead_of(self, cell: Int) {
-  if cell % @cells_per_sector == 0 { @bank.erase(cell / @cells_per_sector + 2) }
+  if cell % @cells_per_sector == 0 { @bank.extend_margin(cell / @cells_per_sector) }
 }
 
 pub fn RecordLog.has_room_for(self, changes: Changes) -> Bool {
@@ -550,7 +499,13 @@ pub fn RecordLog.save_batch(edit self, changes: Changes) -> Cell {
   @erase_ahead_of(gate)
 
   // After a fault, this log still has to end at the notice, so that it's found to be stale.
-  var hidden = RecordLog { ..self, end: Cell(gate + 1), may_end_torn: true, has_leftovers: false }
+  var hidden = RecordLog {
+    ..self,
+    end: Cell(gate + 1),
+    may_end_torn: true,
+    must_erase_margin: false,
+  }
+
   hidden.save_all(changes)
   Flash.program(@address(gate), @spacer(true))
   self = hidden

@@ -1,3 +1,4 @@
+import ./flash { Geometry }
 import ./simulated { SimulatedFlash, Tear }
 
 const geometry = Geometry { sector_size: 256, sector_count: 5, write_size: 64 }
@@ -226,7 +227,7 @@ fn batch_of(first: u8, count: Int) -> Changes {
 fn reopened_log() -> RecordLog {
   var log = small_log()
   _ = log.index()
-  log.avoid_leftovers()
+  log.prepare_to_add()
   log
 }
 

@@ -2,6 +2,7 @@
 
 pub module
 
+import ./bank { Bank }
 import ./boot_record { BootRecord, Committed, Selection, Trial }
 import ./columns { Codec }
 import ./conversion { Conversion, Misfit, Recipe }
@@ -12,7 +13,7 @@ import ./flash { Flash, FlashFault, chip_has }
 import ./layout { BadLayout, BadRecord, Field, Value }
 import ./migration { BadSteps }
 import ./partition { Partition }
-import ./record_log { Bank, Cell, Changes, RecordLog }
+import ./record_log { Cell, Changes, RecordLog }
 
 pub type Release = firmware.Release
 
@@ -127,7 +128,7 @@ pub fn Store.open(version: u32, fields: [Field], on_damage: OnDamage = :stop) ->
 
   // This can't be skipped, since changes would go before the journal, where no fallback looks.
   if log.end < whole_cells { fail Damaged.records }
-  log.avoid_leftovers()
+  log.prepare_to_add()
   scratch = List.filled(codec.record_size, u8(0))
   Store { committed, partition, manifest, codec, log, cells, removed, scratch, way_back }
 }
@@ -410,10 +411,10 @@ pub fn Store.install(edit self, release: Release, starts: Starts = 3)
   @migrate(edit conversion, edit next_log)
 
   // Leave room to carry a whole store's worth of changes back. And a boot loader that gives the
-  // trial up may discard a last sector that has leftovers, taking them for a torn fallback's. A
+  // trial up may discard a last sector that hides cells, taking them for a torn fallback's. A
   // weak cell could hide all that a fallback adds.
   if @log.room_after(@log.used_sectors()) < @log.capacity()
-      or @log.last_sector_has_leftovers()
+      or @log.ends_in_hidden_cells()
       or @log.has_weak_cell {
     @compact()
   }
