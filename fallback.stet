@@ -221,8 +221,8 @@ spec fn starts_over(trial: Trial) -> Bool {
 // Finds the latest version of each record that the trial changed, or none if it was removed.
 fn net_changes(edit journal: RecordLog, trial: Trial, on_damage: OnDamage) -> Map<u64, Cell?> {
   var changes = Map<u64, Cell?>()
-  journal.scan(trial.journal_start, on_damage, entry => {
-    changes[entry.id] = if entry.is_removal { none } else { entry.cell }
+  journal.scan(trial.journal_start, on_damage, change => {
+    changes[change.id] = if change.is_removal { none } else { change.cell }
   })
 
   if trial.kept_sectors == 0 { changes.retain((_, cell) => cell is not none) }

@@ -17,33 +17,16 @@
 // hidden by the gate, which is still blank. The gate is written last, and even a torn one lets all
 // of them in. It starts the next sector unless they all fit in the notice's. Both of those cells
 // are spacers, which read as torn.
-import crc
 import ./bank { Bank, margin_sectors }
+import ./cell_format { follows_tear, id_in, is_removal, is_sealed, is_spacer, record_offset }
 import ./failures { Damaged, OnDamage, Refused }
 import ./flash { Flash, is_erased, is_nearly_erased }
-
-// A cell has a CRC-32C of the rest of it, these parts, and then zeros up to the chip's write size.
-const id_offset = 4
-const flags_offset = 12
-const record_offset = 13
-
-// The bits that aren't these flags are zero, so no cell looks blank.
-const removal_flag: u8 = 1
-
-// The cell before this one may have been torn. A broken cell that has no such excuse was whole when
-// the next was written, so it has been damaged since. A tear only leaves extra bits set, so a cell
-// keeps this flag even if it's torn too.
-const after_tear_flag: u8 = 2
-
-// Every cell is written with this, so that none ends in only zeros from the middle of its id. The
-// CRC of four erased bytes and then zeros is four erased bytes, so such a cell would look whole if
-// a tear left out its first eight. Reading doesn't need the flag, since older cells don't have it.
-const nonzero_flag: u8 = 4
 
 // A cell's position in its log.
 pub type Cell = u32
 
-pub data Entry { cell: Cell, id: u64, is_removal: Bool }
+// A change that a scan has found.
+pub data LoggedChange { cell: Cell, id: u64, is_removal: Bool }
 
 // What a batch comes to: the last record that it gives each id, or none if it removes that.
 pub type Changes = Map<u64, List<u8>?>
@@ -178,15 +161,9 @@ fn RecordLog.goes_on_after(self, cell: Int) -> Bool {
   false
 }
 
-// Returns none if the cell's flags were never written, though one of them may have gone bad.
-fn follows_tear(cell: [u8]) -> Bool? {
-  if is_nearly_erased(cell[flags_offset..record_offset]) { return none }
-  (cell[flags_offset] & after_tear_flag) != 0
-}
-
 // Visits the changes from a cell on, oldest first, and finds the end of the log. It passes over a
 // cell that a power cut has torn.
-pub fn RecordLog.scan(edit self, from: Cell, on_damage: OnDamage, visit: fn(Entry)) {
+pub fn RecordLog.scan(edit self, from: Cell, on_damage: OnDamage, visit: fn(LoggedChange)) {
   var cell = Int(from)
   @end = from
   @unsaved.clear()
@@ -208,8 +185,7 @@ pub fn RecordLog.scan(edit self, from: Cell, on_damage: OnDamage, visit: fn(Entr
     if follows_damage and on_damage is :stop { fail Damaged.records }
 
     if is_whole {
-      is_removal = (@loaded[flags_offset] & removal_flag) != 0
-      visit(Entry { cell: Cell(cell), id: @loaded.load_le64(id_offset), is_removal })
+      visit(LoggedChange { cell: Cell(cell), id: id_in(@loaded), is_removal: is_removal(@loaded) })
     } else if is_nearly_erased(@loaded) {
       @has_weak_cell = true
     }
@@ -223,8 +199,8 @@ pub fn RecordLog.scan(edit self, from: Cell, on_damage: OnDamage, visit: fn(Entr
 // Scans the whole log, and returns where each record's latest version is.
 pub fn RecordLog.index(edit self, on_damage: OnDamage = :stop) -> Map<u64, Cell> {
   var cells = Map<u64, Cell>()
-  @scan(0, on_damage, entry => {
-    if entry.is_removal { cells.swap_remove(entry.id) } else { cells[entry.id] = entry.cell }
+  @scan(0, on_damage, change => {
+    if change.is_removal { cells.swap_remove(change.id) } else { cells[change.id] = change.cell }
   })
 
   cells
@@ -233,8 +209,8 @@ pub fn RecordLog.index(edit self, on_damage: OnDamage = :stop) -> Map<u64, Cell>
 // Scans from a cell on, and returns the id of each removal.
 pub fn RecordLog.removals(edit self, from: Cell, on_damage: OnDamage) -> Set<u64> {
   var ids = Set<u64>()
-  @scan(from, on_damage, entry => {
-    if entry.is_removal { ids.add(entry.id) }
+  @scan(from, on_damage, change => {
+    if change.is_removal { ids.add(change.id) }
   })
 
   ids
@@ -248,10 +224,9 @@ pub fn RecordLog.may_have(edit self, sectors: Size, ids: Set<u64>) -> Set<u64> {
     for cell in done * @cells_per_sector..(done + 1) * @cells_per_sector {
       if @is_unused(cell) { break }
       is_whole = is_sealed(@loaded)
-      is_removal = (@loaded[flags_offset] & removal_flag) != 0
-      if (is_whole and is_removal) or (not is_whole and is_spacer(@loaded)) { continue }
+      if (is_whole and is_removal(@loaded)) or (not is_whole and is_spacer(@loaded)) { continue }
 
-      id = @loaded.load_le64(id_offset)
+      id = id_in(@loaded)
       if ids.has(id) { found.add(id) }
       if is_whole { continue }
       for bit in 0..64 {
@@ -282,9 +257,8 @@ pub fn RecordLog.has_only(edit self, cells: Map<u64, Cell>) -> Bool {
   sector_size = @bank.geometry.sector_size
   for cell in 0..@end {
     Flash.read(@address(cell), edit @loaded)
-    is_removal = (@loaded[flags_offset] & removal_flag) != 0
-    is_latest = cells.get(@loaded.load_le64(id_offset)) == cell
-    if not is_sealed(@loaded) or not (is_removal or is_latest) { return false }
+    is_latest = cells.get(id_in(@loaded)) == cell
+    if not is_sealed(@loaded) or not (is_removal(@loaded) or is_latest) { return false }
 
     used_cells = Int(cell) % @cells_per_sector + 1
     unused_size = sector_size - used_cells * @cell_size
@@ -305,22 +279,11 @@ pub fn RecordLog.load(edit self, cell: Cell) -> edit [u8] fails flash.FlashFault
   @loaded[record_offset..record_offset + @record_size]
 }
 
-fn checksum(cell: [u8]) -> u32 { crc.crc32c(0, cell[id_offset..]) }
-
-fn is_sealed(cell: [u8]) -> Bool { cell.load_le32(0) == checksum(cell) }
-
-fn is_spacer(cell: [u8]) -> Bool { cell.load_le32(0) == ~checksum(cell) }
-
 // The last cell in these bytes is whole, and has that id with that record, or with none its
 // removal.
 pub spec fn RecordLog.is_last_in(self, cells: [u8], id: u64, record: [u8]?) -> Bool {
-  if cells.size < @cell_size { return false }
-  cell = cells[cells.size - @cell_size..]
-  is_removal = (cell[flags_offset] & removal_flag) != 0
-  is_sealed(cell)
-    and cell.load_le64(id_offset) == id
-    and record
-      == if is_removal { none } else { some(cell[record_offset..record_offset + @record_size]) }
+  cells.size >= @cell_size
+    and cell_format.has_change(cells[cells.size - @cell_size..], id, record, @record_size)
 }
 
 // Keeps that many sectors of the log, and discards whatever follows them.
@@ -406,20 +369,7 @@ pub fn RecordLog.add(edit self, id: u64, record: [u8]?) -> ignorable Cell {
   if Int(@end) % @cells_per_sector == 0 { @flush() }
   start = @unsaved.size
   @unsaved.grow_by(@cell_size, 0)
-
-  edit bytes = @unsaved[start..]
-  bytes.store_le64(id_offset, id)
-  bytes[flags_offset] = nonzero_flag
-  if record is some(contents) {
-    bytes[record_offset..record_offset + @record_size].copy_from(contents)
-  } else {
-    bytes[flags_offset] |= removal_flag
-  }
-
-  if start == 0 and @may_end_torn { bytes[flags_offset] |= after_tear_flag }
-  spec summed = bytes[id_offset..]
-  bytes.store_le32(0, checksum(bytes))
-  prove bytes[id_offset..] == summed
+  cell_format.fill(edit @unsaved[start..], id, record, @record_size, start == 0 and @may_end_torn)
   cell = @end
   @end += 1
   cell
@@ -430,9 +380,8 @@ pub fn RecordLog.add(edit self, id: u64, record: [u8]?) -> ignorable Cell {
 pub fn RecordLog.repeat_last(edit self) {
   if @unsaved.is_empty() or @is_full() { return }
   last = copy @unsaved[@unsaved.size - @cell_size..]
-  is_removal = (last[flags_offset] & removal_flag) != 0
   record = last[record_offset..record_offset + @record_size]
-  @add(last.load_le64(id_offset), if is_removal { none } else { record })
+  @add(id_in(last), if is_removal(last) { none } else { record })
 }
 
 pub fn RecordLog.flush(edit self) {
@@ -495,7 +444,7 @@ pub fn RecordLog.save_batch(edit self, changes: Changes) -> Cell {
   }
 
   gate = @gate_for(changes)
-  @append(@end, @spacer(@may_end_torn))
+  @append(@end, cell_format.new_spacer(@cell_size, @may_end_torn))
   @erase_ahead_of(gate)
 
   // After a fault, this log still has to end at the notice, so that it's found to be stale.
@@ -507,7 +456,7 @@ pub fn RecordLog.save_batch(edit self, changes: Changes) -> Cell {
   }
 
   hidden.save_all(changes)
-  Flash.program(@address(gate), @spacer(true))
+  Flash.program(@address(gate), cell_format.new_spacer(@cell_size, true))
   self = hidden
   Cell(gate + 1)
 }
@@ -531,12 +480,4 @@ fn RecordLog.save_all(edit self, changes: Changes) {
 
   @repeat_last()
   @flush()
-}
-
-// A cell that isn't blank, and has no change, since every bit of its checksum is wrong.
-fn RecordLog.spacer(self, is_after_tear: Bool) -> List<u8> {
-  var cell = List.filled(@cell_size, u8(0))
-  cell[flags_offset] = if is_after_tear { nonzero_flag | after_tear_flag } else { nonzero_flag }
-  cell.store_le32(0, ~checksum(cell))
-  cell
 }

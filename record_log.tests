@@ -102,42 +102,25 @@ fn cell_for(id: u64, record: [u8], is_removal: Bool) -> List<u8> {
   chip.bytes[..log.cell_size]
 }
 
-fn entries_in(cells: [u8], record_size: Size) -> List<Entry> {
-  var entries = List<Entry>(), log = RecordLog.new(bytewise, record_size)
+fn changes_in(cells: [u8], record_size: Size) -> List<LoggedChange> {
+  var changes = List<LoggedChange>(), log = RecordLog.new(bytewise, record_size)
   with Flash = SimulatedFlash.new(bytewise.geometry) {
     Flash.program(0, cells)
-    log.scan(0, :stop, entry => entries.push(entry))
+    log.scan(0, :stop, change => changes.push(change))
   }
 
-  entries
+  changes
 }
 
 test "a cell that's torn at any byte isn't taken for a change" {
   record = List.filled(each(0, 1, 2, 3, 4, 5, 8, 19, 51), each(u8(0), 1, 0xff))
   whole = cell_for(each(0, 7, 0xffff_ffff, u64.max_value()), record, each(false, true))
-  expect entries_in(whole, record.size).size == 1
+  expect changes_in(whole, record.size).size == 1
 
   blank = List.filled(whole.size, flash.erased)
   for at in 0..whole.size {
     for torn in [concat([whole[..at], blank[at..]]), concat([blank[..at], whole[at..]])] {
-      expect torn == whole or entries_in(torn, record.size).is_empty()
-    }
-  }
-}
-
-test "a spacer that's torn at any byte, or has any one bad bit, isn't taken for a change" {
-  log = RecordLog.new(bytewise, each(0, 1, 2, 3, 4, 5, 8, 19, 51))
-  spacer = log.spacer(each(false, true))
-  blank = List.filled(spacer.size, flash.erased)
-  for at in 0..spacer.size {
-    for torn in [concat([spacer[..at], blank[at..]]), concat([blank[..at], spacer[at..]])] {
-      expect not is_sealed(torn)
-    }
-
-    for bit in 0..8 {
-      var damaged = copy spacer
-      damaged[at] ^= u8(1) << bit
-      expect not is_sealed(damaged)
+      expect torn == whole or changes_in(torn, record.size).is_empty()
     }
   }
 }
@@ -169,7 +152,7 @@ test "a place where a write may have been torn doesn't excuse damage after it" {
 test "whichever cells are damaged, a scan says so, unless it's only the last" {
   _ = log_of([0, 1, 2, 3, 4, 5])
   chosen = each(0..64)  // It has a bit for each cell.
-  offset = each(0, id_offset, flags_offset, record_offset, 63)
+  offset = each(0, cell_format.id_offset, cell_format.flags_offset, record_offset, 63)
   for cell in 0..6 {
     if ((chosen >> cell) & 1) == 1 { Flash.flip_bit(256 + 64 * cell + offset) }
   }
