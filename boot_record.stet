@@ -38,6 +38,10 @@ pub data Trial {
 // The same trial, with all of its records counted as changes to an empty old log.
 pub fn Trial.from_scratch(self) -> Trial { Trial { ..self, journal_start: 0, kept_sectors: 0 } }
 
+// A fallback will write the old log from the start. That's so after `from_scratch`, and if the old
+// release had an empty log.
+pub fn Trial.replaces_old_log(self) -> Bool { @kept_sectors == 0 }
+
 // A trial goes on past its last start if the old release is damaged.
 pub fn Trial.after_start(self) -> Trial {
   if @starts_left > 0 { Trial { ..self, starts_left: @starts_left - 1 } } else { self }
@@ -48,10 +52,24 @@ pub type Phase =
   | on_trial(Trial)
   // The trial has failed, and its changes aren't all carried back yet. Neither release may run.
   | falling_back(Trial)
-  // The trial of this version failed, and the release before it is active again. If it was given up
-  // without its changes, this has the active release's own version, which no trial can have. A new
-  // case would keep earlier versions of the package from reading the record.
+  // A trial has failed, and the release before it is active again. Make this with `carried_back` or
+  // `given_up`, and read it with `ending`.
   | fell_back(u32)
+
+// How a failed trial ended.
+pub type Ending =
+  | carried_back(u32)  // This is the trial's version.
+  | given_up           // The old release started without the trial's changes.
+
+// Both endings share one case, since the package's first version couldn't read a record with a new
+// one. A trial never has the version of the release before it, so that stands for giving it up.
+pub fn Phase.carried_back(trial_version: u32) -> Phase { :fell_back(trial_version) }
+
+pub fn Phase.given_up(old_version: u32) -> Phase { :fell_back(old_version) }
+
+pub fn ending(recorded: u32, active_version: u32) -> Ending {
+  if recorded == active_version { :given_up } else { :carried_back(recorded) }
+}
 
 // How many cells of the active log are known to have been saved before this was committed.
 pub fn Phase.whole_cells(self) -> u32 {
@@ -81,8 +99,8 @@ pub type Committed { pub readonly record: BootRecord, sequence: u64 }
 // A copy has a CRC-32C of the rest of it, and then these parts, with zeros after the record. It
 // fits the smallest sector.
 //
-// The geometry isn't in the record, since earlier versions of the package can't read a record with
-// a new field. They ignore this part, and their commits leave it as zeros.
+// The geometry isn't in the record, since versions from before the geometry check can't read a
+// record with a new field. They ignore this part, and their commits leave it as zeros.
 const sequence_offset = 4
 const record_offset = 12
 const geometry_offset = copy_size - geometry_size

@@ -1,6 +1,6 @@
 // The way back from a trial to the release before it.
 import ./bank { Bank }
-import ./boot_record { BootRecord, Trial }
+import ./boot_record { BootRecord, Phase, Trial }
 import ./columns { Codec }
 import ./conversion { Conversion, Misfit }
 import ./failures { OnDamage, Refused }
@@ -157,8 +157,8 @@ pub fn finish(
 
   fallback.carry_back(edit journal, changes, kept_sectors)
   if not firmware.is_intact(partition, trial.previous) { return unfinished }
-  restored = BootRecord { ..record, active: trial.previous, phase: :fell_back(manifest.version) }
-  boot_record.commit(restored).record
+  phase = Phase.carried_back(trial_version: manifest.version)
+  boot_record.commit(BootRecord { ..record, active: trial.previous, phase }).record
 }
 
 // Selects the previous release with whatever its log holds, which is what it had at the switch
@@ -176,15 +176,16 @@ pub fn give_up_changes(partition: Partition, record: BootRecord, trial: Trial) -
   var old_log =
     RecordLog.new(partition.records_of(previous), Codec.new(manifest.fields).record_size)
 
-  // With no sectors kept, this may still be the log from before the switch, and damage there is for
-  // the old release to report.
-  old_log.trim(trial.kept_sectors, if trial.kept_sectors == 0 { :skip } else { :stop })
-  restored = BootRecord { ..record, active: previous, phase: :fell_back(manifest.version) }
-  boot_record.commit(restored).record
+  // A log that was to be replaced may still be the one from before the switch, and damage there is
+  // for the old release to report.
+  old_log.trim(trial.kept_sectors, if trial.replaces_old_log() { :skip } else { :stop })
+  phase = Phase.given_up(old_version: manifest.version)
+  boot_record.commit(BootRecord { ..record, active: previous, phase }).record
 }
 
 // Takes what an unfinished fallback added out of the old log, so that the trial can go on. A scrub
-// reads that log for the records at the switch, and so does an earlier version's compaction.
+// reads that log for the records at the switch, and so does a compaction in a version from before
+// the bad-bit fixes.
 pub fn undo(partition: Partition, trial: Trial) {
   require trial.kept_sectors < partition.records_of(trial.previous).sector_count
 
@@ -194,8 +195,8 @@ pub fn undo(partition: Partition, trial: Trial) {
 
   claim never uses Flash.program
 
-  // A trial that keeps none of the old log never reads it.
-  if trial.kept_sectors > 0 {
+  // A trial never reads an old log that's to be replaced.
+  if not trial.replaces_old_log() {
     partition.records_of(trial.previous).cut_off(trial.kept_sectors)
   }
 }
@@ -225,7 +226,8 @@ fn net_changes(edit journal: RecordLog, trial: Trial, on_damage: OnDamage) -> Ma
     changes[change.id] = if change.is_removal { none } else { change.cell }
   })
 
-  if trial.kept_sectors == 0 { changes.retain((_, cell) => cell is not none) }
+  // A log that's written from the start has nothing to remove.
+  if trial.replaces_old_log() { changes.retain((_, cell) => cell is not none) }
   changes
 }
 

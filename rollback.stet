@@ -146,8 +146,10 @@ pub fn boot(on_damage: OnDamage = :stop) -> Start fails Damaged | Refused | Flas
     status: match record.phase {
       :confirmed => :confirmed
       :on_trial(_) => :on_trial
-      :fell_back(failed) if failed == version => :trial_changes_lost
-      :fell_back(failed) => :fell_back_from(failed)
+      :fell_back(recorded) => match boot_record.ending(recorded, version) {
+        :carried_back(failed) => :fell_back_from(failed)
+        :given_up => :trial_changes_lost
+      }
       :falling_back(_) => panic("the fallback has finished")
     },
     image_address: partition.firmware_address(active.slot),

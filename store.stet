@@ -529,7 +529,7 @@ fn Store.must_renew_way_back(self) -> Bool {
   if way_back.has_only(edit log, @cells, trial) { return false }
 
   // The old log may have the last good copy of a record that the trial skipped.
-  old_ids: List<u64> = if trial.kept_sectors == 0 { [] } else { way_back.old_ids() }
+  old_ids: List<u64> = if trial.replaces_old_log() { [] } else { way_back.old_ids() }
   if old_ids.any(id => not (@cells.has(id) or @removed.has(id))) { fail Refused.trial_in_progress }
 
   // Only skipped removals can overfill a store so far.
