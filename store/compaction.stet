@@ -1,0 +1,132 @@
+// Copying the records to the slot's other bank, when a log can't be added to.
+part of store
+
+// Moves to the slot's other bank, with only the latest version of each record. The same
+// commit makes any changes that it's given.
+fn Store.compact(edit self, changes: Changes = Changes()) {
+  claim @scratch == old @scratch and @codec == old @codec and @recipe() == (old self).recipe()
+  claim @partition == old @partition
+    and @committed.record.active.slot == old @committed.record.active.slot
+  claim @is_on_trial() == (old self).is_on_trial()
+  claim every id: u64 { changes.has(id) or @has(id) == (old self).has(id) }
+  claim never fails Refused.cannot_carry_back(_)
+
+  claim if succeeds {
+    after RecordLog.add returned _ { RecordLog.flush returned _ }
+  }
+
+  // The other bank is only selected once it's been flushed.
+  claim before boot_record.commit(changed) {
+    changed.active.slot == old @committed.record.active.slot
+      and after RecordLog.add returned _ { RecordLog.flush returned _ }
+  }
+
+  // It changes neither the running release nor the one to fall back to.
+  claim before boot_record.commit(changed) {
+    changed.active == Selection { ..old @committed.record.active, bank: changed.active.bank }
+      and changed.previous() == (old @committed.record).previous()
+  }
+
+  // The bank that it copies from stays as it is.
+  claim before Flash.erase(sector) {
+    (old self).is_spare(sector) and (old self).may_change(sector)
+  }
+
+  claim before Flash.program(address, bytes) {
+    sector = (old @partition).geometry.sector_of(address, bytes.size)
+    (old self).is_spare(sector) and (old self).may_change(sector)
+  }
+
+  var record = copy @committed.record
+  record.active.bank = record.active.bank.other()
+  var log = RecordLog.new(@partition.records_of(record.active), @log.record_size)
+  log.restart_at(0)
+
+  var cells = copy @cells
+  if record.phase is :on_trial(trial) {
+    record.phase = :on_trial(@copy_with_journal(trial, changes, edit log, edit cells))
+  } else {
+    @copy_records(changes, edit log, edit cells, _ => true)
+  }
+
+  for id, change in changes {
+    invariant every other: u64 { changes.has(other) or cells.has(other) == @has(other) }
+
+    if change is some(contents) { cells[id] = log.add(id, contents) } else { cells.swap_remove(id) }
+  }
+
+  if not changes.is_empty() { log.repeat_last() }
+  log.flush()
+  @committed = boot_record.commit(record)
+  @log = log
+  @cells = cells
+}
+
+// Copies the records that the trial hasn't changed, and then a journal with one cell for each that
+// it has. That includes the removals in `changes`, whose records are for the caller to add. Returns
+// the trial as it stands in the new log.
+fn Store.copy_with_journal(
+  edit self,
+  trial: Trial,
+  changes: Changes,
+  edit log: RecordLog,
+  edit cells: Map<u64, Cell>,
+) -> Trial {
+  claim @recipe() == (old self).recipe() and log.bank == old log.bank
+  claim has_same_ids(cells, old cells)
+  claim never fails Refused.cannot_carry_back(_)
+
+  edit way_back = @way_back else panic("a trial has a way back")
+  var gone = @removed.filter(id => not @cells.has(id))
+  for id, change in changes {
+    if change is none { gone.add(id) }
+  }
+
+  var removed = way_back.must_remove(gone, trial)
+
+  // The store may go on without the changes after a fault, so they don't count here yet.
+  @removed.retain(id => removed.has(id) and not @cells.has(id))
+  removed.retain(id => changes.get(id) is not some(some(_)))
+
+  // Once the removals outnumber the unchanged records, those are the cheaper ones to carry back.
+  // This also keeps removals from taking more than a quarter of the bank.
+  if removed.size > @cells.count((id, cell) => cell < trial.journal_start and not changes.has(id)) {
+    @copy_records(changes, edit log, edit cells, _ => true)
+    return trial.from_scratch()
+  }
+
+  @copy_records(changes, edit log, edit cells, cell => cell < trial.journal_start)
+  journal_start = log.end
+  @copy_records(changes, edit log, edit cells, cell => cell >= trial.journal_start)
+  for id in removed { log.add(id, none) }
+  Trial { ..trial, journal_start }
+}
+
+// Copies some records to another log, apart from any that the changes replace or remove. `cells` is
+// a copy of the index, and gets their new places.
+fn Store.copy_records(
+  edit self,
+  changes: Changes,
+  edit log: RecordLog,
+  edit cells: Map<u64, Cell>,
+  is_chosen: fn(Cell) -> Bool,
+) {
+  claim log.bank == old log.bank and identical(self, Store { ..old self, log: @log })
+  claim has_same_ids(cells, old cells)
+  claim never fails Refused.cannot_carry_back(_)
+
+  for at in 0..@cells.size {
+    invariant log.bank == old log.bank and @log.bank == old @log.bank
+    invariant identical(self, Store { ..old self, log: @log })
+    invariant has_same_ids(cells, old cells)
+
+    cell = @cells.value_at(at)
+    if is_chosen(cell) and not changes.has(@cells.key_at(at)) {
+      cells.value_at(at) = log.add(@cells.key_at(at), @log.load(cell))
+    }
+  }
+}
+
+spec fn has_same_ids(one: Map<u64, Cell>, other: Map<u64, Cell>) -> Bool {
+  every id: u64 { one.has(id) == other.has(id) }
+}
