@@ -1,13 +1,15 @@
-// The way back from a trial to the release before it.
+// Carrying a trial's changes back to the release before it.
+part fallback/way_back
+
 import ./bank { Bank }
-import ./boot_record { BootRecord, Phase, Trial }
+import ./boot_record { BootRecord, Phase, Selection, Trial }
 import ./columns { Codec }
 import ./conversion { Conversion, Misfit }
 import ./failures { OnDamage, Refused }
 import ./firmware { Manifest }
 import ./flash { Flash, chip_has }
 import ./partition { Partition }
-import ./record_log { Cell, RecordLog }
+import ./record_log { Cell, Changes, RecordLog }
 
 pub type Fallback {
   pub readonly conversion: Conversion,
@@ -42,63 +44,12 @@ pub fn Fallback.new(partition: Partition, manifest: Manifest, trial: Trial) -> F
   }
 }
 
-// The most records that the old release can hold.
-pub fn Fallback.capacity(self) -> Int { @old_log.capacity() }
-
 // Converts one of the trial's records, and fails if the old layout can't represent it.
-pub fn Fallback.convert(edit self, record: [u8]) { @conversion.back(record, edit @old_record) }
+fn Fallback.convert(edit self, record: [u8]) { @conversion.back(record, edit @old_record) }
 
 fn Fallback.convert_saved(edit self, record: [u8]) {
   @convert(record) catch Misfit(_) { panic("a trial only saves records that convert back") }
 }
-
-// The ids of the records that the old release had at the switch, or that a scrub gave it. Damage
-// there is for that release to report, and shouldn't stop the trial.
-pub fn Fallback.old_ids(edit self) -> List<u64> { @old_log.index(:skip).keys() }
-
-// Of the ids that a trial has removed, these are the ones that a fallback has to remove too.
-pub fn Fallback.must_remove(edit self, ids: Set<u64>, trial: Trial) -> Set<u64> {
-  @old_log.may_have(trial.kept_sectors, ids)
-}
-
-// Says whether the old log's kept sectors have no values but those of the trial's records, which
-// are in those cells of its log.
-pub fn Fallback.has_only(
-  edit self,
-  edit log: RecordLog,
-  cells: Map<u64, Cell>,
-  trial: Trial,
-) -> Bool {
-  old_cells = @old_log.index(:skip)
-  if @old_log.used_sectors() != trial.kept_sectors { return false }
-  for id, old_cell in old_cells {
-    cell = cells.get(id) else return false
-    @convert_saved(log.load(cell))
-    if @old_log.load(old_cell) != @old_record { return false }
-  }
-
-  @old_log.has_only(old_cells)
-}
-
-// A fallback starts a sector after those that it keeps, so one has to be left.
-pub fn Fallback.can_renew(self, records: Size) -> Bool { records <= @old_log.room_after(1) }
-
-// Converts all of the trial's records back into a new log in that bank, and returns a fallback that
-// would add to it.
-pub fn Fallback.renewed(self, bank: Bank, edit log: RecordLog, cells: Map<u64, Cell>) -> Fallback {
-  claim if succeeds { Fallback.carry_back returned _ }
-  claim before Fallback.carry_back(_, _, carried, _) {
-    every id, cell in cells { carried.get(id) is some(some(found)) and found == cell }
-  }
-
-  var renewed = Fallback { ..self, old_log: RecordLog.new(bank, @old_log.record_size) }
-  var records = Map<u64, Cell?>()
-  for id, cell in cells { records[id] = cell }
-  renewed.carry_back(edit log, records, 0)
-  renewed
-}
-
-pub fn Fallback.used_sectors(self) -> Size { @old_log.used_sectors() }
 
 // Carries a failed trial's changes back, and then selects the previous release. Until that last
 // commit, the journal and the old log's kept sectors stay as they are, so after a power cut this

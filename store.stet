@@ -5,11 +5,11 @@ pub module
 part store/writes, store/install, store/scrub, store/compaction
 
 import ./bank { Bank }
-import ./boot_record { BootRecord, Committed, Selection, Trial }
+import ./boot_record { BootRecord, Committed, Phase, Selection, Trial }
 import ./columns { Codec }
 import ./conversion { Conversion, Misfit, Recipe }
 import ./failures { BadChange, Damaged, OnDamage, Reason, Refused }
-import ./fallback { Fallback }
+import ./fallback { Fallback, WayBack }
 import ./firmware { Manifest }
 import ./flash { Flash, FlashFault, chip_has }
 import ./layout { BadLayout, BadRecord, Field, Value }
@@ -23,6 +23,12 @@ pub type Starts = u32 where it >= 1
 
 pub type Change = put(u64, List<Value>) | remove(u64)
 
+type Standing =
+  | settled  // The running release isn't on trial.
+  | on_trial(WayBack)
+  // It's on trial, but the old release's manifest is lost, so no change could be carried back.
+  | no_way_back
+
 // A call that uses the flash fails with `Refused.stale` if that has changed other than by this
 // store's successful calls, as it may have after a `FlashFault`. Open the store again to go on.
 pub unique type Store {
@@ -33,18 +39,15 @@ pub unique type Store {
   log: RecordLog,
   // Where each record's latest version is.
   cells: Map<u64, Cell>,
-  // The ids whose removal a trial may have to carry back. A record that's only missing from `cells`
-  // may have been skipped as damaged, and then the old release is to keep its copy.
-  removed: Set<u64>,
   // Room for the bytes of one record.
   scratch: List<u8>,
-  // This is here until a trial is confirmed, unless the old release's manifest has been lost.
-  way_back: Fallback?,
+  // The store goes by this, and not by the boot record's phase.
+  standing: Standing,
 }
-  claim @way_back is none or @committed.record.phase is :on_trial(_)
+  claim @standing.agrees_with(@committed.record.phase)
   claim @log.bank == @partition.records_of(@committed.record.active)
   claim @codec.fields == @manifest.fields and @scratch.size == @codec.record_size
-  claim if @way_back is some(way_back) { way_back.conversion.recipe.new_codec == @codec }
+  claim if @recipe() is some(recipe) { recipe.new_codec == @codec }
   // A store checks that it isn't stale before it changes anything.
   claim every pub method {
     before Flash.program { Store.check_current returned _ }
@@ -61,6 +64,19 @@ pub unique type Store {
       (old self).may_change((old @partition).geometry.sector_of(address, bytes.size))
     }
   }
+
+spec fn Standing.agrees_with(self, phase: Phase) -> Bool {
+  match self {
+    :settled => phase is :confirmed | :fell_back(_)
+    :on_trial(way_back) => phase == :on_trial(way_back.trial)
+    :no_way_back => phase is :on_trial(_)
+  }
+}
+
+spec fn Store.recipe(self) -> Recipe? {
+  :on_trial(way_back) = @standing else return none
+  way_back.fallback.conversion.recipe
+}
 
 // It's a sector of the boot record or of the running release's banks.
 spec fn Store.may_change(self, sector: Int) -> Bool {
@@ -99,7 +115,7 @@ pub fn Store.open(version: u32, fields: [Field], on_damage: OnDamage = :stop) ->
 
   // A trial only lacks a way back if it couldn't be read.
   claim if succeeds {
-    not result.is_on_trial() or result.way_back is not none or Fallback.new failed Damaged(_)
+    result.standing is not :no_way_back or Fallback.new failed Damaged(_)
   }
 
   claim if fails Refused.wrong_geometry { Flash.program never called and Flash.erase never called }
@@ -112,18 +128,21 @@ pub fn Store.open(version: u32, fields: [Field], on_damage: OnDamage = :stop) ->
   manifest = firmware.read_manifest(partition, active)
   if manifest.version != version or manifest.fields != fields { fail Refused.wrong_release }
 
-  way_back: Fallback? = match committed.record.phase {
-    :confirmed | :fell_back(_) => none
-    :on_trial(trial) => Fallback.new(partition, manifest, trial) catch Damaged(_) { none }
-    :falling_back(_) => fail Refused.wrong_release
-  }
-
   codec = Codec.new(fields)
   whole_cells = committed.record.phase.whole_cells()
   var log = RecordLog.new(partition.records_of(active), codec.record_size, whole_cells)
-  removed = match committed.record.phase {
-    :on_trial(trial) => log.removals(trial.journal_start, on_damage)
-    else => Set<u64>()
+  standing: Standing = match committed.record.phase {
+    :confirmed | :fell_back(_) => :settled
+    :falling_back(_) => fail Refused.wrong_release
+    :on_trial(trial) => {
+      fallback: Fallback? = Fallback.new(partition, manifest, trial) catch Damaged(_) { none }
+      removed = log.removals(trial.journal_start, on_damage)
+      if fallback is some(found) {
+        :on_trial(WayBack.new(trial, found, removed))
+      } else {
+        :no_way_back
+      }
+    }
   }
 
   cells = log.index(on_damage)
@@ -132,21 +151,21 @@ pub fn Store.open(version: u32, fields: [Field], on_damage: OnDamage = :stop) ->
   if log.end < whole_cells { fail Damaged.records }
   log.prepare_to_add()
   scratch = List.filled(codec.record_size, u8(0))
-  Store { committed, partition, manifest, codec, log, cells, removed, scratch, way_back }
+  Store { committed, partition, manifest, codec, log, cells, scratch, standing }
 }
 
 pub fn Store.size(self) -> Int { @cells.size }
 
 // The most records that it can hold. During a trial, they have to fit the old release's area too.
 pub fn Store.capacity(self) -> Int {
-  if @way_back is some(way_back) {
+  if @standing is :on_trial(way_back) {
     min(@log.capacity(), way_back.capacity())
   } else {
     @log.capacity()
   }
 }
 
-pub fn Store.is_on_trial(self) -> Bool { @committed.record.phase is :on_trial(_) }
+pub fn Store.is_on_trial(self) -> Bool { @standing is not :settled }
 
 pub fn Store.has(self, id: u64) -> Bool { @cells.has(id) }
 
@@ -169,5 +188,5 @@ fn Store.check_current(edit self) {
 }
 
 fn Store.check_way_back(self) {
-  if @is_on_trial() and @way_back is none { fail Damaged.firmware }
+  if @standing is :no_way_back { fail Damaged.firmware }
 }

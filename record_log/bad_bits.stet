@@ -42,7 +42,7 @@ fn RecordLog.can_write(edit self, first: Int, count: Int) -> Bool {
 
 // Returns those of the ids that the first sectors may have a record for, whichever bit reads wrong,
 // now or later. So a removal doesn't rule an id out, and a broken cell's may be off by one bit.
-pub fn RecordLog.may_have(edit self, sectors: Size, ids: Set<u64>) -> Set<u64> {
+pub fn RecordLog.possible_records(edit self, sectors: Size, among: Set<u64>) -> Set<u64> {
   var found = Set<u64>()
   for done in 0..sectors {
     for cell in done * @cells_per_sector..(done + 1) * @cells_per_sector {
@@ -51,11 +51,11 @@ pub fn RecordLog.may_have(edit self, sectors: Size, ids: Set<u64>) -> Set<u64> {
       if (is_whole and is_removal(@loaded)) or (not is_whole and is_spacer(@loaded)) { continue }
 
       id = id_in(@loaded)
-      if ids.has(id) { found.add(id) }
+      if among.has(id) { found.add(id) }
       if is_whole { continue }
       for bit in 0..64 {
         near = id ^ (u64(1) << bit)
-        if ids.has(near) { found.add(near) }
+        if among.has(near) { found.add(near) }
       }
     }
   }

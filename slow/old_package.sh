@@ -13,7 +13,7 @@ work=$(mktemp -d)
 trap 'rm -r "$work"' EXIT
 mkdir "$work/old" "$work/tests" "$work/tests/helpers"
 cp ./*.stet "$work"
-cp -R proofs record_log store "$work"
+cp -R proofs fallback record_log store "$work"
 cp tests/saved_chip.hex "$work/tests"
 
 # The two versions share the flash port, and the types that callers pass and get.

@@ -4,6 +4,8 @@ part of store
 // Moves to the slot's other bank, with only the latest version of each record. The same
 // commit makes any changes that it's given.
 fn Store.compact(edit self, changes: Changes = Changes()) {
+  proved require @standing is not :no_way_back
+
   claim @scratch == old @scratch and @codec == old @codec and @recipe() == (old self).recipe()
   claim @partition == old @partition
     and @committed.record.active.slot == old @committed.record.active.slot
@@ -43,8 +45,9 @@ fn Store.compact(edit self, changes: Changes = Changes()) {
   log.restart_at(0)
 
   var cells = copy @cells
-  if record.phase is :on_trial(trial) {
-    record.phase = :on_trial(@copy_with_journal(trial, changes, edit log, edit cells))
+  if edit @standing is :on_trial(way_back) {
+    (trial, removals) = (way_back.trial, way_back.removals_to_keep(@cells, changes))
+    record.phase = :on_trial(@copy_with_journal(trial, removals, changes, edit log, edit cells))
   } else {
     @copy_records(changes, edit log, edit cells, _ => true)
   }
@@ -60,37 +63,30 @@ fn Store.compact(edit self, changes: Changes = Changes()) {
   @committed = boot_record.commit(record)
   @log = log
   @cells = cells
+  if record.phase is :on_trial(moved) and edit @standing is :on_trial(way_back) {
+    way_back.trial = moved
+  }
 }
 
 // Copies the records that the trial hasn't changed, and then a journal with one cell for each that
-// it has. That includes the removals in `changes`, whose records are for the caller to add. Returns
+// it has, and for each of the removals. The records in `changes` are for the caller to add. Returns
 // the trial as it stands in the new log.
 fn Store.copy_with_journal(
   edit self,
   trial: Trial,
+  removals: Set<u64>,
   changes: Changes,
   edit log: RecordLog,
   edit cells: Map<u64, Cell>,
 ) -> Trial {
-  claim @recipe() == (old self).recipe() and log.bank == old log.bank
+  claim log.bank == old log.bank and identical(self, Store { ..old self, log: @log })
   claim has_same_ids(cells, old cells)
   claim never fails Refused.cannot_carry_back(_)
 
-  edit way_back = @way_back else panic("a trial has a way back")
-  var gone = @removed.filter(id => not @cells.has(id))
-  for id, change in changes {
-    if change is none { gone.add(id) }
-  }
-
-  var removed = way_back.must_remove(gone, trial)
-
-  // The store may go on without the changes after a fault, so they don't count here yet.
-  @removed.retain(id => removed.has(id) and not @cells.has(id))
-  removed.retain(id => changes.get(id) is not some(some(_)))
-
   // Once the removals outnumber the unchanged records, those are the cheaper ones to carry back.
   // This also keeps removals from taking more than a quarter of the bank.
-  if removed.size > @cells.count((id, cell) => cell < trial.journal_start and not changes.has(id)) {
+  if removals.size
+      > @cells.count((id, cell) => cell < trial.journal_start and not changes.has(id)) {
     @copy_records(changes, edit log, edit cells, _ => true)
     return trial.from_scratch()
   }
@@ -98,7 +94,7 @@ fn Store.copy_with_journal(
   @copy_records(changes, edit log, edit cells, cell => cell < trial.journal_start)
   journal_start = log.end
   @copy_records(changes, edit log, edit cells, cell => cell >= trial.journal_start)
-  for id in removed { log.add(id, none) }
+  for id in removals { log.add(id, none) }
   Trial { ..trial, journal_start }
 }
 

@@ -117,5 +117,5 @@ pub fn Store.confirm(edit self) fails Damaged | FlashFault | Refused uses Flash 
   if not @is_on_trial() { return }
   if not firmware.is_intact(@partition, @committed.record.active) { fail Damaged.firmware }
   @committed = boot_record.commit(BootRecord { ..@committed.record, phase: :confirmed })
-  @way_back = none
+  @standing = :settled
 }

@@ -44,22 +44,10 @@ fn Store.plan_scrub(self) -> ScrubPlan {
   // A compaction would only find a damaged record after it had begun to write.
   var log = copy @log
   for _, cell in @cells { _ = log.load(cell) }
-  ScrubPlan { must_compact: not log.has_only(@cells), must_renew: @must_renew_way_back() }
-}
-
-// Says whether a trial's old log has to be replaced, and fails if a fallback would suffer for it.
-fn Store.must_renew_way_back(self) -> Bool {
-  :on_trial(trial) = @committed.record.phase else return false
-  var way_back = copy (@way_back else panic("a trial has a way back")), log = copy @log
-  if way_back.has_only(edit log, @cells, trial) { return false }
-
-  // The old log may have the last good copy of a record that the trial skipped.
-  old_ids: List<u64> = if trial.replaces_old_log() { [] } else { way_back.old_ids() }
-  if old_ids.any(id => not (@cells.has(id) or @removed.has(id))) { fail Refused.trial_in_progress }
-
-  // Only skipped removals can overfill a store so far.
-  if not way_back.can_renew(@cells.size) { fail Refused.full }
-  true
+  ScrubPlan {
+    must_compact: not log.has_only(@cells),
+    must_renew: @standing is :on_trial(way_back) and way_back.must_renew(edit log, @cells),
+  }
 }
 
 // Gives the old release the trial's records in its other bank, and starts an empty journal. The
@@ -84,16 +72,12 @@ fn Store.renew_way_back(edit self) {
       and later.kept_sectors == written.used_sectors()
   }
 
-  :on_trial(trial) = @committed.record.phase else panic("only a trial has a way back")
-  way_back = @way_back else panic("a trial has a way back")
-  previous = Selection { ..trial.previous, bank: trial.previous.bank.other() }
-  renewed = way_back.renewed(@partition.records_of(previous), edit @log, @cells)
-
-  kept_sectors = u32(renewed.used_sectors())
-  caught_up = Trial { ..trial, previous, journal_start: @log.end, kept_sectors }
-  @committed = boot_record.commit(BootRecord { ..@committed.record, phase: :on_trial(caught_up) })
-  @way_back = renewed
-  @removed.clear()
+  if @standing is :on_trial(way_back) {
+    renewed = way_back.renewed(@partition, edit @log, @cells)
+    @committed =
+      boot_record.commit(BootRecord { ..@committed.record, phase: :on_trial(renewed.trial) })
+    @standing = :on_trial(renewed)
+  }
 }
 
 // It's a sector of the boot record, or of the bank that the old release isn't using.
@@ -105,6 +89,8 @@ spec fn Store.may_renew(self, sector: Int) -> Bool {
 }
 
 fn Store.clear_unused(self) {
+  proved require @standing is not :no_way_back
+
   claim before Flash.erase(sector) { @partition.is_in_a_bank(sector) and not @needs(sector) }
   claim if succeeds {
     every sector: Int {
@@ -132,6 +118,6 @@ spec fn Store.needs(self, sector: Int) -> Bool {
 // How many of a bank's sectors the running release or a fallback needs.
 fn Store.sectors_in_use(self, bank: Bank) -> Size {
   own = if bank == @log.bank { @log.used_sectors() } else { 0 }
-  :on_trial(trial) = @committed.record.phase else return own
+  :on_trial(WayBack { trial, .. }) = @standing else return own
   if bank == @partition.records_of(trial.previous) { max(own, trial.kept_sectors) } else { own }
 }

@@ -45,10 +45,8 @@ pub fn Store.put(edit self, id: u64, values: [Value])
 // Leaves a record's bytes in `scratch`. It fails with `Misfit` if a trial couldn't carry them back.
 fn Store.encode(edit self, values: [Value]) {
   @codec.encode(values, edit @scratch)
-  if edit @way_back is some(way_back) { way_back.convert(@scratch) }
+  if edit @standing is :on_trial(way_back) { way_back.check_record(@scratch) }
 }
-
-spec fn Store.recipe(self) -> Recipe? { (try @way_back).conversion.recipe }
 
 spec fn Store.can_carry_back(self, record: [u8]) -> Bool {
   recipe = @recipe() else return true
@@ -76,7 +74,7 @@ pub fn Store.remove(edit self, id: u64) -> ignorable Bool fails Damaged | FlashF
   @log.add(id, none)
   @log.flush()
   @cells.swap_remove(id)
-  if @is_on_trial() { @removed.add(id) }
+  if edit @standing is :on_trial(way_back) { way_back.note_removal(id) }
   true
 }
 
@@ -136,7 +134,7 @@ spec fn Store.is_net_of(self, changes: Changes, batch: [Change]) -> Bool {
 fn Store.net_changes(edit self, batch: [Change]) -> Changes {
   claim if succeeds { (old self).is_net_of(result, batch) }
   claim if succeeds and batch.is_empty() { result.is_empty() }
-  claim @recipe() == (old self).recipe() and (@way_back is none) == (old @way_back is none)
+  claim @recipe() == (old self).recipe() and @is_on_trial() == (old self).is_on_trial()
 
   var changes = Changes()
   for position, change in batch {
@@ -173,15 +171,17 @@ fn Store.check_room(self, changes: Changes) {
 }
 
 fn Store.save(edit self, changes: Changes) {
+  proved require @standing is not :no_way_back
+
   claim before Flash.erase(sector) { (old self).may_change(sector) }
   claim before Flash.program(address, bytes) {
     (old self).may_change((old @partition).geometry.sector_of(address, bytes.size))
   }
 
   if @log.can_save(changes) { @append(changes) } else { @compact(changes) }
-  if @is_on_trial() {
+  if edit @standing is :on_trial(way_back) {
     for id, record in changes {
-      if record is none { @removed.add(id) }
+      if record is none { way_back.note_removal(id) }
     }
   }
 }
