@@ -147,7 +147,7 @@ pub fn is_on_chip() -> Bool {
   find_copy() is not none
 }
 
-// Returns the first whole copy at any address. It has to decode too, since a log's entry has the
+// Returns the first whole copy at any address. It has to decode too, since a log's cell has the
 // same kind of checksum.
 fn find_copy() -> Page? {
   chip = Flash.geometry()
@@ -245,10 +245,8 @@ fn checksum(page: Page) -> u32 { crc.crc32c(0, page[sequence_offset..]) }
 
 fn is_whole(page: Page) -> Bool { page.load_le32(0) == checksum(page) }
 
-fn read_copy(sector: Int) -> Page { read_page(sector * Flash.geometry().sector_size) }
-
-fn read_page(address: Int) -> Page {
+fn read_copy(sector: Int) -> Page {
   var page: Page = [0; copy_size]
-  Flash.read(address, edit page)
+  Flash.read(sector * Flash.geometry().sector_size, edit page)
   page
 }
