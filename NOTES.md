@@ -20,13 +20,13 @@
    whatever the sector size.
 10. The store has the same records after `scrub` as before it, wherever the power fails. Once it
     returns, no value that was removed or replaced can be read off the chip. Nor can one from a write
-    that never took effect, or from an entry that was skipped as damaged.
+    that never took effect, or from a cell that was skipped as damaged.
 11. One bad bit in a bank's blank flash never changes what a call does to the records, or which
     release starts, whether or not it heals. An erase is taken to mend it. These are the exceptions:
     - A store may refuse a call as `stale`, if it then works after another `open`.
-    - A bad bit in an interrupted batch's own blank entry may bring that batch in.
+    - A bad bit in an interrupted batch's gate may bring that batch in.
     - A call checks or erases each place once, so a bit that goes bad between that and the call's
-      write damages the entry.
+      write damages the cell.
     - It needn't hold for a version of this package from before the bad-bit fixes, or for a log that
       one wrote.
 12. A bad bit in the old log never makes a fallback bring back a record that the trial removed.

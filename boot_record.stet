@@ -61,8 +61,9 @@ pub type Ending =
   | carried_back(u32)  // This is the trial's version.
   | given_up           // The old release started without the trial's changes.
 
-// Both endings share one case, since the package's first version couldn't read a record with a new
-// one. A trial never has the version of the release before it, so that stands for giving it up.
+// Both endings share one case, since a boot loader can't read a record with a case that was added
+// after it was built. A trial never has the version of the release before it, so that stands for
+// giving it up.
 pub fn Phase.carried_back(trial_version: u32) -> Phase { :fell_back(trial_version) }
 
 pub fn Phase.given_up(old_version: u32) -> Phase { :fell_back(old_version) }

@@ -270,7 +270,8 @@ test "after cuts in two batches, each is whole or absent, and stays so as the lo
   }
 }
 
-test "a log that has only one blank sector after it, as earlier versions leave, is given a second" {
+// Versions from before the bad-bit fixes leave such a log.
+test "a log that has only one blank sector after it is given a second" {
   _ = log_of(List.filled(12, u8(99)))
   third_sector = copy Flash.bytes.chunk(3, 256)
   _ = log_of(List.filled(each(1, 4), u8(1)))

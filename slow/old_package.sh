@@ -1,6 +1,6 @@
 #!/bin/sh
-# Runs the package beside earlier versions of it, from git's history. The gate doesn't run this,
-# since a checkout may not have that history.
+# Runs the package beside its versions from before batches and from before the bad-bit fixes, which
+# it takes from git. The gate doesn't run this, since a checkout may not have that history.
 set -e
 before_batches=b61daf4
 before_bad_bits=d92247f

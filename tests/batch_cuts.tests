@@ -71,7 +71,7 @@ test "what small batches and their fallback cost doesn't depend on the number of
   expect costs[0] == costs[1]
 }
 
-test "after a cut in a batch, a put still writes just its own entry" {
+test "after a cut in a batch, a put still writes just its own cell" {
   batch = each(check_in(), put_all(201, 300, second_bag("LEE", "MIN", 20)))
   for_every_cut_in_batch(example.chip_on_trial(), batch, chip => {
     var later = chip

@@ -138,11 +138,11 @@ fn expect_saves_past(take chip: SimulatedFlash, address: Int, is_batch: Bool) {
   with Flash = take chip { expect records_in(open_1()) == expected }
 }
 
-test "a bad bit where the first entry would go loses nothing when it heals" {
+test "a bad bit where the first cell would go loses nothing when it heals" {
   expect_saves_past(example.started_chip(), log_1.cell_address(0), false)
 }
 
-test "a bad bit anywhere in the way of later entries loses nothing, before or after it heals" {
+test "a bad bit anywhere in the way of later cells loses nothing, before or after it heals" {
   set_time_limit(120s)
   var chip = example.started_chip()
   with Flash = edit chip {
@@ -150,7 +150,7 @@ test "a bad bit anywhere in the way of later entries loses nothing, before or af
     store.put(101, first_bag("NAIR/ARJUN", 18))
   }
 
-  // This tries each blank entry of three sectors, and the 16 bytes that each has left over.
+  // This tries each blank cell of three sectors, and the 16 bytes that each has left over.
   is_batch = each(false, true)
   for sector in 0..3 {
     start = if sector == 0 { log_1.cell_address(1) } else { log_1.sector_address(sector) }
@@ -160,8 +160,8 @@ test "a bad bit anywhere in the way of later entries loses nothing, before or af
   }
 }
 
-// Earlier versions took a bad bit for a torn write, and went on after it. So this tears a put,
-// saves 201 to 400, and then leaves one bit of the torn entry.
+// Versions from before the bad-bit fixes took a bad bit for a torn write, and went on after it. So
+// this tears a put, saves 201 to 400, and then leaves one bit of the torn cell.
 fn written_past_bad_bit(cell: Int) -> SimulatedFlash {
   var chip = example.started_chip()
   var store = with Flash = edit chip { open_1() }

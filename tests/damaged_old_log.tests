@@ -95,7 +95,7 @@ test "a compaction still drops other removals, even if the old log has a tear an
     for _ in 0..1000 { store.put(5001, second_bag("KIM", "SOO", 5)) }  // That compacts the log.
     rollback.reject()
 
-    // That's one entry, and the two copies of the boot record.
+    // That's one cell, and the two copies of the boot record.
     before = Flash.usage.bytes_programmed
     _ = rollback.boot()
     expect Flash.usage.bytes_programmed - before == example.log_1.cell_size + commit_size

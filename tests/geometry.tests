@@ -121,7 +121,7 @@ test "a whole copy stops provision wherever it is, even one with no geometry rec
 }
 
 test "what only has a copy's checksum doesn't stop provision" {
-  // Eight erased bytes and then zeros pass for one, and so does a log's entry of that size.
+  // Eight erased bytes and then zeros pass for one, and so does a log's cell of that size.
   var chip = products.Product { update: :split_name, write_size: 256 }.provisioned_chip()
   with Flash = take chip {
     var store = kiosk.open_first()

@@ -141,7 +141,7 @@ test "wherever a scrub is cut, the records are the same, and another finishes th
   })
 }
 
-test "a scrub takes away an entry that was skipped, unless its store is stale" {
+test "a scrub takes away a cell that was skipped, unless its store is stale" {
   _ = store_after_departures()
   Flash.flip_bit(address_of(Flash.bytes, "NAIR"))
   expect open_1() fails :records

@@ -107,7 +107,7 @@ test "a store refuses a scrub after a reject or an install" {
   expect Flash.bytes == before
 }
 
-test "a trial's scrub takes a damaged entry out of the old log" {
+test "a trial's scrub takes a damaged cell out of the old log" {
   Flash.flip_bit(address_of(Flash.bytes, "NAIR/ARJUN"))
   var store = open_2()
   store.scrub()
@@ -131,7 +131,7 @@ test "a record that a trial skipped is scrubbed once it's replaced, or the trial
   expect has_none_of(Flash.bytes, ["ARJUN"]) and open_2().ids() == store.ids()
 }
 
-test "a trial's scrub takes away a skipped entry that no fallback needs" {
+test "a trial's scrub takes away a skipped cell that no fallback needs" {
   var store = open_2()
   store.remove(101)
   Flash.flip_bit(address_of(Flash.bytes, "NAIR\0"))
