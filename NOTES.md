@@ -38,12 +38,10 @@
   record holds the same declared value in it.
 - On an undamaged chip, guarding against a bad bit costs a call only a few sectors' reads and one or
   two erases, however many records there are.
-- A record is found by a 64-bit id that the firmware chooses.
 - A batch that only removes ids that aren't there writes nothing.
 - During a trial, the store holds only as many records as both releases have room for.
 - A full store refuses a new record, but still lets one be replaced or removed.
 - A record and its 13-byte header have to fit in one sector.
-- A slot's firmware area holds the image and two copies of its layout and steps.
 - A release may have any version but the running one's, including a lower one or one that failed.
 - A trial has to be confirmed before it can install another release.
 - While the old release's firmware is damaged, `reject` fails, and the trial goes on past its starts.
