@@ -63,6 +63,8 @@ fn Store.compact(edit self, changes: Changes = Changes()) {
   @committed = boot_record.commit(record)
   @log = log
   @cells = cells
+
+  // The journal has only moved once the commit has succeeded.
   if record.phase is :on_trial(moved) and edit @standing is :on_trial(way_back) {
     way_back.trial = moved
   }
