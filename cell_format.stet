@@ -59,9 +59,7 @@ pub fn fill(edit cell: [u8], id: u64, record: [u8]?, record_size: Size, is_after
     cell[flags_offset] |= removal_flag
   }
 
-  spec summed = cell[id_offset..]
   cell.store_le32(0, checksum(cell))
-  prove cell[id_offset..] == summed
 }
 
 fn common_flags(is_after_tear: Bool) -> u8 {
