@@ -23,7 +23,11 @@ const nonzero_flag: u8 = 4
 
 fn checksum(cell: [u8]) -> u32 { crc.crc32c(0, cell[id_offset..]) }
 
-pub fn is_sealed(cell: [u8]) -> Bool { cell.load_le32(0) == checksum(cell) }
+pub fn is_sealed(cell: [u8]) -> Bool {
+  require cell.size >= record_offset
+
+  cell.load_le32(0) == checksum(cell)
+}
 
 pub fn id_in(cell: [u8]) -> u64 { cell.load_le64(id_offset) }
 
